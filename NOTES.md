@@ -1,0 +1,24 @@
+# Notes
+
+## Open questions
+The spec is a short brief, so these were decided here. The owner may want them otherwise.
+
+- **Can a span be empty?** No. An empty span would both touch its neighbours and lie inside them. So
+  mark the pages and not the breaks between them, and ask for `speech crossing page`.
+- **What is "continues across a page break"?** Part of the speech is on some page, and part of it is
+  off that page. A speech that ends exactly where its page ends doesn't count. One that fills two
+  whole pages does.
+- **Is a span within itself?** Yes, so `speech within speech` is every speech.
+- **Is a span before one that it touches?** Yes, at a distance of 0.
+- **What is text order when spans start together?** The one that ends first comes first.
+- **What does a position count?** Unicode code points from 0, so `þ` is one and not two.
+
+## Rules that must always hold
+1. A query gives me exactly the passages that I'd find by checking every span by hand.
+2. They come in text order, or in its exact reverse if I search backward, and none comes twice.
+3. Two spans that only touch never count as overlapping.
+4. If my spans nest, no shortcut that assumes they don't is ever used on them. That includes the
+   union of two layers that don't nest by themselves.
+5. A change to a layer happens completely or not at all, even if the power fails or someone else is
+   changing it too.
+6. A damaged file is reported to me, and never gives me a wrong answer.
