@@ -1,0 +1,85 @@
+// A search is the one request that an index or an operator answers: "the first span in this order
+// that's in this window".
+import ./span { Edge, Order, Span }
+import ./window { Window }
+
+pub data Search {
+  window: Window,
+  order: Order,
+  past: Span? = none,  // Only spans that come after this one in the order count.
+}
+
+pub fn Search.admits(self, span: Span) -> Bool {
+  @window.has(span) and (@past is not some(past) or @order.precedes(past, span))
+}
+
+pub spec fn is_admitted(search: Search?, span: Span) -> Bool {
+  search is some(it) and it.admits(span)
+}
+
+// Returns the search for what follows a span that this one found, or none if nothing can.
+pub fn Search.after(self, found: Span, is_flat: Bool) -> Search? {
+  require @admits(found)
+
+  // It can't find the same span again, or an earlier one.
+  claim every span: Span {
+    if is_admitted(result, span) { @admits(span) and @order.precedes(found, span) }
+  }
+
+  // It loses no later span, unless one nests with `found` although they were said to be flat.
+  claim every span: Span {
+    if @admits(span) and @order.precedes(found, span) {
+      is_admitted(result, span) or (is_flat and (found.contains(span) or span.contains(found)))
+    }
+  }
+
+  Search { window: try @window.onward_from(found, @order, is_flat), order: @order, past: found }
+}
+
+// In a list that's sorted by the order's edge, this is true for the spans at the front that the
+// search can pass over. Flat spans are sorted by both edges at once, so both bounds apply to them.
+pub fn Search.is_too_low(self, span: Span, is_flat: Bool) -> Bool {
+  ((is_flat or @order.edge is :start) and span.start < @window.min_start)
+    or ((is_flat or @order.edge is :end) and span.end < @window.min_end)
+    or (@order.direction is :forward and @past is some(past) and not @order.precedes(past, span))
+}
+
+// The same, for the spans at the back.
+pub fn Search.is_too_high(self, span: Span, is_flat: Bool) -> Bool {
+  ((is_flat or @order.edge is :start) and span.start > @window.max_start)
+    or ((is_flat or @order.edge is :end) and span.end > @window.max_end)
+    or (@order.direction is :backward and @past is some(past) and not @order.precedes(past, span))
+}
+
+pub spec fn is_sorted_by(spans: [Span], edge: Edge, is_flat: Bool) -> Bool {
+  every i in 0..spans.size {
+    every j in i + 1..spans.size {
+      Order { edge, direction: :forward }.precedes(spans[i], spans[j])
+        and not (is_flat and (spans[i].contains(spans[j]) or spans[j].contains(spans[i])))
+    }
+  }
+}
+
+// Answers the search from a list that's sorted by the order's edge.
+pub fn Search.first_among(self, spans: [Span], is_flat: Bool) -> Span? {
+  claim if result is some(found) { spans.has(found) and @admits(found) }
+  claim if is_sorted_by(spans, @order.edge, is_flat) {
+    every span in spans {
+      if @admits(span) { result is some(found) and not @order.precedes(span, found) }
+    }
+  }
+
+  if @order.direction is :forward {
+    for at in spans.partition_point(span => @is_too_low(span, is_flat))..spans.size {
+      if @admits(spans[at]) { return spans[at] }
+      if @is_too_high(spans[at], is_flat) { break }
+    }
+  } else {
+    for at in reverse 0..spans.partition_point(span => not @is_too_high(span, is_flat)) {
+      if @admits(spans[at]) { return spans[at] }
+      if @is_too_low(spans[at], is_flat) { break }
+    }
+  }
+
+  none
+}
