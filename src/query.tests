@@ -1,0 +1,35 @@
+fn grouped(text: Str) -> Text { parse(text).source() }
+
+fn problem(text: Str) -> Text {
+  _ = parse(text) catch e { return "{e.column}: {e.message}" }
+  "accepted"
+}
+
+expect grouped(" vísa ") == "vísa"
+expect grouped("verse within(speech crossing page)") == "verse within (speech crossing page)"
+expect grouped("verse within speech crossing page") == "(verse within speech) crossing page"
+expect grouped("a or b except c not after/20 d") == "a or (b except (c not after/20 d))"
+expect grouped("a before b and c or d") == "((a before b) and c) or d"
+expect grouped("order or notes within hand-2") == "order or (notes within hand-2)"
+
+expect problem("") == "1: expected a layer's name or ("
+expect problem("verse within") == "13: expected a layer's name or ("
+expect problem("verse within or") == "14: expected a layer's name or ("
+expect problem("Verse") == "1: expected a layer's name or ("
+expect problem("../verse") == "1: expected a layer's name or ("
+expect problem("vísa inside speech") == "6: expected an operator"
+expect problem("(verse") == "7: expected an operator or )"
+expect problem("verse not speech") == "11: expected a relation, such as within"
+expect problem("a before/-1 b") == "10: expected a number of characters, up to 2^56"
+expect problem("a after/99999999999999999 b") == "9: expected a number of characters, up to 2^56"
+
+test "a query that could overflow the stack is refused" {
+  expect problem("a" + " or a".repeat(999)) == "accepted"
+  expect problem("a" + " or a".repeat(1000)) == "5001: more than 1000 operands"
+  expect problem("(".repeat(5000)).ends_with("too many parentheses")
+}
+
+test "every condition reads back as it was written" (inner: Condition, outer: Condition) {
+  query = Query.filter(:layer("a"), outer, :filter(:layer("b"), inner, :layer("c")))
+  expect parse(query.source()) == query
+}
