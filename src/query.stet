@@ -124,6 +124,14 @@ fn Parser.eat(edit self, keyword: Str) -> Bool {
   true
 }
 
+// Returns the layers that the query names, once each.
+pub fn Query.layers(self) -> List<LayerName> {
+  match self {
+    :layer(name) => [name]
+    :union(left, right) | :filter(left, _, right) => Set.of(left.layers() + right.layers()).keys()
+  }
+}
+
 // Returns the query as it was understood, with parentheses around each inner operator.
 pub fn Query.source(self) -> Text {
   match self {

@@ -1,0 +1,31 @@
+// One run of a query, which yields its spans as they're asked for.
+import ./index { Index }
+import ./operator { Operator }
+import ./query { LayerName, Query }
+import ./search { Search }
+import ./span { Direction, Order, Span }
+import ./window { bounded }
+
+pub type Execution { root: Operator, indexes: List<Index>, rest: Search? = none }
+
+// Opens each layer once, however often the query names it.
+pub fn Execution.new<E>(query: Query, open: fn(LayerName) -> Index fails E) -> Execution fails E {
+  names = query.layers()
+  indexes = names.map(name => open(name))
+  root = operator.plan(query, names, indexes)
+  Execution { root, indexes }
+}
+
+// Begins a scan. Going forward, it has the spans that start at or after `position`. Going backward,
+// it has all the others, last first. With no position, it has every span.
+pub fn Execution.seek(edit self, direction: Direction, position: Size? = none) {
+  places = match (direction, position) {
+    (_, none) => bounded()
+    (:forward, some(at)) => bounded(min_start: at)
+    (:backward, some(at)) => bounded(max_start: at - 1)
+  }
+
+  @rest = places.map(window => Search { window, order: Order { edge: :start, direction } })
+}
+
+pub fn Execution.next(edit self) -> Span? { @root.next(edit @rest, edit @indexes) }

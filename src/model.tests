@@ -1,0 +1,95 @@
+// The direct check of every span. It works on sets of characters, and calls nothing of the
+// engine's.
+import random
+import ./query { Condition, Query }
+import ./relation { Relation }
+import ./span { Span }
+
+pub type Layers = Map<Text, List<Span>>
+
+// Returns the query's spans in text order.
+pub fn answer(query: Query, layers: Layers) -> List<Span> {
+  spans = match query {
+    :layer(name) => layers.get(name) else panic("the test defines each layer")
+    :union(left, right) => answer(left, layers) + answer(right, layers)
+    :filter(left, condition, right) => {
+      partners = answer(right, layers)
+      answer(left, layers).filter(
+        subject => partners.any(it => is_related(subject, condition.relation, it))
+          != condition.is_negated
+      )
+    }
+  }
+
+  Set.of(spans).keys().sorted_by(it => (it.start, it.end))
+}
+
+// A set of characters is a mask, so the text can have up to 62 of them.
+fn characters(span: Span) -> Int { (1 << span.end) - (1 << span.start) }
+
+fn is_related(subject: Span, relation: Relation, partner: Span) -> Bool {
+  (a, b) = (characters(subject), characters(partner))
+  shared = a & b
+  match relation {
+    :within => shared == a
+    :containing => shared == b
+    :overlapping => shared != 0
+    :crossing => shared != 0 and shared != a
+    :before(limit) => shared == 0 and a < b and partner.start - subject.end <= (limit else 99)
+    :after(limit) => shared == 0 and a > b and subject.start - partner.end <= (limit else 99)
+    :equal => a == b
+  }
+}
+
+pub const text_size = 60
+const names: List<Text> = ["a", "b", "c", "d"]
+
+// Each layer is a partition like pages, flat with overlaps, or free to nest.
+pub fn random_layers(edit rng: random.Rng) -> Layers {
+  var layers = Layers()
+  for name in names {
+    longest = 1 + rng.below(1 + rng.below(30))
+    shape = rng.below(3)
+    var spans = List<Span>(), start = rng.below(20)
+    for _ in 0..rng.below(25) {
+      size = if shape == 1 { longest } else { 1 + rng.below(longest) }
+      if shape != 0 { start = rng.below(text_size) }
+      if start + size <= text_size { spans.push(Span { start, end: start + size }) }
+      start += size
+    }
+
+    layers[name] = spans
+  }
+
+  layers
+}
+
+pub fn random_query(edit rng: random.Rng, depth: Int) -> Query {
+  if depth == 0 or rng.below(8) == 0 { return :layer(names[rng.below(names.size)]) }
+
+  left = random_query(edit rng, depth - 1)
+  right = random_query(edit rng, depth - 1)
+  if rng.below(5) == 0 { return :union(left, right) }
+
+  all = conditions(distance: rng.below(8))
+  :filter(left, all[rng.below(all.size)], right)
+}
+
+pub fn conditions(distance: Size) -> List<Condition> {
+  relations: List<Relation> = [
+    :within,
+    :containing,
+    :overlapping,
+    :crossing,
+    :equal,
+    :before(none),
+    :after(none),
+    :before(distance),
+    :after(distance),
+  ]
+
+  relations.flat_map(relation => [
+    Condition { relation, is_negated: false },
+    Condition { relation, is_negated: true },
+  ])
+}
