@@ -4,15 +4,20 @@ import ./operator { Operator }
 import ./query { LayerName, Query }
 import ./search { Search }
 import ./span { Direction, Order, Span }
+import ./tuning { Tuning }
 import ./window { bounded }
 
 pub type Execution { root: Operator, indexes: List<Index>, rest: Search? = none }
 
 // Opens each layer once, however often the query names it.
-pub fn Execution.new<E>(query: Query, open: fn(LayerName) -> Index fails E) -> Execution fails E {
+pub fn Execution.new<E>(
+  query: Query,
+  tuning: Tuning = Tuning {},
+  open: fn(LayerName) -> Index fails E,
+) -> Execution fails E {
   names = query.layers()
   indexes = names.map(name => open(name))
-  root = operator.plan(query, names, indexes)
+  root = operator.plan(query, names, indexes, tuning)
   Execution { root, indexes }
 }
 

@@ -2,10 +2,11 @@ import random
 import ./model { Layers }
 import ./samples { all_spans, first_by_hand, span, spans }
 import ./span as orders { Edge }
+import ./tuning { Side }
 import ./window { exactly }
 
-fn start(query: Query, layers: Layers) -> Execution {
-  Execution.new(query, name => {
+fn start(query: Query, layers: Layers, tuning: Tuning = Tuning {}) -> Execution {
+  Execution.new(query, tuning, name => {
     Index.in_memory(layers.get(name) else panic("the test defines each layer"), page_size: 3)
   })
 }
@@ -56,15 +57,20 @@ fn small_layers(text_size: Size, most: Int) -> List<List<Span>> {
 test "every condition matches the direct check on every pair of small layers" {
   set_time_limit(120s)
   query = Query.filter(:layer("a"), each(model.conditions(distance: 1)), :layer("b"))
+  tuning = Tuning { driver: each(Side.all) }
   for subjects in small_layers(4, most: 3) {
     for partners in small_layers(4, most: 2) {
       layers: Layers = Map.of_pairs([("a", subjects), ("b", partners)])
       expected = model.answer(query, layers)
-      var execution = start(query, layers)
+      var execution = start(query, layers, tuning)
       expect execution.scan(:forward) == expected
       expect execution.scan(:backward) == expected.reversed()
     }
   }
+}
+
+fn random_tuning(edit rng: random.Rng) -> Tuning {
+  Tuning { driver: Side.all.get(rng.below(3)), patience: rng.below(5) }
 }
 
 test "a scan from any position matches the direct check" (seed: u32) {
@@ -75,7 +81,7 @@ test "a scan from any position matches the direct check" (seed: u32) {
     expected = model.answer(query, layers)
     position = rng.below(model.text_size + 2)
 
-    var execution = start(query, layers)
+    var execution = start(query, layers, random_tuning(edit rng))
     expect execution.scan(:forward, position) == expected.filter(it => it.start >= position)
     expect execution.scan(:backward, position)
       == expected.filter(it => it.start < position).reversed()
@@ -95,7 +101,7 @@ test "an operator answers unrelated searches, one after another" (seed: u32) {
   query = model.random_query(edit rng, depth: 3)
   expected = model.answer(query, layers)
 
-  var execution = start(query, layers)
+  var execution = start(query, layers, random_tuning(edit rng))
   for _ in 0..50 {
     var places = exactly(random_span(edit rng))
     for _ in 0..rng.below(8) { places = places.hull(exactly(random_span(edit rng))) }
@@ -108,4 +114,40 @@ test "an operator answers unrelated searches, one after another" (seed: u32) {
 
     expect execution.root.seek(search, edit execution.indexes) == first_by_hand(expected, search)
   }
+}
+
+fn tiles(size: Size, from: Size = 0, to: Size = 100_000) -> List<Span> {
+  List.filled_by((to - from) / size, at => span(from + at * size, from + (at + 1) * size))
+}
+
+// Words fill the text, and so do phrases, which nest. The other layers are rare or bunched up.
+fn long_saga() -> Layers {
+  Map.of_pairs([
+    ("word", tiles(10)),
+    ("phrase", tiles(10) + tiles(50)),
+    ("name", spans([(20_003, 20_008), (50_000, 50_010), (80_005, 80_025)])),
+    ("speech", spans([(30_005, 30_105), (30_020, 30_045), (70_000, 70_100), (70_033, 70_066)])),
+    ("gloss", tiles(1, from: 40_000, to: 40_020) + tiles(1, from: 100_000, to: 130_000)),
+  ])
+}
+
+// Returns how many seeks it takes to find all of a query's spans.
+fn cost(text: Str, layers: Layers, direction: Direction) -> Int {
+  var execution = start(query.parse(text), layers)
+  _ = execution.scan(direction)
+  execution.root.total_seeks()
+}
+
+test "a rare operand skips over 10,000 spans, whichever side it's on and whichever layer nests" {
+  layers = long_saga()
+  dense = each("word", "phrase")
+  rare = each("name", "speech")
+  relation = each("within", "containing", "overlapping", "crossing", "before/5", "after/5", "and")
+  direction = each(Direction.all)
+  expect cost("{dense} {relation} {rare}", layers, direction) < 300
+  expect cost("{rare} {relation} {dense}", layers, direction) < 50
+}
+
+test "a larger right operand takes over when the left one keeps missing" {
+  expect cost("word containing gloss", long_saga(), each(Direction.all)) < 50
 }

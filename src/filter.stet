@@ -1,17 +1,25 @@
 // The operator for every relation. It keeps the subjects that have a partner, or those that don't.
+//
+// When the left operand drives a search, it offers its spans in turn, and the right one is asked
+// for a partner of each. When the right operand drives, its next span decides where the left one is
+// sought, and the subjects in between are never read.
 import ./index { Index }
 import ./operator { Operator }
 import ./query { Condition }
 import ./relation { Clause }
 import ./search { Search }
-import ./span { Direction, Span }
-import ./window
+import ./skip
+import ./span { Direction, Order, Span }
+import ./tuning { Side, Tuning }
+import ./window { Window }
 
 pub type Filter {
-  subjects: Operator,
-  partners: Operator,
+  pub readonly subjects: Operator,
+  pub readonly partners: Operator,
   condition: Condition,
   clauses: List<Clause>,
+  first_driver: Side,
+  patience: Size,
   last_partner: Span? = none,  // Neighboring subjects often have the same partner.
 }
 
@@ -19,19 +27,78 @@ pub fn Filter.new(
   take subjects: Operator,
   condition: Condition,
   take partners: Operator,
+  tuning: Tuning,
 ) -> Filter {
-  Filter { subjects, partners, condition, clauses: condition.relation.clauses() }
+  smaller: Side = if partners.max_count < subjects.max_count { :right } else { :left }
+  Filter {
+    subjects,
+    partners,
+    condition,
+    clauses: condition.relation.clauses(),
+    first_driver: tuning.driver else smaller,
+    patience: tuning.patience,
+  }
 }
 
 pub fn Filter.seek(edit self, search: Search, edit indexes: [Index]) -> Span? {
+  if @condition.is_negated {
+    @seek_unpartnered(search, edit indexes)
+  } else {
+    @seek_partnered(search, edit indexes)
+  }
+}
+
+fn Filter.seek_partnered(edit self, search: Search, edit indexes: [Index]) -> Span? {
+  var rest = search, driver = @first_driver, misses = 0
+  loop {
+    if driver is :right { rest.window = try @skip_to_partner(rest, edit indexes) }
+
+    subject = try @subjects.seek(rest, edit indexes)
+    if @partner_of(subject, search.order.direction, edit indexes) is not none { return subject }
+
+    rest = try rest.after(subject, @subjects.is_flat)
+    misses += 1
+    if misses >= @patience { driver = :right }
+    if driver is :right { rest.window = try @with_trailing_edge(rest, edit indexes) }
+  }
+}
+
+fn Filter.seek_unpartnered(edit self, search: Search, edit indexes: [Index]) -> Span? {
   var rest = search
   loop {
     subject = try @subjects.seek(rest, edit indexes)
-    partner = @partner_of(subject, search.order.direction, edit indexes)
-    if (partner is none) == @condition.is_negated { return subject }
+    if @partner_of(subject, search.order.direction, edit indexes) is none { return subject }
 
     rest = try rest.after(subject, @subjects.is_flat)
   }
+}
+
+// Narrows the search's window to the subjects that the next partner, or a later one, could have.
+fn Filter.skip_to_partner(edit self, search: Search, edit indexes: [Index]) -> Window? {
+  var reachable: Window? = none
+  for clause in @clauses {
+    places = clause.partners_of(search.window) else continue
+    order = clause.leading_order(search.order.direction)
+    first = @partners.seek(Search { window: places, order }, edit indexes) else continue
+    @last_partner = first
+
+    onward = skip.to_partner(search.window, clause, first, order, @partners.is_flat)
+    reachable = window.hull_of(reachable, onward)
+  }
+
+  reachable
+}
+
+// Going backward by start says nothing about how late the remaining subjects end, if they nest, and
+// going forward by end says nothing about how early they start. So the partners that they've left
+// behind would still look like candidates. This asks the left operand for that bound.
+fn Filter.with_trailing_edge(edit self, search: Search, edit indexes: [Index]) -> Window? {
+  Order { edge, direction } = search.order
+  if @subjects.is_flat or (edge is :start) == (direction is :forward) { return search.window }
+
+  order = Order { edge: edge.other(), direction }
+  hindmost = try @subjects.seek(Search { window: search.window, order }, edit indexes)
+  search.window.onward_from(hindmost, order, is_flat: false)
 }
 
 // This searches against the direction of travel, to find the partner that reaches furthest ahead

@@ -5,42 +5,47 @@ import ./index { Index }
 import ./query { LayerName, Query }
 import ./search { Search }
 import ./span { Span }
+import ./tuning { Tuning }
 
 pub type Operator {
   kind: Kind,
   pub readonly is_flat: Bool,  // This is true only if its spans can't nest.
+  pub readonly max_count: Int,
+  pub readonly seeks: Int = 0,
 }
 
 // A layer holds the position of its index, which all of the layer's mentions share.
 type Kind = layer(Size) | union(Operator, Operator) | filter(Box<Filter>)
 
 // `indexes` has the index for each of the `names`.
-pub fn plan(query: Query, names: [LayerName], indexes: [Index]) -> Operator {
+pub fn plan(query: Query, names: [LayerName], indexes: [Index], tuning: Tuning) -> Operator {
   match query {
     :layer(name) => {
       at = names.find(name) else panic("every layer of the query is open")
-      Operator { kind: :layer(at), is_flat: indexes[at].is_flat() }
+      Operator { kind: :layer(at), is_flat: indexes[at].is_flat(), max_count: indexes[at].count() }
     }
 
     // Spans from two flat layers may well nest with each other.
-    :union(left, right) => Operator {
-      kind: :union(plan(left, names, indexes), plan(right, names, indexes)),
-      is_flat: false,
+    :union(left_query, right_query) => {
+      left = plan(left_query, names, indexes, tuning)
+      right = plan(right_query, names, indexes, tuning)
+      max_count = left.max_count + right.max_count
+      Operator { kind: :union(left, right), is_flat: false, max_count }
     }
 
     // A filter returns some of its left operand's spans, so it's flat if they are.
-    :filter(left, condition, right) => {
-      subjects = plan(left, names, indexes)
-      is_flat = subjects.is_flat
-      Operator {
-        kind: :filter(Box.of(Filter.new(subjects, condition, plan(right, names, indexes)))),
-        is_flat,
-      }
+    :filter(left_query, condition, right_query) => {
+      left = plan(left_query, names, indexes, tuning)
+      right = plan(right_query, names, indexes, tuning)
+      (is_flat, max_count) = (left.is_flat, left.max_count)
+      filter = Filter.new(left, condition, right, tuning)
+      Operator { kind: :filter(Box.of(filter)), is_flat, max_count }
     }
   }
 }
 
 pub fn Operator.seek(edit self, search: Search, edit indexes: [Index]) -> Span? {
+  @seeks += 1
   match edit @kind {
     :layer(at) => indexes[at].seek(search)
     :filter(filter) => filter.seek(search, edit indexes)
@@ -62,4 +67,13 @@ pub fn Operator.next(edit self, edit rest: Search?, edit indexes: [Index]) -> Sp
   found = try @seek(search, edit indexes)
   rest = search.after(found, @is_flat)
   found
+}
+
+// Returns the seeks that this operator and all of those below it have answered.
+pub fn Operator.total_seeks(self) -> Int {
+  @seeks + match @kind {
+    :layer(_) => 0
+    :union(left, right) => left.total_seeks() + right.total_seeks()
+    :filter(filter) => filter.subjects.total_seeks() + filter.partners.total_seeks()
+  }
 }

@@ -29,7 +29,7 @@ pub fn Search.after(self, found: Span, is_flat: Bool) -> Search? {
   // It loses no later span, unless one nests with `found` although they were said to be flat.
   claim every span: Span {
     if @admits(span) and @order.precedes(found, span) {
-      is_admitted(result, span) or (is_flat and (found.contains(span) or span.contains(found)))
+      is_admitted(result, span) or (is_flat and span.nests_with(found))
     }
   }
 
@@ -55,7 +55,7 @@ pub spec fn is_sorted_by(spans: [Span], edge: Edge, is_flat: Bool) -> Bool {
   every i in 0..spans.size {
     every j in i + 1..spans.size {
       Order { edge, direction: :forward }.precedes(spans[i], spans[j])
-        and not (is_flat and (spans[i].contains(spans[j]) or spans[j].contains(spans[i])))
+        and not (is_flat and spans[i].nests_with(spans[j]))
     }
   }
 }

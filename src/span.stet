@@ -10,6 +10,10 @@ pub spec fn Span.has(self, character: Int) -> Bool { @start <= character < @end 
 
 pub fn Span.contains(self, other: Span) -> Bool { @start <= other.start and other.end <= @end }
 
+pub spec fn Span.nests_with(self, other: Span) -> Bool {
+  self != other and (@contains(other) or other.contains(self))
+}
+
 pub type Edge = start | end
 pub type Direction = forward | backward
 

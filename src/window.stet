@@ -103,8 +103,7 @@ pub fn Window.onward_from(self, span: Span, order: Order, is_flat: Bool) -> Wind
   claim every next: Span {
     if @has(next) and (next == span or order.precedes(span, next)) {
       // Only a promise of flatness can lose a span, and only one that nests.
-      is_in(result, next)
-        or (is_flat and next != span and (span.contains(next) or next.contains(span)))
+      is_in(result, next) or (is_flat and next.nests_with(span))
     }
   }
 

@@ -1,0 +1,33 @@
+// How far a filter may skip among its subjects, given one span of its right operand.
+import ./relation { Clause }
+import ./span { Order, Span }
+import ./window { Window, is_in }
+
+// `first` is the first span of the right operand, in `order`, that could be a partner of any of
+// these subjects. Returns where the subjects that have a partner can be.
+pub fn to_partner(
+  subjects: Window,
+  clause: Clause,
+  first: Span,
+  order: Order,
+  are_partners_flat: Bool,
+) -> Window? {
+  // No subject that has a partner is skipped, unless partners nest that were said to be flat.
+  claim every subject: Span {
+    every partner: Span {
+      if subjects.has(subject) and clause.holds(subject, partner) {
+        is_in(result, subject)
+          or order.precedes(partner, first)
+          or (are_partners_flat and partner.nests_with(first))
+      }
+    }
+  }
+
+  claim every subject: Span {
+    if is_in(result, subject) { subjects.has(subject) }
+  }
+
+  partners = try clause.partners_of(subjects)
+  remaining = try partners.onward_from(first, order, are_partners_flat)
+  subjects.intersection(try clause.subjects_of(remaining))
+}
