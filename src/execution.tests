@@ -127,6 +127,7 @@ fn long_saga() -> Layers {
     ("phrase", tiles(10) + tiles(50)),
     ("name", spans([(20_003, 20_008), (50_000, 50_010), (80_005, 80_025)])),
     ("speech", spans([(30_005, 30_105), (30_020, 30_045), (70_000, 70_100), (70_033, 70_066)])),
+    ("hand", spans([(0, 50_050), (50_100, 100_000)])),
     ("gloss", tiles(1, from: 40_000, to: 40_020) + tiles(1, from: 100_000, to: 130_000)),
   ])
 }
@@ -150,4 +151,10 @@ test "a rare operand skips over 10,000 spans, whichever side it's on and whichev
 
 test "a larger right operand takes over when the left one keeps missing" {
   expect cost("word containing gloss", long_saga(), each(Direction.all)) < 50
+}
+
+test "a negated filter skips all the subjects that one partner rules out" {
+  dense = each("word", "phrase")
+  relation = each("within", "overlapping")
+  expect cost("{dense} not {relation} hand", long_saga(), each(Direction.all)) < 50
 }

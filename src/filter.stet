@@ -63,13 +63,19 @@ fn Filter.seek_partnered(edit self, search: Search, edit indexes: [Index]) -> Sp
   }
 }
 
+// A partner can't lead to a subject that has none, so the left operand starts every search. But
+// each partner that it meets rules out a stretch of subjects.
 fn Filter.seek_unpartnered(edit self, search: Search, edit indexes: [Index]) -> Span? {
   var rest = search
   loop {
     subject = try @subjects.seek(rest, edit indexes)
-    if @partner_of(subject, search.order.direction, edit indexes) is none { return subject }
+    partner = @partner_of(subject, search.order.direction, edit indexes) else return subject
 
     rest = try rest.after(subject, @subjects.is_flat)
+    rest.window = try @with_trailing_edge(rest, edit indexes)
+    for clause in @clauses {
+      rest.window = try skip.past_partner(rest.window, clause, partner)
+    }
   }
 }
 

@@ -31,3 +31,18 @@ pub fn to_partner(
   remaining = try partners.onward_from(first, order, are_partners_flat)
   subjects.intersection(try clause.subjects_of(remaining))
 }
+
+// Returns where the subjects that have no partner can be, given one span of the right operand.
+pub fn past_partner(subjects: Window, clause: Clause, partner: Span) -> Window? {
+  // Only subjects of this very partner are skipped, whether or not any spans nest.
+  claim every subject: Span {
+    if subjects.has(subject) { is_in(result, subject) or clause.holds(subject, partner) }
+  }
+
+  claim every subject: Span {
+    if is_in(result, subject) { subjects.has(subject) }
+  }
+
+  ruled_out = clause.subjects_of(window.exactly(partner)) else return subjects
+  subjects.without(ruled_out)
+}
