@@ -158,3 +158,8 @@ test "a negated filter skips all the subjects that one partner rules out" {
   relation = each("within", "overlapping")
   expect cost("{dense} not {relation} hand", long_saga(), each(Direction.all)) < 50
 }
+
+test "a union doesn't repeat one operand's long search for each span of the other" {
+  layers: Layers = Map.of_pairs([("word", tiles(10, to: 10_000)), ("line", tiles(10, to: 10_000))])
+  expect cost("(word except line) or word", layers, each(Direction.all)) < 5000
+}

@@ -3,7 +3,7 @@
 import ./filter { Filter }
 import ./index { Index }
 import ./query { LayerName, Query }
-import ./search { Search }
+import ./search { Answer, Search }
 import ./span { Span }
 import ./tuning { Tuning }
 
@@ -12,6 +12,9 @@ pub type Operator {
   pub readonly is_flat: Bool,  // This is true only if its spans can't nest.
   pub readonly max_count: Int,
   pub readonly seeks: Int = 0,
+
+  // The latest answer in each order. A parent often asks again before it has got as far as that.
+  answers: List<Answer> = [],
 }
 
 // A layer holds the position of its index, which all of the layer's mentions share.
@@ -45,6 +48,16 @@ pub fn plan(query: Query, names: [LayerName], indexes: [Index], tuning: Tuning) 
 }
 
 pub fn Operator.seek(edit self, search: Search, edit indexes: [Index]) -> Span? {
+  slot = @answers.find_where(answer => answer.search.order == search.order)
+  if slot is some(at) and @answers[at].settles(search) { return @answers[at].found }
+
+  found = @work_out(search, edit indexes)
+  answer = Answer { search, found }
+  if slot is some(at) { @answers[at] = answer } else { @answers.push(answer) }
+  found
+}
+
+fn Operator.work_out(edit self, search: Search, edit indexes: [Index]) -> Span? {
   @seeks += 1
   match edit @kind {
     :layer(at) => indexes[at].seek(search)
@@ -69,7 +82,7 @@ pub fn Operator.next(edit self, edit rest: Search?, edit indexes: [Index]) -> Sp
   found
 }
 
-// Returns the seeks that this operator and all of those below it have answered.
+// Returns the seeks that this operator and all of those below it have had to work out.
 pub fn Operator.total_seeks(self) -> Int {
   @seeks + match @kind {
     :layer(_) => 0

@@ -36,6 +36,30 @@ pub fn Search.after(self, found: Span, is_flat: Bool) -> Search? {
   Search { window: try @window.onward_from(found, @order, is_flat), order: @order, past: found }
 }
 
+// A search that has been made, and what it found.
+pub data Answer { search: Search, found: Span? }
+
+// Returns whether `search` is sure to find the same, so that it needn't be made.
+pub fn Answer.settles(self, search: Search) -> Bool {
+  // It asks for nothing that the earlier search didn't, and it accepts what that one found.
+  claim if result {
+    search.order == @search.order
+      and (@found is not some(found) or search.admits(found))
+      and every span: Span {
+        if search.admits(span) { @search.admits(span) }
+      }
+  }
+
+  search.order == @search.order
+    and search.window.intersection(@search.window) == search.window
+    and (@found is not some(found) or search.admits(found))
+    and match (@search.past, search.past) {
+      (none, _) => true
+      (some(_), none) => false
+      (some(earlier), some(later)) => not search.order.precedes(later, earlier)
+    }
+}
+
 // In a list that's sorted by the order's edge, this is true for the spans at the front that the
 // search can pass over. Flat spans are sorted by both edges at once, so both bounds apply to them.
 pub fn Search.is_too_low(self, span: Span, is_flat: Bool) -> Bool {
