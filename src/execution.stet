@@ -33,4 +33,9 @@ pub fn Execution.seek(edit self, direction: Direction, position: Size? = none) {
   @rest = places.map(window => Search { window, order: Order { edge: :start, direction } })
 }
 
-pub fn Execution.next(edit self) -> Span? { @root.next(edit @rest, edit @indexes) }
+pub fn Execution.next(edit self) -> Span? {
+  search = try @rest.take()
+  found = try @root.seek(search, edit @indexes)
+  @rest = search.after(found, @root.is_flat)
+  found
+}

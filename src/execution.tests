@@ -70,7 +70,11 @@ test "every condition matches the direct check on every pair of small layers" {
 }
 
 fn random_tuning(edit rng: random.Rng) -> Tuning {
-  Tuning { driver: Side.all.get(rng.below(3)), patience: rng.below(5) }
+  Tuning {
+    driver: Side.all.get(rng.below(3)),
+    patience: rng.below(5),
+    spare_seeks: if rng.below(2) == 0 { 0 } else { 1 << 40 },
+  }
 }
 
 test "a scan from any position matches the direct check" (seed: u32) {
@@ -162,4 +166,39 @@ test "a negated filter skips all the subjects that one partner rules out" {
 test "a union doesn't repeat one operand's long search for each span of the other" {
   layers: Layers = Map.of_pairs([("word", tiles(10, to: 10_000)), ("line", tiles(10, to: 10_000))])
   expect cost("(word except line) or word", layers, each(Direction.all)) < 5000
+}
+
+test "an operator that's asked about the same ground again and again saves its spans" {
+  // Each word's search for an earlier mismatch goes all the way back to the start of the text.
+  layers: Layers = Map.of_pairs([("word", tiles(10, to: 10_000)), ("line", tiles(10, to: 10_000))])
+  var execution = start(query.parse("word not after (word except line)"), layers)
+  expect execution.scan(:forward) == tiles(10, to: 10_000)
+  expect execution.root.total_seeks() < 20_000  // It would otherwise take a million.
+}
+
+test "no query takes more than a few scans of each operator's operands" (seed: u32) {
+  var rng = random.new(seed)
+  query = model.random_query(edit rng, depth: 7)
+  layers = model.random_layers(edit rng)
+
+  var execution = start(query, layers, Tuning { spare_seeks: 0 })
+  expect execution.scan(:forward) == model.answer(query, layers)
+  expect execution.root.total_seeks() <= 20 * size_of_operands(query, layers).total
+}
+
+data Sizes { own: Int, total: Int }
+
+// `own` is the most spans that a query could have, and `total` adds that up over all of its parts.
+fn size_of_operands(query: Query, layers: Layers) -> Sizes {
+  match query {
+    :layer(name) => {
+      own = (layers.get(name) else panic("the test defines each layer")).size + 1
+      Sizes { own, total: own }
+    }
+    :union(left, right) | :filter(left, _, right) => {
+      (a, b) = (size_of_operands(left, layers), size_of_operands(right, layers))
+      own = if query is :union(_, _) { a.own + b.own } else { a.own }
+      Sizes { own, total: own + a.total + b.total }
+    }
+  }
 }

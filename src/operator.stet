@@ -4,8 +4,9 @@ import ./filter { Filter }
 import ./index { Index }
 import ./query { LayerName, Query }
 import ./search { Answer, Search }
-import ./span { Span }
+import ./span { Span, text_order }
 import ./tuning { Tuning }
+import ./window { everywhere }
 
 pub type Operator {
   kind: Kind,
@@ -15,6 +16,11 @@ pub type Operator {
 
   // The latest answer in each order. A parent often asks again before it has got as far as that.
   answers: List<Answer> = [],
+
+  // An operator that keeps going over the same ground finds all of its spans once, and answers from
+  // those. Otherwise the work could multiply with each level of the tree.
+  saved: Index? = none,
+  spare_seeks: Size,
 }
 
 // A layer holds the position of its index, which all of the layer's mentions share.
@@ -22,10 +28,16 @@ type Kind = layer(Size) | union(Operator, Operator) | filter(Box<Filter>)
 
 // `indexes` has the index for each of the `names`.
 pub fn plan(query: Query, names: [LayerName], indexes: [Index], tuning: Tuning) -> Operator {
+  spare_seeks = tuning.spare_seeks
   match query {
     :layer(name) => {
       at = names.find(name) else panic("every layer of the query is open")
-      Operator { kind: :layer(at), is_flat: indexes[at].is_flat(), max_count: indexes[at].count() }
+      Operator {
+        kind: :layer(at),
+        is_flat: indexes[at].is_flat(),
+        max_count: indexes[at].count(),
+        spare_seeks,
+      }
     }
 
     // Spans from two flat layers may well nest with each other.
@@ -33,7 +45,7 @@ pub fn plan(query: Query, names: [LayerName], indexes: [Index], tuning: Tuning) 
       left = plan(left_query, names, indexes, tuning)
       right = plan(right_query, names, indexes, tuning)
       max_count = left.max_count + right.max_count
-      Operator { kind: :union(left, right), is_flat: false, max_count }
+      Operator { kind: :union(left, right), is_flat: false, max_count, spare_seeks }
     }
 
     // A filter returns some of its left operand's spans, so it's flat if they are.
@@ -42,7 +54,7 @@ pub fn plan(query: Query, names: [LayerName], indexes: [Index], tuning: Tuning) 
       right = plan(right_query, names, indexes, tuning)
       (is_flat, max_count) = (left.is_flat, left.max_count)
       filter = Filter.new(left, condition, right, tuning)
-      Operator { kind: :filter(Box.of(filter)), is_flat, max_count }
+      Operator { kind: :filter(Box.of(filter)), is_flat, max_count, spare_seeks }
     }
   }
 }
@@ -59,6 +71,34 @@ pub fn Operator.seek(edit self, search: Search, edit indexes: [Index]) -> Span? 
 
 fn Operator.work_out(edit self, search: Search, edit indexes: [Index]) -> Span? {
   @seeks += 1
+  if @saved is none and @is_repeating_work() { @saved = Index.in_memory(@all_spans(edit indexes)) }
+  if edit @saved is some(index) { return index.seek(search) }
+
+  @ask_operands(search, edit indexes)
+}
+
+// A single scan seeks the left operand at most twice for each of its spans.
+fn Operator.is_repeating_work(self) -> Bool {
+  left_seeks = match @kind {
+    :layer(_) => return false
+    :union(left, _) => left.seeks
+    :filter(filter) => filter.subjects.seeks
+  }
+
+  left_seeks > 2 * @max_count + @spare_seeks
+}
+
+fn Operator.all_spans(edit self, edit indexes: [Index]) -> List<Span> {
+  var spans = List<Span>(), rest: Search? = Search { window: everywhere, order: text_order }
+  while rest is some(search) and @ask_operands(search, edit indexes) is some(found) {
+    spans.push(found)
+    rest = search.after(found, @is_flat)
+  }
+
+  spans
+}
+
+fn Operator.ask_operands(edit self, search: Search, edit indexes: [Index]) -> Span? {
   match edit @kind {
     :layer(at) => indexes[at].seek(search)
     :filter(filter) => filter.seek(search, edit indexes)
@@ -72,14 +112,6 @@ fn Operator.work_out(edit self, search: Search, edit indexes: [Index]) -> Span? 
       }
     }
   }
-}
-
-// Returns the next span of a scan, and moves `rest` past it.
-pub fn Operator.next(edit self, edit rest: Search?, edit indexes: [Index]) -> Span? {
-  search = try rest.take()
-  found = try @seek(search, edit indexes)
-  rest = search.after(found, @is_flat)
-  found
 }
 
 // Returns the seeks that this operator and all of those below it have had to work out.

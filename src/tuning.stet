@@ -8,4 +8,7 @@ pub data Tuning {
 
   // The left operand hands a search over to the right one after it has missed this many times.
   patience: Size = 4,
+
+  // An operator saves its spans once it has made this many more seeks than one scan could need.
+  spare_seeks: Size = 256,
 }
