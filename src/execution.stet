@@ -1,4 +1,5 @@
 // One run of a query, which yields its spans as they're asked for.
+import ./explain
 import ./index { Index }
 import ./operator { Operator }
 import ./query { LayerName, Query }
@@ -7,7 +8,12 @@ import ./span { Direction, Order, Span }
 import ./tuning { Tuning }
 import ./window { bounded }
 
-pub type Execution { root: Operator, indexes: List<Index>, rest: Search? = none }
+pub type Execution {
+  root: Operator,
+  names: List<LayerName>,
+  indexes: List<Index>,
+  rest: Search? = none,
+}
 
 // Opens each layer once, however often the query names it.
 pub fn Execution.new<E>(
@@ -18,7 +24,7 @@ pub fn Execution.new<E>(
   names = query.layers()
   indexes = names.map(name => open(name))
   root = operator.plan(query, names, indexes, tuning)
-  Execution { root, indexes }
+  Execution { root, names, indexes }
 }
 
 // Begins a scan. Going forward, it has the spans that start at or after `position`. Going backward,
@@ -39,3 +45,6 @@ pub fn Execution.next(edit self) -> Span? {
   @rest = search.after(found, @root.is_flat)
   found
 }
+
+// Returns a table of the operators, and of which operand has driven their searches so far.
+pub fn Execution.explanation(self) -> Text { explain.tree(@root, @names, @indexes) }

@@ -16,7 +16,7 @@ import ./window { Window }
 pub type Filter {
   pub readonly subjects: Operator,
   pub readonly partners: Operator,
-  condition: Condition,
+  pub readonly condition: Condition,
   clauses: List<Clause>,
   first_driver: Side,
   patience: Size,
@@ -35,21 +35,30 @@ pub fn Filter.new(
     partners,
     condition,
     clauses: condition.relation.clauses(),
-    first_driver: tuning.driver else smaller,
+    first_driver: if condition.is_negated { :left } else { tuning.driver else smaller },
     patience: tuning.patience,
   }
 }
 
-pub fn Filter.seek(edit self, search: Search, edit indexes: [Index]) -> Span? {
-  if @condition.is_negated {
-    @seek_unpartnered(search, edit indexes)
+// Returns the answer, and the operand that was driving when the search ended.
+pub fn Filter.seek(edit self, search: Search, edit indexes: [Index]) -> (Span?, Side) {
+  var driver = @first_driver
+  found = if @condition.is_negated {
+    @seek_unpartnered(search, edit driver, edit indexes)
   } else {
-    @seek_partnered(search, edit indexes)
+    @seek_partnered(search, edit driver, edit indexes)
   }
+
+  (found, driver)
 }
 
-fn Filter.seek_partnered(edit self, search: Search, edit indexes: [Index]) -> Span? {
-  var rest = search, driver = @first_driver, misses = 0
+fn Filter.seek_partnered(
+  edit self,
+  search: Search,
+  edit driver: Side,
+  edit indexes: [Index],
+) -> Span? {
+  var rest = search, misses = 0
   loop {
     if driver is :right { rest.window = try @skip_to_partner(rest, edit indexes) }
 
@@ -64,8 +73,14 @@ fn Filter.seek_partnered(edit self, search: Search, edit indexes: [Index]) -> Sp
 }
 
 // A partner can't lead to a subject that has none, so the left operand starts every search. But
-// each partner that it meets rules out a stretch of subjects.
-fn Filter.seek_unpartnered(edit self, search: Search, edit indexes: [Index]) -> Span? {
+// each partner that it meets rules out a stretch of subjects, and then the right one has taken
+// over.
+fn Filter.seek_unpartnered(
+  edit self,
+  search: Search,
+  edit driver: Side,
+  edit indexes: [Index],
+) -> Span? {
   var rest = search
   loop {
     subject = try @subjects.seek(rest, edit indexes)
@@ -74,7 +89,9 @@ fn Filter.seek_unpartnered(edit self, search: Search, edit indexes: [Index]) -> 
     rest = try rest.after(subject, @subjects.is_flat)
     rest.window = try @with_trailing_edge(rest, edit indexes)
     for clause in @clauses {
-      rest.window = try skip.past_partner(rest.window, clause, partner)
+      onward = skip.past_partner(rest.window, clause, partner)
+      if onward != rest.window { driver = :right }
+      rest.window = try onward
     }
   }
 }

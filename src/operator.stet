@@ -4,27 +4,29 @@ import ./filter { Filter }
 import ./index { Index }
 import ./query { LayerName, Query }
 import ./search { Answer, Search }
-import ./span { Span, text_order }
-import ./tuning { Tuning }
+import ./span { Order, Span, text_order }
+import ./tuning { Side, Tuning }
 import ./window { everywhere }
 
 pub type Operator {
-  kind: Kind,
+  pub readonly kind: Kind,
   pub readonly is_flat: Bool,  // This is true only if its spans can't nest.
   pub readonly max_count: Int,
   pub readonly seeks: Int = 0,
+  pub readonly driven_by_left: Int = 0,
+  pub readonly driven_by_right: Int = 0,
 
   // The latest answer in each order. A parent often asks again before it has got as far as that.
   answers: List<Answer> = [],
 
   // An operator that keeps going over the same ground finds all of its spans once, and answers from
   // those. Otherwise the work could multiply with each level of the tree.
-  saved: Index? = none,
+  pub readonly saved: Index? = none,
   spare_seeks: Size,
 }
 
 // A layer holds the position of its index, which all of the layer's mentions share.
-type Kind = layer(Size) | union(Operator, Operator) | filter(Box<Filter>)
+pub type Kind = layer(Size) | union(Operator, Operator) | filter(Box<Filter>)
 
 // `indexes` has the index for each of the `names`.
 pub fn plan(query: Query, names: [LayerName], indexes: [Index], tuning: Tuning) -> Operator {
@@ -70,11 +72,10 @@ pub fn Operator.seek(edit self, search: Search, edit indexes: [Index]) -> Span? 
 }
 
 fn Operator.work_out(edit self, search: Search, edit indexes: [Index]) -> Span? {
-  @seeks += 1
   if @saved is none and @is_repeating_work() { @saved = Index.in_memory(@all_spans(edit indexes)) }
-  if edit @saved is some(index) { return index.seek(search) }
-
-  @ask_operands(search, edit indexes)
+  edit index = @saved else return @ask_operands(search, edit indexes)
+  @seeks += 1
+  index.seek(search)
 }
 
 // A single scan seeks the left operand at most twice for each of its spans.
@@ -99,19 +100,27 @@ fn Operator.all_spans(edit self, edit indexes: [Index]) -> List<Span> {
 }
 
 fn Operator.ask_operands(edit self, search: Search, edit indexes: [Index]) -> Span? {
-  match edit @kind {
-    :layer(at) => indexes[at].seek(search)
+  @seeks += 1
+  (found, driver) = match edit @kind {
+    :layer(at) => return indexes[at].seek(search)
     :filter(filter) => filter.seek(search, edit indexes)
-    :union(left, right) => {
-      from_left = left.seek(search, edit indexes)
-      from_right = right.seek(search, edit indexes) else return from_left
-      if from_left is some(span) and not search.order.precedes(from_right, span) {
-        span
-      } else {
-        from_right
-      }
-    }
+    :union(left, right) =>
+      earlier(left.seek(search, edit indexes), right.seek(search, edit indexes), search.order)
   }
+
+  if driver is :left { @driven_by_left += 1 } else { @driven_by_right += 1 }
+  found
+}
+
+// A union is driven by the operand whose span comes first.
+fn earlier(left: Span?, right: Span?, order: Order) -> (Span?, Side) {
+  claim result.0 == if result.1 is :left { left } else { right }
+  claim if left is some(span) { result.0 is some(first) and not order.precedes(span, first) }
+  claim if right is some(span) { result.0 is some(first) and not order.precedes(span, first) }
+
+  from_right = right else return (left, :left)
+  from_left = left else return (right, :right)
+  if order.precedes(from_right, from_left) { (right, :right) } else { (left, :left) }
 }
 
 // Returns the seeks that this operator and all of those below it have had to work out.

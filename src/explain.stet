@@ -1,0 +1,52 @@
+// Shows the tree of operators, and which operand drove their searches.
+import unicode
+import ./index { Index }
+import ./operator { Operator }
+import ./query { LayerName }
+
+type Table { names: [LayerName], indexes: [Index], rows: List<List<Text>> }
+
+pub fn tree(root: Operator, names: [LayerName], indexes: [Index]) -> Text {
+  var table = Table {
+    names,
+    indexes,
+    rows: [["operator", "searches", "left drove", "right drove", ""]],
+  }
+
+  table.add(root, branch: "", indent: "")
+
+  pages = indexes.sum(index => index.pages_read)
+  unicode.format_table(table.rows, [:left, :right, :right, :right, :left])
+    + "{root.total_seeks().with_noun("search", "searches")} in all, and "
+    + "{pages.with_noun("index page", "index pages")} read\n"
+}
+
+// `branch` goes before the operator's own name, and `indent` before those of its operands.
+fn Table.add(edit self, operator: Operator, branch: Str, indent: Str) {
+  match operator.kind {
+    :layer(at) =>
+      @rows.push([branch + @names[at], "{operator.seeks}", "", "", summary(@indexes[at])])
+    :union(left, right) => {
+      @rows.push(row(operator, "{branch}or"))
+      @add_operands(left, right, indent)
+    }
+    :filter(filter) => {
+      @rows.push(row(operator, branch + filter.condition.source()))
+      @add_operands(filter.subjects, filter.partners, indent)
+    }
+  }
+}
+
+fn Table.add_operands(edit self, left: Operator, right: Operator, indent: Str) {
+  @add(left, branch: "{indent}├─ ", indent: "{indent}│  ")
+  @add(right, branch: "{indent}└─ ", indent: "{indent}   ")
+}
+
+fn row(operator: Operator, label: Str) -> List<Text> {
+  note = if operator.saved is some(index) { "saved its {summary(index)}" } else { "" }
+  [label, "{operator.seeks}", "{operator.driven_by_left}", "{operator.driven_by_right}", note]
+}
+
+pub fn summary(index: Index) -> Text {
+  "{index.count().with_noun("span", "spans")}, {if index.is_flat() { "flat" } else { "nested" }}"
+}
