@@ -1,0 +1,22 @@
+import ./samples { all_spans, span }
+
+fn stored(text: Str, block_size: BlockSize = 4096) -> Passages {
+  Passages.new(blocks.Reader.in_memory(build(text, block_size)))
+}
+
+test "positions count characters, wherever the blocks end" {
+  letters: List<Text> = ["Þ", "á", " ", "m", "æ", "l", "t", "i", "ᚠ", "𐌰"]
+  var passages = stored(letters.join(""), block_size: each(1..12))
+  expect passages.size() == 10
+
+  for part in all_spans(10) {
+    expect passages.quote(part) == letters[part.start..part.end].join("")
+  }
+}
+
+test "a passage stays on one line, and can't control the terminal" {
+  var passages = stored("a\r\nb\t\\n\u{1b}[m")
+  expect passages.quote(span(0, 10)) == `a\r\nb\t\\n\u{1b}[m`
+}
+
+expect stored("").size() == 0
