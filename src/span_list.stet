@@ -1,0 +1,35 @@
+// The format in which spans are given. Each line has a start and an end, and may go on with a tab
+// and a note, which isn't kept. So a query's output is a span list too.
+import ./span { Span }
+
+pub data Mistake { line_number: Int, problem: Problem }
+
+pub type Problem = not_two_numbers | empty | past_the_end(Size)
+
+pub Mistake is Shown {
+  fn text(self) -> LogLine {
+    match @problem {
+      :not_two_numbers => "line {@line_number}: expected a start and an end"
+      :empty => "line {@line_number}: a span has to end after it starts"
+      :past_the_end(size) => "line {@line_number}: the text ends at {size}"
+    }
+  }
+}
+
+const blanks = ascii_set(" \t")
+
+// Returns none for a blank line or a comment.
+pub fn parse_line(line: [u8], text_size: Size) -> Span? {
+  claim if succeeds and result is some(span) { span.end <= text_size }
+
+  content = line.trim()
+  if content.is_empty() or content.starts_with("#") { return none }
+
+  (first, some(rest)) = content.cut_in(blanks) else fail Problem.not_two_numbers
+  start = first.parse_digits(10) else fail Problem.not_two_numbers
+  end = rest.trim_start().cut('\t').0.trim_end().parse_digits(10) else fail Problem.not_two_numbers
+  if end <= start { fail Problem.empty }
+  if end > text_size { fail Problem.past_the_end(text_size) }
+
+  Span { start, end }
+}
