@@ -1,0 +1,77 @@
+// A corpus is a folder with a text and its layers, each in one file. The text never changes. A
+// change to a layer saves a whole new file in place of the old one, so a crash leaves one or the
+// other.
+import io
+import ./blocks
+import ./index { Index }
+import ./passages { Passages }
+import ./query { LayerName }
+import ./span { Span }
+
+const text_file = "corpus.text"
+const layer_suffix = ".layer"
+
+pub type Refusal = already_a_corpus(Text) | not_a_corpus(Text) | no_such_layer(LayerName)
+
+pub Refusal is Shown {
+  fn text(self) -> LogLine {
+    match self {
+      :already_a_corpus(folder) => "{folder} already holds a corpus"
+      :not_a_corpus(folder) => "{folder} isn't a corpus"
+      :no_such_layer(name) => "there's no layer named {name}"
+    }
+  }
+}
+
+pub fn create(folder: Path, text: Str) {
+  io.make_folders(folder)
+  _lock = io.lock("{folder}/")
+
+  // Layers that were left behind would point into the wrong text.
+  if io.list_names(folder).any(name => name == text_file or name.ends_with(layer_suffix)) {
+    fail Refusal.already_a_corpus("{folder}")
+  }
+
+  io.save("{folder}/{text_file}", passages.build(text))
+}
+
+pub type Corpus { folder: Path, pub text: Passages }
+
+pub fn Corpus.open(folder: Path) -> Corpus {
+  reader = blocks.Reader.open("{folder}/{text_file}") catch io.Error { reason: :missing, .. } {
+    fail Refusal.not_a_corpus("{folder}")
+  }
+
+  Corpus { folder, text: Passages.new(reader) }
+}
+
+// Returns every layer, by name.
+pub fn Corpus.layers(self) -> List<(LayerName, Index)> {
+  _lock = io.lock("{@folder}/", shared: true)
+  names =
+    io.list_names(@folder).filter_map(file => LayerName.of(try file.strip_suffix(layer_suffix)))
+  names.sorted().map(name => (name, @layer(name)))
+}
+
+// Adds to a layer, which it creates if need be. Returns the layer as it now is.
+pub fn Corpus.add(self, name: LayerName, take spans: List<Span>, is_replacing: Bool) -> Index {
+  _lock = io.lock("{@folder}/")
+  if not is_replacing and io.exists(@path_of(name)) { spans.append(@layer(name).spans()) }
+  @save(name, spans)
+}
+
+fn Corpus.save(self, name: LayerName, take spans: List<Span>) -> Index {
+  contents = index.build(spans)
+  io.save(@path_of(name), contents)
+  Index.new(blocks.Reader.in_memory(contents))
+}
+
+fn Corpus.layer(self, name: LayerName) -> Index {
+  reader = blocks.Reader.open(@path_of(name)) catch io.Error { reason: :missing, .. } {
+    fail Refusal.no_such_layer(name)
+  }
+
+  Index.new(reader)
+}
+
+fn Corpus.path_of(self, name: LayerName) -> Path { "{@folder}/{name}{layer_suffix}" }
