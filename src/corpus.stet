@@ -3,15 +3,21 @@
 // other.
 import io
 import ./blocks
+import ./execution { Execution }
 import ./index { Index }
 import ./passages { Passages }
-import ./query { LayerName }
+import ./query { LayerName, Query }
 import ./span { Span }
+import ./tuning { Tuning }
 
 const text_file = "corpus.text"
 const layer_suffix = ".layer"
 
-pub type Refusal = already_a_corpus(Text) | not_a_corpus(Text) | no_such_layer(LayerName)
+pub type Refusal =
+  | already_a_corpus(Text)
+  | not_a_corpus(Text)
+  | no_such_layer(LayerName)
+  | past_the_text(LayerName)
 
 pub Refusal is Shown {
   fn text(self) -> LogLine {
@@ -19,6 +25,7 @@ pub Refusal is Shown {
       :already_a_corpus(folder) => "{folder} already holds a corpus"
       :not_a_corpus(folder) => "{folder} isn't a corpus"
       :no_such_layer(name) => "there's no layer named {name}"
+      :past_the_text(name) => "the layer {name} goes past the end of the text"
     }
   }
 }
@@ -53,6 +60,13 @@ pub fn Corpus.layers(self) -> List<(LayerName, Index)> {
   names.sorted().map(name => (name, @layer(name)))
 }
 
+// Opens all of the query's layers at one moment. Later changes don't affect it, and it doesn't hold
+// them up.
+pub fn Corpus.start(self, query: Query) -> Execution {
+  _lock = io.lock("{@folder}/", shared: true)
+  Execution.new(query, Tuning {}, name => @layer(name))
+}
+
 // Adds to a layer, which it creates if need be. Returns the layer as it now is.
 pub fn Corpus.add(self, name: LayerName, take spans: List<Span>, is_replacing: Bool) -> Index {
   _lock = io.lock("{@folder}/")
@@ -71,7 +85,11 @@ fn Corpus.layer(self, name: LayerName) -> Index {
     fail Refusal.no_such_layer(name)
   }
 
-  Index.new(reader)
+  // This catches a file that was copied from the corpus of a longer text.
+  layer = Index.new(reader)
+  if layer.reach() > @text.size() { fail Refusal.past_the_text(name) }
+
+  layer
 }
 
 fn Corpus.path_of(self, name: LayerName) -> Path { "{@folder}/{name}{layer_suffix}" }

@@ -220,7 +220,6 @@ test "the explanation shows which operand drove the searches" {
        ├─ name           4                           3 spans, flat
        └─ hand           3                           2 spans, flat
     80 searches in all, and 31 index pages read
-
     """
 }
 

@@ -18,7 +18,7 @@ pub fn tree(root: Operator, names: [LayerName], indexes: [Index]) -> Text {
   pages = indexes.sum(index => index.pages_read)
   unicode.format_table(table.rows, [:left, :right, :right, :right, :left])
     + "{root.total_seeks().with_noun("search", "searches")} in all, and "
-    + "{pages.with_noun("index page", "index pages")} read\n"
+    + "{pages.with_noun("index page", "index pages")} read"
 }
 
 // `branch` goes before the operator's own name, and `indent` before those of its operands.

@@ -87,6 +87,11 @@ pub fn Index.count(self) -> Size { @header.count }
 
 pub fn Index.is_flat(self) -> Bool { @header.trees is not :nested(_, _) }
 
+// Returns the last position at which a span ends, or 0 if there are none.
+pub fn Index.reach(self) -> Size {
+  if @header.trees is :flat(tree) | :nested(tree, _) { tree.bounds.max_end } else { 0 }
+}
+
 pub fn Index.seek(edit self, search: Search) -> Span? {
   root = match @header.trees {
     :empty => return none

@@ -1,5 +1,6 @@
 import cli
 import io
+import system
 import ./corpus { Corpus }
 import ./explain
 import ./query { LayerName }
@@ -8,16 +9,35 @@ import ./span_list
 
 // Keeps layers of spans over a text, and finds passages by how they lie against each other.
 type Command =
-  | init(corpus: cli.File, text: cli.FileOrDash)  // make a corpus from a UTF-8 text
+  // make a corpus from a UTF-8 text
+  | init(corpus: cli.File, text: cli.FileOrDash)
   // add spans to a layer, from lines of START END
   | add(corpus: cli.File, layer: LayerName, spans: cli.FileOrDash, AddOptions)
-  | layers(corpus: cli.File)  // list the layers
+  // list the layers
+  | layers(corpus: cli.File)
+  // print the passages that match, as in 'verse within (speech crossing page)'
+  | query(corpus: cli.File, query: Text, QueryOptions)
 
 data AddOptions {
   replace: Bool,  // discard the spans that the layer has
 }
 
+data QueryOptions {
+  from: Size?,  // only passages that start at or after this position (with --backward, before it)
+  backward: Bool,  // last passage first
+  limit: Size?,  // stop after N passages
+  count: Bool,  // print only how many there are
+  explain: Bool,  // show the operators, and which operand drove them, on standard error
+}
+
 Command is cli.Cli
+QueryOptions is cli.Cli { from as "--from POSITION" }
+
+data BadQuery { problem: Text }
+
+BadQuery is Shown {
+  fn text(self) -> LogLine { "can't read the query: {system.unquoted_line(@problem)}" }
+}
 
 fn main() -> u8 {
   command = cli.read<Command>("spans") catch e { return cli.report(e) }
@@ -37,6 +57,26 @@ fn run(command: Command) {
     :layers(folder) => for (name, layer) in Corpus.open(folder.path()).layers() {
       Console.print("{name}: {explain.summary(layer)}")
     }
+    :query(folder, text, options) => run_query(Corpus.open(folder.path()), text, options)
+  }
+}
+
+fn run_query(take opened: Corpus, text: Str, options: QueryOptions) {
+  parsed = query.parse(text) catch e { fail BadQuery { problem: e.text() } }
+  var execution = opened.start(parsed), count = 0
+  execution.seek(if options.backward { :backward } else { :forward }, options.from)
+
+  io.with_stdout(add => {
+    while options.limit != count and execution.next() is some(span) {
+      count += 1
+      if not options.count { add("{span.start}\t{span.end}\t{opened.text.quote(span)}\n") }
+    }
+
+    if options.count { add("{count}\n") }
+  })
+
+  if options.explain {
+    io.print_error("{parsed.source()}\n{execution.explanation()}")
   }
 }
 

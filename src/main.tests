@@ -1,5 +1,5 @@
 // These tests run the real main on a simulated machine.
-import server/scenarios { CommandResult, run_command }
+import server/scenarios { CommandResult, read_file_bytes, run_command, write_file }
 
 const files: [(Str, [u8])] = [
   ("saga.txt", "Þá kvað hann: Fögur er hlíðin,\nog mun eg ríða heim."),
@@ -19,6 +19,8 @@ fn with_saga(scene: fn()) {
     scene()
   })
 }
+
+fn contents(path: Str) -> List<u8> { read_file_bytes(path) else panic("the file is there") }
 
 fn prints(stdout: Str) -> CommandResult { CommandResult { stdout } }
 
@@ -65,5 +67,72 @@ test "a corpus is made once, from UTF-8" with scenarios {
 test "a layer's name can't be a path or an operator" with scenarios {
   with_saga(() => {
     expect run_command("add saga {each("../page", "within", "Page", "''")} page.txt").exit_code == 2
+  })
+}
+
+const said = "0\t7\tÞá kvað\n"
+const first_line = "14\t30\tFögur er hlíðin,\n"
+const second_line = "31\t51\tog mun eg ríða heim.\n"
+
+test "a query prints its passages" with scenarios {
+  with_saga(() => {
+    expect run_command("query saga 'verse within (speech crossing page)'")
+      == prints(first_line + second_line)
+    expect run_command("query saga 'page containing speech'") == prints("")
+    expect run_command("query saga speech")
+      == prints("14\t51\tFögur er hlíðin,\\nog mun eg ríða heim.\n")
+  })
+}
+
+test "a query goes either way from a position, and stops at a limit" with scenarios {
+  with_saga(() => {
+    expect run_command("query saga verse --backward") == prints(second_line + first_line + said)
+    expect run_command("query saga verse --from 14") == prints(first_line + second_line)
+    expect run_command("query saga verse --from 14 --backward") == prints(said)
+    expect run_command("query saga verse --from 0 --backward") == prints("")
+    expect run_command("query saga verse --from 1 --limit 1") == prints(first_line)
+    expect run_command("query saga verse --limit 0") == prints("")
+    expect run_command("query saga verse --count") == prints("3\n")
+    expect run_command("query saga verse --from 72057594037927936 --count") == prints("0\n")
+    expect run_command("query saga verse --from=-1").exit_code == 2
+  })
+}
+
+test "a query's output can be added as a layer" with scenarios {
+  with_saga(() => {
+    found = run_command("query saga 'verse or speech'")
+    expect run_command("add saga both -", input: found.stdout) == prints("both: 4 spans, nested\n")
+    expect run_command("query saga both") == found
+  })
+}
+
+test "an explanation goes to standard error" with scenarios {
+  with_saga(() => {
+    result = run_command("query saga 'verse within speech crossing page' --explain")
+    expect result.stdout == first_line
+    expect result.stderr == """
+      (verse within speech) crossing page
+      operator      searches  left drove  right drove
+      crossing             2           0            2
+      ├─ within            3           0            3
+      │  ├─ verse          2                           3 spans, flat
+      │  └─ speech         2                           1 span, flat
+      └─ page              6                           2 spans, flat
+      15 searches in all, and 3 index pages read
+
+      """
+  })
+}
+
+test "a query that can't be run says why" with scenarios {
+  with_saga(() => {
+    expect run_command("query saga 'verse within hand'") == refuses("there's no layer named hand")
+    expect run_command("query saga 'verse inside page'")
+      == refuses("can't read the query: expected an operator, on line 1, column 7")
+
+    expect run_command("init short -", input: "Þá") == CommandResult {}
+    write_file("short/page.layer", contents("saga/page.layer"))
+    expect run_command("query short page")
+      == refuses("the layer page goes past the end of the text")
   })
 }
