@@ -6,6 +6,7 @@ import ./explain
 import ./query { LayerName }
 import ./span { Span }
 import ./span_list
+import ./trace { Trace }
 
 // Keeps layers of spans over a text, and finds passages by how they lie against each other.
 type Command =
@@ -28,6 +29,7 @@ data QueryOptions {
   limit: Size?,  // stop after N passages
   count: Bool,  // print only how many there are
   explain: Bool,  // show the operators, and which operand drove them, on standard error
+  trace: Bool,  // show which operand drove each single search, on standard error
 }
 
 Command is cli.Cli
@@ -57,7 +59,9 @@ fn run(command: Command) {
     :layers(folder) => for (name, layer) in Corpus.open(folder.path()).layers() {
       Console.print("{name}: {explain.summary(layer)}")
     }
-    :query(folder, text, options) => run_query(Corpus.open(folder.path()), text, options)
+    :query(folder, text, options) => with Trace = trace.ErrorStream { is_on: options.trace } {
+      run_query(Corpus.open(folder.path()), text, options)
+    }
   }
 }
 

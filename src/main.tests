@@ -124,6 +124,18 @@ test "an explanation goes to standard error" with scenarios {
   })
 }
 
+test "a trace names the driver of each search" with scenarios {
+  with_saga(() => {
+    expect run_command("query saga 'verse within (speech crossing page)' --trace").stderr == """
+      speech crossing page: driven by speech, found 14 51
+      verse within (speech crossing page): driven by (speech crossing page), found 14 30
+      verse within (speech crossing page): driven by (speech crossing page), found 31 51
+      verse within (speech crossing page): driven by (speech crossing page), found nothing
+
+      """
+  })
+}
+
 test "a query that can't be run says why" with scenarios {
   with_saga(() => {
     expect run_command("query saga 'verse within hand'") == refuses("there's no layer named hand")

@@ -5,10 +5,12 @@ import ./index { Index }
 import ./query { LayerName, Query }
 import ./search { Answer, Search }
 import ./span { Order, Span, text_order }
+import ./trace { Trace }
 import ./tuning { Side, Tuning }
 import ./window { everywhere }
 
 pub type Operator {
+  query: Query,
   pub readonly kind: Kind,
   pub readonly is_flat: Bool,  // This is true only if its spans can't nest.
   pub readonly max_count: Int,
@@ -35,6 +37,7 @@ pub fn plan(query: Query, names: [LayerName], indexes: [Index], tuning: Tuning) 
     :layer(name) => {
       at = names.find(name) else panic("every layer of the query is open")
       Operator {
+        query,
         kind: :layer(at),
         is_flat: indexes[at].is_flat(),
         max_count: indexes[at].count(),
@@ -47,7 +50,7 @@ pub fn plan(query: Query, names: [LayerName], indexes: [Index], tuning: Tuning) 
       left = plan(left_query, names, indexes, tuning)
       right = plan(right_query, names, indexes, tuning)
       max_count = left.max_count + right.max_count
-      Operator { kind: :union(left, right), is_flat: false, max_count, spare_seeks }
+      Operator { query, kind: :union(left, right), is_flat: false, max_count, spare_seeks }
     }
 
     // A filter returns some of its left operand's spans, so it's flat if they are.
@@ -56,7 +59,7 @@ pub fn plan(query: Query, names: [LayerName], indexes: [Index], tuning: Tuning) 
       right = plan(right_query, names, indexes, tuning)
       (is_flat, max_count) = (left.is_flat, left.max_count)
       filter = Filter.new(left, condition, right, tuning)
-      Operator { kind: :filter(Box.of(filter)), is_flat, max_count, spare_seeks }
+      Operator { query, kind: :filter(Box.of(filter)), is_flat, max_count, spare_seeks }
     }
   }
 }
@@ -109,6 +112,7 @@ fn Operator.ask_operands(edit self, search: Search, edit indexes: [Index]) -> Sp
   }
 
   if driver is :left { @driven_by_left += 1 } else { @driven_by_right += 1 }
+  Trace.searched(@query, driver, found)
   found
 }
 

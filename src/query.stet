@@ -142,7 +142,7 @@ pub fn Query.source(self) -> Text {
   }
 }
 
-fn Query.as_operand(self) -> Text {
+pub fn Query.as_operand(self) -> Text {
   if self is :layer(name) { name } else { "({@source()})" }
 }
 
