@@ -74,6 +74,21 @@ pub fn Corpus.add(self, name: LayerName, take spans: List<Span>, is_replacing: B
   @save(name, spans)
 }
 
+// Spans that the layer doesn't have are ignored. Returns the layer as it now is.
+pub fn Corpus.remove(self, name: LayerName, spans: [Span]) -> Index {
+  unwanted = Set.of(spans)
+  _lock = io.lock("{@folder}/")
+  @save(name, @layer(name).spans().filter(span => not unwanted.has(span)))
+}
+
+// This doesn't read the layer, so it works on a damaged one.
+pub fn Corpus.drop_layer(self, name: LayerName) {
+  _lock = io.lock("{@folder}/")
+  if not io.exists(@path_of(name)) { fail Refusal.no_such_layer(name) }
+
+  io.remove(@path_of(name))
+}
+
 fn Corpus.save(self, name: LayerName, take spans: List<Span>) -> Index {
   contents = index.build(spans)
   io.save(@path_of(name), contents)

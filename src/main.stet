@@ -3,6 +3,7 @@ import io
 import system
 import ./corpus { Corpus }
 import ./explain
+import ./index { Index }
 import ./query { LayerName }
 import ./span { Span }
 import ./span_list
@@ -14,6 +15,10 @@ type Command =
   | init(corpus: cli.File, text: cli.FileOrDash)
   // add spans to a layer, from lines of START END
   | add(corpus: cli.File, layer: LayerName, spans: cli.FileOrDash, AddOptions)
+  // remove spans from a layer
+  | remove(corpus: cli.File, layer: LayerName, spans: cli.FileOrDash)
+  // delete a layer
+  | drop(corpus: cli.File, layer: LayerName)
   // list the layers
   | layers(corpus: cli.File)
   // print the passages that match, as in 'verse within (speech crossing page)'
@@ -54,16 +59,23 @@ fn run(command: Command) {
     :add(folder, name, list, options) => {
       opened = Corpus.open(folder.path())
       layer = opened.add(name, read_spans(list, opened.text.size()), is_replacing: options.replace)
-      Console.print("{name}: {explain.summary(layer)}")
+      print_layer(name, layer)
     }
+    :remove(folder, name, list) => {
+      opened = Corpus.open(folder.path())
+      print_layer(name, opened.remove(name, read_spans(list, opened.text.size())))
+    }
+    :drop(folder, name) => Corpus.open(folder.path()).drop_layer(name)
     :layers(folder) => for (name, layer) in Corpus.open(folder.path()).layers() {
-      Console.print("{name}: {explain.summary(layer)}")
+      print_layer(name, layer)
     }
     :query(folder, text, options) => with Trace = trace.ErrorStream { is_on: options.trace } {
       run_query(Corpus.open(folder.path()), text, options)
     }
   }
 }
+
+fn print_layer(name: LayerName, layer: Index) { Console.print("{name}: {explain.summary(layer)}") }
 
 fn run_query(take opened: Corpus, text: Str, options: QueryOptions) {
   parsed = query.parse(text) catch e { fail BadQuery { problem: e.text() } }

@@ -43,6 +43,24 @@ test "a layer is nested from the moment that one of its spans is" with scenarios
   })
 }
 
+test "removing a span removes just that one, and can make a layer flat again" with scenarios {
+  with_saga(() => {
+    expect run_command("add saga page -", input: "0 7") == prints("page: 3 spans, nested\n")
+    expect run_command("remove saga page -", input: "0 23\n30 40")
+      == prints("page: 2 spans, flat\n")
+    expect run_command("query saga 'page and verse'") == prints(said)
+    expect run_command("remove saga hand page.txt") == refuses("there's no layer named hand")
+  })
+}
+
+test "dropping a layer leaves the others" with scenarios {
+  with_saga(() => {
+    expect run_command("drop saga speech") == prints("")
+    expect run_command("layers saga") == prints("page: 2 spans, flat\nverse: 3 spans, flat\n")
+    expect run_command("drop saga speech") == refuses("there's no layer named speech")
+  })
+}
+
 test "one bad line refuses the whole list" with scenarios {
   with_saga(() => {
     expect run_command("add saga page -", input: "1 2\n\n50 52")
