@@ -1,5 +1,7 @@
 // These tests run the real main on a simulated machine.
-import server/scenarios { CommandResult, read_file_bytes, run_command, write_file }
+import server/scenarios {
+  CommandResult, check_all_or_nothing, check_concurrent, read_file_bytes, run_command, write_file,
+}
 
 const files: [(Str, [u8])] = [
   ("saga.txt", "Þá kvað hann: Fögur er hlíðin,\nog mun eg ríða heim."),
@@ -164,5 +166,68 @@ test "a query that can't be run says why" with scenarios {
     write_file("short/page.layer", contents("saga/page.layer"))
     expect run_command("query short page")
       == refuses("the layer page goes past the end of the text")
+  })
+}
+
+table Change | arguments: Str {
+  add        | "add saga verse speech.txt"
+  add_new    | "add saga hand page.txt"
+  replace    | "add saga verse page.txt --replace"
+  remove     | "remove saga verse verse.txt"
+  drop       | "drop saga verse"
+}
+
+const reads: List<Text> = ["layers saga", "query saga verse"]
+
+test "whatever fails, a layer is the old one or the new one" with scenarios {
+  change = each(Change.all)
+  with_saga(() => check_all_or_nothing(change.arguments, reads: reads))
+}
+
+test "whatever fails, a corpus is made whole or not at all" with scenarios {
+  with_saga(() => check_all_or_nothing("init new saga.txt", reads: ["layers new"]))
+}
+
+test "two commands at once act as if one ran after the other" with scenarios {
+  commands =
+    Change.all.map(change => change.arguments) + ["layers saga", "query saga 'verse or page'"]
+  (first, second) = (each(commands), each(commands))
+  with_saga(() => check_concurrent(first, second, reads: reads))
+}
+
+test "of two texts for one corpus, only one is kept" with scenarios {
+  with_saga(() => check_concurrent("init new saga.txt", "init new page.txt"))
+}
+
+test "a damaged byte in any file is reported, or else isn't needed" with scenarios {
+  path = each("saga/corpus.text", "saga/verse.layer")
+  with_saga(() => {
+    expect run_command("add saga verse speech.txt").exit_code == 0  // It now has two trees.
+    command = "query saga 'verse overlapping page'"
+    right = run_command(command)
+    sound = contents(path)
+
+    for at in 0..sound.size {
+      var damaged = copy sound
+      damaged[at] ^= 0x10
+      write_file(path, damaged)
+      result = run_command(command)
+      expect result == right or result == refuses("\"{path}\" is damaged")
+    }
+  })
+}
+
+test "a damaged layer is never added to, and can be replaced" with scenarios {
+  with_saga(() => {
+    write_file("saga/page.layer", "")
+    expect run_command("add saga page page.txt") == refuses("\"saga/page.layer\" is damaged")
+    expect run_command("add saga page page.txt --replace") == prints("page: 2 spans, flat\n")
+  })
+}
+
+test "a new text is never put under old layers" with scenarios {
+  with_saga(() => {
+    write_file("old/page.layer", contents("saga/page.layer"))
+    expect run_command("init old saga.txt") == refuses("\"old\" already holds a corpus")
   })
 }
