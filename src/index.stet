@@ -3,10 +3,11 @@ import bytes { Bytes }
 import lru
 import ./blocks { Address }
 import ./search { Search }
-import ./span { Span }
+import ./span { Order, Span }
 import ./window { Window }
 
 const cached_pages = 4096
+const first_turn_pages = 8
 
 pub type PageSize = Int where 2 <= it <= 1024
 
@@ -93,33 +94,86 @@ pub fn Index.reach(self) -> Size {
 }
 
 pub fn Index.seek(edit self, search: Search) -> Span? {
-  root = match @header.trees {
-    :empty => return none
-    :flat(tree) => tree
-    :nested(by_start, by_end) => if search.order.edge is :start { by_start } else { by_end }
+  match @header.trees {
+    :empty => none
+    :flat(tree) => {
+      var walk = Walk { search, pages_left: Int.max_value() }
+      @descend(tree, edit walk)
+      walk.found
+    }
+    :nested(by_start, by_end) => if search.order.edge is :start {
+      @seek_nested(search, in_order: by_start, other: by_end)
+    } else {
+      @seek_nested(search, in_order: by_end, other: by_start)
+    }
   }
-
-  @seek_in(root, search)
 }
 
-fn Index.seek_in(edit self, tree: Subtree, search: Search) -> Span? {
-  if tree.bounds.intersection(search.window) is none { return none }
+// One attempt at a search. If `pages_left` falls below 0, it gave up, and `found` means nothing.
+type Walk { search: Search, pages_left: Int, found: Span? = none }
 
+// The tree that's in the search's order nearly always answers at once. But where long and short
+// spans alternate, each of its pages may seem to hold a span of the middling size that's wanted,
+// while the other tree has those in one place. So they take turns, with more pages each time.
+fn Index.seek_nested(edit self, search: Search, in_order: Subtree, other: Subtree) -> Span? {
+  var pages = first_turn_pages
+  loop {
+    var walk = Walk { search, pages_left: pages }
+    @descend(in_order, edit walk)
+    if walk.pages_left >= 0 { return walk.found }
+
+    walk = Walk { search, pages_left: pages }
+    @sift(other, edit walk)
+    if walk.pages_left >= 0 { return walk.found }
+
+    pages *= 4
+  }
+}
+
+// Searches a tree that's in the search's order, so the first span that it meets is the answer.
+fn Index.descend(edit self, tree: Subtree, edit walk: Walk) {
+  search = walk.search
   is_flat = @is_flat()
-  page = @page(tree.page)
-  children = match page {
-    :leaf(spans) => return search.first_among(spans, is_flat)
-    :branch(children) => children
+  page = @enter(tree, search.window, edit walk) else return
+  match page {
+    :leaf(spans) => walk.found = search.first_among(spans, is_flat)
+    :branch(children) => {
+      low = children.partition_point(child => search.is_too_low(child.last, is_flat))
+      high = children.partition_point(child => not search.is_too_high(child.first, is_flat))
+      for step in 0..high - low {
+        at = if search.order.direction is :forward { low + step } else { high - 1 - step }
+        @descend(children[at], edit walk)
+        if walk.found is not none or walk.pages_left < 0 { return }
+      }
+    }
+  }
+}
+
+// Searches a tree that's in any order, by visiting each page that could beat the best span so far.
+fn Index.sift(edit self, tree: Subtree, edit walk: Walk) {
+  search = walk.search
+  var places = search.window
+  if walk.found is some(best) {
+    back = Order { ..search.order, direction: search.order.direction.reversed() }
+    places = places.onward_from(best, back, is_flat: false) else panic("it holds the best span")
   }
 
-  low = children.partition_point(child => search.is_too_low(child.last, is_flat))
-  high = children.partition_point(child => not search.is_too_high(child.first, is_flat))
-  for step in 0..high - low {
-    at = if search.order.direction is :forward { low + step } else { high - 1 - step }
-    if @seek_in(children[at], search) is some(found) { return found }
+  page = @enter(tree, places, edit walk) else return
+  match page {
+    :leaf(spans) => for candidate in spans {
+      is_better = walk.found is not some(best) or search.order.precedes(candidate, best)
+      if is_better and search.admits(candidate) { walk.found = candidate }
+    }
+    :branch(children) => for child in children { @sift(child, edit walk) }
   }
+}
 
-  none
+// Returns the tree's top page, unless it has nothing in these places or the walk has to give up.
+fn Index.enter(edit self, tree: Subtree, places: Window, edit walk: Walk) -> Frozen<Page>? {
+  if tree.bounds.intersection(places) is none { return none }
+
+  walk.pages_left -= 1
+  if walk.pages_left < 0 { none } else { @page(tree.page) }
 }
 
 fn Index.page(edit self, address: Address) -> Frozen<Page> {
