@@ -1,7 +1,18 @@
 #!/bin/sh
-# Runs the built program, $PROGRAM, on real files.
+# Runs the built program, $PROGRAM, on real files, with real locks and pipes.
 set -eu
 
 printf 'Þá kvað hann vísu.' | "$PROGRAM" init saga -
 printf '0 2\n3 7\n8 12\n13 17\n' | "$PROGRAM" add saga word - > /dev/null
 test "$("$PROGRAM" layers saga)" = 'word: 4 spans, flat'
+
+# Writers that run at once lose none of each other's spans.
+for start in $(seq 0 17); do
+  echo "$start $((start + 1))" | "$PROGRAM" add saga letter - > /dev/null &
+done
+wait
+test "$("$PROGRAM" query saga letter --count)" = 18
+
+# A query can feed a change to the layer that it reads.
+"$PROGRAM" query saga 'letter not within word' | "$PROGRAM" remove saga letter - > /dev/null
+test "$("$PROGRAM" query saga letter | cut -f3 | tr -d '\n')" = 'Þákvaðhannvísu'

@@ -1,0 +1,73 @@
+#!/usr/bin/env python3
+# Runs the built program, $PROGRAM, on layers that are too large for one page of an index.
+import os
+import random
+import re
+import subprocess
+
+WORDS = 2_000_000
+WORD = "þáttr "
+SIZE = WORDS * len(WORD)
+
+
+def run(*arguments, input=""):
+    return subprocess.run(
+        [os.environ["PROGRAM"], *arguments],
+        input=input, capture_output=True, encoding="utf-8", check=True,
+    )
+
+
+def add(name, spans):
+    run("add", "saga", name, "-", input="".join(f"{start} {end}\n" for start, end in spans))
+    return sorted(set(spans))
+
+
+def found(query, *options):
+    lines = run("query", "saga", query, *options).stdout.splitlines()
+    return [tuple(map(int, line.split("\t")[:2])) for line in lines]
+
+
+def scattered(count, longest, within):
+    starts = [random.randrange(within - longest) for _ in range(count)]
+    return [(start, start + random.randint(1, longest)) for start in starts]
+
+
+RELATIONS = {
+    "within": lambda a, b: b[0] <= a[0] and a[1] <= b[1],
+    "containing": lambda a, b: a[0] <= b[0] and b[1] <= a[1],
+    "overlapping": lambda a, b: max(a[0], b[0]) < min(a[1], b[1]),
+    "crossing": lambda a, b: a[0] < b[0] < a[1] or a[0] < b[1] < a[1],
+    "before/9": lambda a, b: 0 <= b[0] - a[1] <= 9,
+    "after/9": lambda a, b: 0 <= a[0] - b[1] <= 9,
+}
+
+random.seed(1)
+run("init", "saga", "-", input=WORD * WORDS)
+
+# Every relation matches a direct check, in both directions.
+verses = add("verse", scattered(1500, 60, within=50_000))
+speeches = add("speech", scattered(400, 200, within=50_000))
+for name, holds in RELATIONS.items():
+    expected = [a for a in verses if any(holds(a, b) for b in speeches)]
+    assert found(f"verse {name} speech") == expected, name
+    assert found(f"verse {name} speech", "--backward") == expected[::-1], name
+    assert found(f"verse not {name} speech") == sorted(set(verses) - set(expected)), name
+
+# A rare layer skips through millions of words, and reads few of their 15,000 pages.
+add("word", [(at, at + 5) for at in range(0, SIZE, 6)])
+add("name", [(at, at + 11) for at in range(600_000, SIZE, 1_200_000)])
+for options in [], ["--backward"]:
+    result = run("query", "saga", "word within name", "--explain", *options)
+    assert [line.split("\t")[2] for line in result.stdout.splitlines()] == ["þáttr"] * 20
+    assert int(re.search(r"(\d+) index pages", result.stderr)[1]) < 40, result.stderr
+
+assert run("query", "saga", "word", "--count").stdout == f"{WORDS}\n"
+
+# Each of these spans contains all of the later ones.
+add("doll", [(at * 6, SIZE - at * 6) for at in range(200_000)])
+for options in [], ["--backward"]:
+    assert run("query", "saga", "doll crossing doll", "--count", *options).stdout == "199999\n"
+
+# The deepest queries that are allowed fit on the stack.
+assert len(found("name" + " or name" * 999)) == 10
+assert len(found("name overlapping (" * 999 + "word" + ")" * 999)) == 10
