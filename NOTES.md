@@ -22,3 +22,22 @@ The spec is a short brief, so these were decided here. The owner may want them o
 5. A change to a layer happens completely or not at all, even if the power fails or someone else is
    changing it too.
 6. A damaged file is reported to me, and never gives me a wrong answer.
+
+## Other rules that a user would notice
+- A corpus's text never changes, and is kept as given: a byte-order mark or a CR is a character too.
+- `init` refuses a folder that already has a text or any layer.
+- A layer's name has only lower-case letters of any script, digits, `_` and `-`, and isn't an operator.
+- A layer is a set: a span that's added twice is kept once, and removing one that isn't there does
+  nothing.
+- A span list may be in any order, and have blank lines and `#` comments. One bad line refuses it all.
+- `--from P` gives the passages that start at or after P. With `--backward`, it gives all the others.
+- A passage is printed on one line, with `\\`, `\n`, `\r`, `\t` and `\u{…}` for control characters.
+- A query has at most 1,000 operands and 999 levels of parentheses, so that it fits on the stack.
+- A query sees its layers as they were when it began.
+- Damage is found when a block is read, so a query may print some passages and then fail.
+  `add --replace` and `drop` still work on a damaged layer.
+- A search's driver is the operand that was driving when it ended. For `or`, that's the one whose
+  span came first, or else the left. A negated operator's left operand always starts, and the right one
+  takes over if one of its spans rules out a stretch of text.
+- An answer that's reused isn't counted as a search. An operator that keeps repeating work finds all
+  of its spans once, and its later searches have no driver.

@@ -1,0 +1,2 @@
+0	252	1r
+252	322	1v

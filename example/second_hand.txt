@@ -1,0 +1,1 @@
+119	205	a later scribe

@@ -1,0 +1,2 @@
+90	144	the old poet
+252	320	Gunnar
