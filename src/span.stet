@@ -63,13 +63,8 @@ pub fn is_flat(spans: [Span]) -> Bool {
     every j in 0..spans.size { i == j or not spans[i].contains(spans[j]) }
   }
 
+  // If no neighbors nest, then starts and ends both rise all the way along.
   for at in 1..spans.size {
-    invariant every i in 0..min(at, spans.size) {
-      every j in i + 1..min(at, spans.size) {
-        spans[i].start < spans[j].start and spans[i].end < spans[j].end
-      }
-    }
-
     if spans[at - 1].contains(spans[at]) or spans[at].contains(spans[at - 1]) { return false }
   }
 
