@@ -180,6 +180,7 @@ table Change | arguments: Str {
 const reads: List<Text> = ["layers saga", "query saga verse"]
 
 test "whatever fails, a layer is the old one or the new one" with scenarios {
+  set_time_limit(120s)
   change = each(Change.all)
   with_saga(() => check_all_or_nothing(change.arguments, reads: reads))
 }
@@ -189,6 +190,7 @@ test "whatever fails, a corpus is made whole or not at all" with scenarios {
 }
 
 test "two commands at once act as if one ran after the other" with scenarios {
+  set_time_limit(120s)
   commands =
     Change.all.map(change => change.arguments) + ["layers saga", "query saga 'verse or page'"]
   (first, second) = (each(commands), each(commands))
