@@ -38,6 +38,6 @@ The spec is a short brief, so these were decided here. The owner may want them o
   `add --replace` and `drop` still work on a damaged layer.
 - A search's driver is the operand that was driving when it ended. For `or`, that's the one whose
   span came first, or else the left. A negated operator's left operand always starts, and the right one
-  takes over if one of its spans rules out a stretch of text.
+  takes over if one of its spans rules out a stretch of text, or if the search has to leap.
 - An answer that's reused isn't counted as a search. An operator that keeps repeating work finds all
   of its spans once, and its later searches have no driver.

@@ -70,7 +70,9 @@ request: the first span, forward or backward, whose start and end are within giv
 sought. If the left one keeps missing, the right one takes over (src/filter.stet).
 
 Flat spans are in the same order by their ends as by their starts, which lets a search narrow both
-bounds at once. A layer that nests gets a second tree, sorted by end, in place of that shortcut.
+bounds at once. A layer that nests gets a second tree, sorted by end, in place of that shortcut. One
+long span can hold a search's bounds open, so a search that keeps missing among nested spans *leaps*:
+it seeks on each side of the miss separately.
 
 With a text of 60 million characters and a layer of 10 million words, finding the words inside 20
 rare spans took 2 ms, and counting all of the words took 2 s. A change rewrites its whole layer in

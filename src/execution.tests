@@ -57,7 +57,11 @@ fn small_layers(text_size: Size, most: Int) -> List<List<Span>> {
 test "every condition matches the direct check on every pair of small layers" {
   set_time_limit(120s)
   query = Query.filter(:layer("a"), each(model.conditions(distance: 1)), :layer("b"))
-  tuning = Tuning { driver: each(Side.all) }
+  tuning = each(
+    Tuning { driver: :left },
+    Tuning { driver: :right },
+    Tuning { driver: :right, misses_per_leap: 1 },
+  )
   for subjects in small_layers(4, most: 3) {
     for partners in small_layers(4, most: 2) {
       layers: Layers = Map.of_pairs([("a", subjects), ("b", partners)])
@@ -73,6 +77,7 @@ fn random_tuning(edit rng: random.Rng) -> Tuning {
   Tuning {
     driver: Side.all.get(rng.below(3)),
     patience: rng.below(5),
+    misses_per_leap: 1 + rng.below(4),
     spare_seeks: if rng.below(2) == 0 { 0 } else { 1 << 40 },
   }
 }
@@ -124,14 +129,18 @@ fn tiles(size: Size, from: Size = 0, to: Size = 100_000) -> List<Span> {
   List.filled_by((to - from) / size, at => span(from + at * size, from + (at + 1) * size))
 }
 
-// Words fill the text, and so do phrases, which nest. The other layers are rare or bunched up.
+// Words fill the text, and so do phrases, which nest. The divisions are the whole saga and its
+// chapters. The other layers are rare or bunched up.
 fn long_saga() -> Layers {
   Map.of_pairs([
     ("word", tiles(10)),
     ("phrase", tiles(10) + tiles(50)),
+    ("division", tiles(100_000) + tiles(12_500)),
+    ("wide", tiles(10) + tiles(100_000)),
     ("name", spans([(20_003, 20_008), (50_000, 50_010), (80_005, 80_025)])),
     ("speech", spans([(30_005, 30_105), (30_020, 30_045), (70_000, 70_100), (70_033, 70_066)])),
     ("hand", spans([(0, 50_050), (50_100, 100_000)])),
+    ("quire", spans([(30, 50_050), (50_100, 99_970)])),
     ("gloss", tiles(1, from: 40_000, to: 40_020) + tiles(1, from: 100_000, to: 130_000)),
   ])
 }
@@ -151,6 +160,36 @@ test "a rare operand skips over 10,000 spans, whichever side it's on and whichev
   direction = each(Direction.all)
   expect cost("{dense} {relation} {rare}", layers, direction) < 300
   expect cost("{rare} {relation} {dense}", layers, direction) < 50
+}
+
+test "a span over the whole text doesn't stop a rare operand from skipping" {
+  set_time_limit(120s)
+  layers = long_saga()
+  dense = each("wide", "(word or division)")
+  relation = each("within", "containing", "overlapping", "crossing", "before/5", "after/5", "and")
+  for direction in Direction.all {
+    expect cost("{dense} {relation} name", layers, direction) < 1000
+    expect cost("name {relation} {dense}", layers, direction) < 100
+  }
+}
+
+test "nor a negated filter from skipping what one partner rules out" {
+  dense = each("wide", "(word or division)")
+  relation = each("within", "overlapping")
+  expect cost("{dense} not {relation} quire", long_saga(), each(Direction.all)) < 300
+}
+
+test "nor an operator that its parent searches by end" {
+  layers = long_saga()
+  relation = each("containing", "overlapping", "crossing", "after")
+  expect cost("speech {relation} (wide overlapping name)", layers, each(Direction.all)) < 1000
+}
+
+test "a scan skips over the spans of a deep nest that have no partner" {
+  dolls = List.filled_by(10_000, at => span(at, 30_000 - at))
+  layers: Layers = Map.of_pairs([("doll", dolls), ("name", spans([(25_000, 25_010)]))])
+  relation = each("before/5", "after/5", "within")
+  expect cost("doll {relation} name", layers, each(Direction.all)) < 200
 }
 
 test "a larger right operand takes over when the left one keeps missing" {

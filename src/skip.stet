@@ -3,11 +3,12 @@ import ./relation { Clause }
 import ./span { Order, Span }
 import ./window { Window, is_in }
 
-// `first` is the first span of the right operand, in `order`, that could be a partner of any of
-// these subjects. Returns where the subjects that have a partner can be.
+// `first` is the first span of the right operand, in `order`, that's among `partners`. Returns
+// where the subjects that have a partner among those can be.
 pub fn to_partner(
   subjects: Window,
   clause: Clause,
+  partners: Window,
   first: Span,
   order: Order,
   are_partners_flat: Bool,
@@ -15,7 +16,7 @@ pub fn to_partner(
   // No subject that has a partner is skipped, unless partners nest that were said to be flat.
   claim every subject: Span {
     every partner: Span {
-      if subjects.has(subject) and clause.holds(subject, partner) {
+      if subjects.has(subject) and partners.has(partner) and clause.holds(subject, partner) {
         is_in(result, subject)
           or order.precedes(partner, first)
           or (are_partners_flat and partner.nests_with(first))
@@ -27,7 +28,6 @@ pub fn to_partner(
     if is_in(result, subject) { subjects.has(subject) }
   }
 
-  partners = try clause.partners_of(subjects)
   remaining = try partners.onward_from(first, order, are_partners_flat)
   subjects.intersection(try clause.subjects_of(remaining))
 }

@@ -1,6 +1,7 @@
 // Choices that change how a query is run, and never what it returns.
 
 pub type Side = left | right
+pub type Period = Int where it >= 1
 
 pub data Tuning {
   // The operand that starts each search of a filter. With none, it's the smaller one.
@@ -8,6 +9,9 @@ pub data Tuning {
 
   // The left operand hands a search over to the right one after it has missed this many times.
   patience: Size = 4,
+
+  // A search among nested subjects leaps once in this many misses. A leap costs several seeks.
+  misses_per_leap: Period = 16,
 
   // An operator saves its spans once it has made this many more seeks than one scan could need.
   spare_seeks: Size = 256,

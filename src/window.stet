@@ -1,6 +1,6 @@
 // A window says where a span may start and where it may end. Operators skip by narrowing the
 // windows that they hand to their operands.
-import ./span { Order, Span }
+import ./span { Edge, Order, Span }
 
 const far = 1 << 56  // No position is larger.
 
@@ -86,6 +86,46 @@ pub fn Window.without(self, other: Window) -> Window? {
   hull_of(hull_of(earlier_starts, later_starts), hull_of(earlier_ends, later_ends))
 }
 
+// The spans on one side of a hole in a window. `away` is the order that leads away from the hole.
+pub data Flank { window: Window, away: Order }
+
+// Cuts up the spans of this window that aren't in `hole`, first at `edge` and then at the other.
+// Unlike `without`, this keeps the hole out even if there are spans on both sides of it.
+pub fn Window.around(self, hole: Window?, edge: Edge) -> List<Flank> {
+  claim every span: Span {
+    result.any(flank => flank.window.has(span)) == (@has(span) and not is_in(hole, span))
+  }
+
+  gap = hole else return [Flank { window: self, away: Order { edge, direction: :forward } }]
+  var flanks = List<Flank>()
+  @add_flanks(gap, edge, edit flanks)
+  if @part(gap.range_of(edge)) is some(level) { level.add_flanks(gap, edge.other(), edit flanks) }
+  flanks
+}
+
+fn Window.add_flanks(self, hole: Window, edge: Edge, edit flanks: List<Flank>) {
+  (below, above) = match edge {
+    :start => (bounded(max_start: hole.min_start - 1), bounded(min_start: hole.max_start + 1))
+    :end => (bounded(max_end: hole.min_end - 1), bounded(min_end: hole.max_end + 1))
+  }
+
+  if @part(below) is some(window) {
+    flanks.push(Flank { window, away: Order { edge, direction: :backward } })
+  }
+
+  if @part(above) is some(window) {
+    flanks.push(Flank { window, away: Order { edge, direction: :forward } })
+  }
+}
+
+// Returns the window that has only this one's bounds for `edge`.
+fn Window.range_of(self, edge: Edge) -> Window? {
+  match edge {
+    :start => bounded(min_start: @min_start, max_start: @max_start)
+    :end => bounded(min_end: @min_end, max_end: @max_end)
+  }
+}
+
 fn Window.part(self, other: Window?) -> Window? { @intersection(try other) }
 
 // Like `hull`, for windows that may be empty.
@@ -119,4 +159,20 @@ pub fn Window.onward_from(self, span: Span, order: Order, is_flat: Bool) -> Wind
     (:backward, :start) => bounded(max_start: span.start)
     (:backward, :end) => bounded(max_end: span.end)
   })
+}
+
+// Narrows the window to where the spans that come no later than `best` can be, if there is one.
+pub fn Window.up_to(self, best: Span?, order: Order) -> Window? {
+  claim every span: Span {
+    if @has(span) and (best is not some(limit) or not order.precedes(limit, span)) {
+      is_in(result, span)
+    }
+  }
+
+  claim every span: Span {
+    if is_in(result, span) { @has(span) }
+  }
+
+  limit = best else return self
+  @onward_from(limit, Order { ..order, direction: order.direction.reversed() }, is_flat: false)
 }

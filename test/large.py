@@ -63,6 +63,24 @@ for options in [], ["--backward"]:
 
 assert run("query", "saga", "word", "--count").stdout == f"{WORDS}\n"
 
+# A span over the whole text doesn't stop the skipping, in either direction.
+add("wide", [(at, at + 5) for at in range(0, SIZE, 6)] + [(0, SIZE)])
+add("division", [(at, at + SIZE // 10) for at in range(0, SIZE, SIZE // 10)] + [(0, SIZE)])
+add("rare", [(1000, 1040), (SIZE // 2, SIZE // 2 + 40)])
+add("hand", [(6, SIZE // 2), (SIZE // 2 + 30, SIZE - 6)])
+for query, count in [
+    ("wide overlapping rare", 16),
+    ("wide containing rare", 1),
+    ("wide crossing rare", 4),
+    ("(word or division) overlapping rare", 18),
+    ("wide not within hand", 8),
+]:
+    for options in [], ["--backward"]:
+        result = run("query", "saga", query, "--count", "--explain", *options)
+        searches = re.search(r"([\d,]+) searches in all", result.stderr)[1]
+        assert int(result.stdout) == count, (query, result.stdout)
+        assert int(searches.replace(",", "")) < 1000, result.stderr
+
 # Each of these spans contains all of the later ones.
 add("doll", [(at * 6, SIZE - at * 6) for at in range(200_000)])
 for options in [], ["--backward"]:
