@@ -1,5 +1,5 @@
 import ./samples { SmallSearch, SmallSpan, all_spans, arranged, first_by_hand }
-import ./span { text_order }
+import ./span { Direction, Edge, text_order }
 
 test "an index gives back its spans in text order, once each" (spans: List<SmallSpan>) {
   index = Index.in_memory(spans.map(it => it), page_size: 2)
@@ -62,4 +62,80 @@ test "a span of middling size is found quickly where long and short ones alterna
   search = Search { window: try window.bounded(min_end: 19_000, max_end: 21_000), order }
   expect index.seek(search) == samples.span(5000, 20_000)
   expect index.pages_read < 15  // Walking the tree in order would take over 150.
+}
+
+// Returns whether the file was found to be damaged. Every answer that it gives has to be right.
+fn is_reported(file: [u8], spans: [Span]) -> Bool {
+  var index = Index.new(blocks.Reader.in_memory(copy file)) catch blocks.Damaged(_) { return true }
+  var was_reported = false
+  expect index.count() == spans.size
+  listed = index.spans() catch blocks.Damaged(_) {
+    was_reported = true
+    copy spans
+  }
+
+  expect listed == spans
+
+  // Seeking each span by each edge reads every page. A search that fails mustn't spoil the next.
+  for wanted in spans {
+    for edge in Edge.all {
+      for direction in Direction.all {
+        search = Search {
+          window: window.everywhere,
+          order: Order { edge, direction },
+          past: wanted,
+        }
+
+        found = index.seek(search) catch blocks.Damaged(_) {
+          was_reported = true
+          continue
+        }
+
+        expect found == first_by_hand(spans, search)
+      }
+    }
+  }
+
+  was_reported
+}
+
+// With two entries to a page, these make trees of four levels.
+const flat_layer = List.filled_by(9, at => samples.span(at, at + 2))
+const nested_layer = all_spans(4)
+
+test "damage to any byte of a deep tree is reported, and never changes an answer" {
+  set_time_limit(120s)
+  spans = each(flat_layer, nested_layer)
+  sound = build(spans, page_size: 2)
+  expect not is_reported(sound, spans)
+
+  for at in 0..sound.size {
+    var damaged = copy sound
+    damaged[at] ^= u8(1 << (at % 8))
+    expect is_reported(damaged, spans)
+  }
+}
+
+// Returns the addresses of the tree's pages, the top one first.
+fn Index.addresses(self, tree: Subtree) -> List<Address> {
+  :branch(children) = @reader.read<Page>(tree.page) else return [tree.page]
+  [tree.page] + children.flat_map(child => @addresses(child))
+}
+
+test "so is a sound page that's in another's place, or one that's all zeros" {
+  set_time_limit(120s)
+  sound = build(nested_layer, page_size: 2)
+  index = Index.new(blocks.Reader.in_memory(sound))
+  :nested(by_start, by_end) = index.header.trees else panic("its spans nest")
+  pages = index.addresses(by_start) + index.addresses(by_end)
+  expect pages.size == 22
+
+  blocks_of_file = pages.map(page => copy sound[page.offset..page.offset + page.size])
+  for page in pages {
+    for other in blocks_of_file.filter(it => it.size == page.size)
+        + [List.filled(page.size, u8(0))] {
+      damaged = concat([sound[..page.offset], other, sound[page.offset + page.size..]])
+      expect is_reported(damaged, nested_layer) == (damaged != sound)
+    }
+  }
 }

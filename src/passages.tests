@@ -20,3 +20,25 @@ test "a passage stays on one line, and can't control the terminal" {
 }
 
 expect stored("").size() == 0
+
+test "damage to any block of a text is reported, and spoils no passage" {
+  letters: List<Text> = ["Þ", "á", " ", "m", "æ", "l", "t", "i"]
+  sound = build(letters.join(""), block_size: 3)
+  for at in 0..sound.size {
+    var damaged = copy sound
+    damaged[at] ^= u8(1 << (at % 8))
+    var passages = Passages.new(blocks.Reader.in_memory(damaged)) catch blocks.Damaged(_) {
+      continue
+    }
+
+    expect passages.quote(span(0, 8)) fails blocks.Damaged { .. }
+    var quoted = 0
+    for part in all_spans(8) {
+      passage = passages.quote(part) catch blocks.Damaged(_) { continue }
+      expect passage == letters[part.start..part.end].join("")
+      quoted += 1
+    }
+
+    expect quoted >= 9  // The other two blocks can still be read.
+  }
+}
