@@ -16,11 +16,27 @@ pub Damaged is Shown {
   fn text(self) -> LogLine { "{@file} is damaged" }
 }
 
-pub type Writer { contents: List<u8> }
+pub spec fn has_block<T: Bytes<Anywhere>>(file: [u8], address: Address, value: T) -> Bool {
+  end = address.offset + address.size
+  end <= file.size and bytes.spells(file[address.offset..end], value)
+}
+
+pub spec fn has_header<T: Bytes<Anywhere>>(file: [u8], header: T) -> Bool {
+  footer = file.size - footer_size
+  if footer < 0 { return false }
+
+  offset = little_endian(file[footer..footer + 8])
+  0 <= offset <= footer and bytes.spells(file[offset..footer], header)
+}
+
+pub type Writer { pub readonly contents: List<u8> }
 
 pub fn Writer.new() -> Writer { Writer { contents: copy magic.bytes } }
 
 pub fn Writer.add<T: Bytes<Anywhere>>(edit self, value: T) -> Address {
+  claim (old @contents).is_prefix_of(@contents)
+  claim result.offset == old @contents.size and has_block(@contents, result, value)
+
   offset = @contents.size
   bytes.encode_to(value, edit @contents)
   block = @contents[offset..]
@@ -29,28 +45,62 @@ pub fn Writer.add<T: Bytes<Anywhere>>(edit self, value: T) -> Address {
 
 // Returns the whole file.
 pub fn Writer.finish<T: Bytes<Anywhere>>(take self, header: T) -> List<u8> {
+  claim (old @contents).is_prefix_of(result) and has_header(result, header)
+
   address = @add(header)
   @contents.put_le64(u64(address.offset))
   @contents.put_le32(address.checksum)
   take @contents
 }
 
-pub type Reader { source: Source, size: Size }
+// A proof can't know what's on a disk. So a reader is told what its file is `expected` to hold, and
+// it's *intact* for as long as all that it has read agrees with that. Only proofs see either field,
+// so what they show about an intact reader is true of any file that reads back as it was written.
+pub type Reader {
+  source: Source,
+  size: Size,
+  pub readonly expected: ProofOnly<List<u8>>,
+  pub readonly is_intact: ProofOnly<Bool>,
+}
+  claim if @is_intact { @size == @expected.size }
+  claim if @source is :memory(contents) { @is_intact and contents == @expected }
+  claim every method { @follows(old self) }
+
 type Source = file(io.File) | memory(List<u8>)
 
+pub spec fn Reader.is_in_memory(self) -> Bool { @source is :memory(_) }
+
+pub spec fn Reader.follows(self, earlier: Reader) -> Bool {
+  @expected == earlier.expected
+    and @is_in_memory() == earlier.is_in_memory()
+    and (earlier.is_intact or not @is_intact)
+}
+
+fn nothing_known() -> ProofOnly<List<u8>> { proof_only([]) }
+
 // The reader keeps seeing these contents, even if the file is replaced or removed.
-pub fn Reader.open(path: Path) -> Reader {
+pub fn Reader.open(path: Path, expected: ProofOnly<List<u8>> = nothing_known()) -> Reader {
   file = io.open(path)
   size = file.size()
-  Reader { source: :file(file), size }
+  Reader { source: :file(file), size, expected, is_intact: proof_only(size == expected.size) }
 }
 
 pub fn Reader.in_memory(take contents: List<u8>) -> Reader {
-  size = contents.size
-  Reader { source: :memory(contents), size }
+  claim result.is_in_memory() and result.expected == old contents
+
+  Reader {
+    size: contents.size,
+    expected: proof_only(contents),
+    source: :memory(contents),
+    is_intact: proof_only(true),
+  }
 }
 
-pub fn Reader.header<T: Bytes<Anywhere> + Owned>(self) -> T {
+pub fn Reader.header<T: Bytes<Anywhere> + Owned>(edit self) -> T {
+  claim every header: T {
+    if succeeds and @is_intact and has_header(@expected, header) { result == header }
+  }
+
   if @bytes_at(0, magic.size) != magic.bytes { fail @damaged() }
 
   footer_offset = @size - footer_size
@@ -60,7 +110,11 @@ pub fn Reader.header<T: Bytes<Anywhere> + Owned>(self) -> T {
   @read<T>(Address { offset, size, checksum: footer.load_le32(8) })
 }
 
-pub fn Reader.read<T: Bytes<Anywhere> + Owned>(self, address: Address) -> T {
+pub fn Reader.read<T: Bytes<Anywhere> + Owned>(edit self, address: Address) -> T {
+  claim every value: T {
+    if succeeds and @is_intact and has_block(@expected, address, value) { result == value }
+  }
+
   block = @bytes_at(address.offset, address.size)
   if crc.crc32c(0, block) != address.checksum { fail @damaged() }
 
@@ -71,11 +125,18 @@ pub fn Reader.damaged(self) -> Damaged {
   Damaged { file: if @source is :file(file) { file.name } else { "an index in memory" } }
 }
 
-fn Reader.bytes_at(self, offset: Int, size: Size) -> List<u8> {
+fn Reader.bytes_at(edit self, offset: Int, size: Size) -> List<u8> {
+  claim if succeeds and @is_intact {
+    appears_at(@expected, result, offset) and result.size == size
+  }
+
   if not 0 <= offset <= @size - size { fail @damaged() }
 
-  match @source {
+  found = match @source {
     :file(file) => file.read_exact(offset, size) else fail @damaged()
     :memory(contents) => copy contents[offset..offset + size]
   }
+
+  @is_intact = proof_only(@is_intact and appears_at(@expected, found, offset))
+  found
 }

@@ -10,7 +10,7 @@ fn sample_file() -> List<u8> {
   writer.finish(Contents { chapters })
 }
 
-fn chapters(reader: Reader) -> List<Text> {
+fn chapters(take reader: Reader) -> List<Text> {
   reader.header<Contents>().chapters.map(address => reader.read<Text>(address))
 }
 

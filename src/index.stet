@@ -186,13 +186,13 @@ fn Index.page(edit self, address: Address) -> Frozen<Page> {
 }
 
 // Returns every span, in text order.
-pub fn Index.spans(self) -> List<Span> {
+pub fn Index.spans(edit self) -> List<Span> {
   var spans = List<Span>()
   if @header.trees is :flat(tree) | :nested(tree, _) { @collect(tree, edit spans) }
   spans
 }
 
-fn Index.collect(self, tree: Subtree, edit spans: List<Span>) {
+fn Index.collect(edit self, tree: Subtree, edit spans: List<Span>) {
   match @reader.read<Page>(tree.page) {
     :leaf(part) => spans.extend(part)
     :branch(children) => for child in children { @collect(child, edit spans) }

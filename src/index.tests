@@ -2,7 +2,7 @@ import ./samples { SmallSearch, SmallSpan, all_spans, arranged, first_by_hand }
 import ./span { Direction, Edge, text_order }
 
 test "an index gives back its spans in text order, once each" (spans: List<SmallSpan>) {
-  index = Index.in_memory(spans.map(it => it), page_size: 2)
+  var index = Index.in_memory(spans.map(it => it), page_size: 2)
   expect index.spans() == arranged(spans, text_order)
   expect index.count() == index.spans().size
 }
@@ -117,7 +117,7 @@ test "damage to any byte of a deep tree is reported, and never changes an answer
 }
 
 // Returns the addresses of the tree's pages, the top one first.
-fn Index.addresses(self, tree: Subtree) -> List<Address> {
+fn Index.addresses(edit self, tree: Subtree) -> List<Address> {
   :branch(children) = @reader.read<Page>(tree.page) else return [tree.page]
   [tree.page] + children.flat_map(child => @addresses(child))
 }
@@ -125,7 +125,7 @@ fn Index.addresses(self, tree: Subtree) -> List<Address> {
 test "so is a sound page that's in another's place, or one that's all zeros" {
   set_time_limit(120s)
   sound = build(nested_layer, page_size: 2)
-  index = Index.new(blocks.Reader.in_memory(sound))
+  var index = Index.new(blocks.Reader.in_memory(sound))
   :nested(by_start, by_end) = index.header.trees else panic("its spans nest")
   pages = index.addresses(by_start) + index.addresses(by_end)
   expect pages.size == 22
