@@ -90,7 +90,7 @@ pub fn Corpus.drop_layer(self, name: LayerName) {
 }
 
 fn Corpus.save(self, name: LayerName, take spans: List<Span>) -> Index {
-  contents = index.build(spans)
+  contents = index.build(spans).contents
   io.save(@path_of(name), contents)
   Index.new(blocks.Reader.in_memory(contents))
 }

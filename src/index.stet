@@ -1,9 +1,11 @@
 // A layer's spans, stored as a B-tree of blocks. A search reads only the pages on its path.
+part building, layout
+
 import bytes { Bytes }
 import lru
 import ./blocks { Address }
 import ./search { Search }
-import ./span { Order, Span }
+import ./span { Edge, Order, Span }
 import ./window { Window }
 
 const cached_pages = 4096
@@ -25,49 +27,6 @@ type Page = leaf(List<Span>) | branch(List<Subtree>)
 Header is Bytes { is_saved = true }
 Page is Bytes { is_saved = true }
 
-// Returns the file for these spans, which may be in any order and have repeats.
-pub fn build(take spans: List<Span>, page_size: PageSize = 128) -> List<u8> {
-  span.normalize(edit spans)
-
-  var writer = blocks.Writer.new()
-  trees: Trees = if spans.is_empty() {
-    :empty
-  } else if span.is_flat(spans) {
-    :flat(add_tree(edit writer, spans, page_size))
-  } else {
-    by_start = add_tree(edit writer, spans, page_size)
-    spans.sort_by_int(each_span => each_span.end)  // It's stable, so ties stay sorted by start.
-    :nested(by_start, add_tree(edit writer, spans, page_size))
-  }
-
-  writer.finish(Header { count: spans.size, trees })
-}
-
-fn add_tree(edit writer: blocks.Writer, spans: [Span], page_size: PageSize) -> Subtree {
-  require not spans.is_empty()
-
-  var level = spans.chunks(page_size).map(part => add_leaf(edit writer, part))
-  while level.size > 1 {
-    level = level.chunks(page_size).map(part => add_branch(edit writer, part))
-  }
-
-  level[0]
-}
-
-fn add_leaf(edit writer: blocks.Writer, spans: [Span]) -> Subtree {
-  var bounds = window.exactly(spans[0])
-  for each_span in spans { bounds = bounds.hull(window.exactly(each_span)) }
-  page = writer.add(Page.leaf(spans))
-  Subtree { first: spans[0], last: spans[spans.size - 1], bounds, page }
-}
-
-fn add_branch(edit writer: blocks.Writer, children: [Subtree]) -> Subtree {
-  var bounds = children[0].bounds
-  for child in children { bounds = bounds.hull(child.bounds) }
-  page = writer.add(Page.branch(children))
-  Subtree { first: children[0].first, last: children[children.size - 1].last, bounds, page }
-}
-
 pub type Index {
   reader: blocks.Reader,
   header: Header,
@@ -81,7 +40,7 @@ pub fn Index.new(take reader: blocks.Reader) -> Index {
 }
 
 pub fn Index.in_memory(take spans: List<Span>, page_size: PageSize = 128) -> Index {
-  Index.new(blocks.Reader.in_memory(build(spans, page_size)))
+  Index.new(blocks.Reader.in_memory(build(spans, page_size).contents))
 }
 
 pub fn Index.count(self) -> Size { @header.count }

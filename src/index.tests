@@ -106,7 +106,7 @@ const nested_layer = all_spans(4)
 test "damage to any byte of a deep tree is reported, and never changes an answer" {
   set_time_limit(120s)
   spans = each(flat_layer, nested_layer)
-  sound = build(spans, page_size: 2)
+  sound = build(spans, page_size: 2).contents
   expect not is_reported(sound, spans)
 
   for at in 0..sound.size {
@@ -124,7 +124,7 @@ fn Index.addresses(edit self, tree: Subtree) -> List<Address> {
 
 test "so is a sound page that's in another's place, or one that's all zeros" {
   set_time_limit(120s)
-  sound = build(nested_layer, page_size: 2)
+  sound = build(nested_layer, page_size: 2).contents
   var index = Index.new(blocks.Reader.in_memory(sound))
   :nested(by_start, by_end) = index.header.trees else panic("its spans nest")
   pages = index.addresses(by_start) + index.addresses(by_end)

@@ -40,6 +40,10 @@ pub fn Order.precedes(self, a: Span, b: Span) -> Bool {
   }
 }
 
+pub spec fn Edge.is_lower(self, a: Span, b: Span) -> Bool {
+  Order { edge: self, direction: :forward }.precedes(a, b)
+}
+
 pub spec fn is_in_text_order(spans: [Span]) -> Bool {
   every i in 0..spans.size {
     every j in i + 1..spans.size { spans[i] < spans[j] }
@@ -55,13 +59,25 @@ pub fn normalize(edit spans: List<Span>) {
   spans.dedup()
 }
 
+pub spec fn are_same_spans(some_spans: [Span], others: [Span]) -> Bool {
+  every span: Span { some_spans.has(span) == others.has(span) }
+}
+
 // Spans are *flat* if none of them contains another. They may still overlap. Flat spans are in the
 // same order by their ends as by their starts, which is what every shortcut relies on.
+pub spec fn are_flat(spans: [Span]) -> Bool {
+  every a: Span {
+    every b: Span { not (spans.has(a) and spans.has(b) and a.nests_with(b)) }
+  }
+}
+
 pub fn is_flat(spans: [Span]) -> Bool {
   proved require is_in_text_order(spans)
   claim result == every i in 0..spans.size {
     every j in 0..spans.size { i == j or not spans[i].contains(spans[j]) }
   }
+
+  claim result == are_flat(spans)
 
   // If no neighbors nest, then starts and ends both rise all the way along.
   for at in 1..spans.size {

@@ -1,0 +1,102 @@
+// What it means for a file to be a sound index of a layer. `build` is proved to write such a file,
+// and the walks can rely on it. None of this is there when the program runs.
+part of index
+
+// A page, and the entry that leads to it, in the tree that's sorted by `edge`.
+spec data Node { tree: Subtree, edge: Edge, page: Page }
+
+type Nodes = SpecMap<Size, Node>  // by the page's offset
+
+pub spec type Layout { pub readonly layer: List<Span>, header: Header, nodes: Nodes }
+
+pub spec fn Layout.describes(self, file: [u8]) -> Bool {
+  blocks.has_header(file, @header)
+    and are_stored(@nodes, file)
+    and are_sound(@nodes, @layer)
+    and @header.count == @layer.size
+    and match @header.trees {
+      :empty => @layer.is_empty()
+      :flat(tree) => span.are_flat(@layer) and is_root(tree, :start, @nodes, @layer)
+      :nested(by_start, by_end) => not span.are_flat(@layer)
+        and is_root(by_start, :start, @nodes, @layer)
+        and is_root(by_end, :end, @nodes, @layer)
+    }
+}
+
+spec fn are_stored(nodes: Nodes, file: [u8]) -> Bool {
+  every offset, node in nodes {
+    offset < file.size and blocks.has_block(file, node.tree.page, node.page)
+  }
+}
+
+spec fn are_sound(nodes: Nodes, layer: [Span]) -> Bool {
+  every _, node in nodes {
+    is_sound(node.page, node.tree.first, node.tree.last, node.edge, nodes, layer)
+  }
+}
+
+// A leaf has its share of the layer, in order. A branch divides its share among its children.
+spec fn is_sound(
+  page: Page,
+  first: Span,
+  last: Span,
+  edge: Edge,
+  nodes: Nodes,
+  layer: [Span],
+) -> Bool {
+  match page {
+    :leaf(spans) => is_stretch(spans, first, last, edge, layer)
+    :branch(children) => is_row(children, edge, nodes, layer)
+      and children[0].first == first
+      and children[children.size - 1].last == last
+  }
+}
+
+spec fn is_stretch(spans: [Span], first: Span, last: Span, edge: Edge, layer: [Span]) -> Bool {
+  search.is_sorted_by(spans, edge, is_flat: false) and every span: Span {
+    spans.has(span)
+      == (layer.has(span) and not edge.is_lower(span, first) and not edge.is_lower(last, span))
+  }
+}
+
+// A subtree's share is all of the layer's spans from its first to its last.
+spec fn Subtree.covers(self, span: Span, edge: Edge) -> Bool {
+  not edge.is_lower(span, @first) and not edge.is_lower(@last, span)
+}
+
+spec fn is_listed(tree: Subtree, edge: Edge, nodes: Nodes) -> Bool {
+  nodes.get(tree.page.offset) is some(node) and node.tree == tree and node.edge == edge
+}
+
+// What the entry says about its share is true.
+spec fn is_true_of(tree: Subtree, edge: Edge, layer: [Span]) -> Bool {
+  layer.has(tree.first)
+    and layer.has(tree.last)
+    and not edge.is_lower(tree.last, tree.first)
+    and every span: Span {
+      if layer.has(span) and tree.covers(span, edge) { tree.bounds.has(span) }
+    }
+}
+
+// `high` comes straight after `low`, with none of the layer in between.
+spec fn are_adjacent(low: Span, high: Span, edge: Edge, layer: [Span]) -> Bool {
+  edge.is_lower(low, high) and every span: Span {
+    not (layer.has(span) and edge.is_lower(low, span) and edge.is_lower(span, high))
+  }
+}
+
+spec fn is_row(trees: [Subtree], edge: Edge, nodes: Nodes, layer: [Span]) -> Bool {
+  trees.size > 0
+    and (every tree in trees {
+      is_listed(tree, edge, nodes) and is_true_of(tree, edge, layer)
+    })
+    and every at in 1..trees.size {
+      are_adjacent(trees[at - 1].last, trees[at].first, edge, layer)
+    }
+}
+
+spec fn is_root(tree: Subtree, edge: Edge, nodes: Nodes, layer: [Span]) -> Bool {
+  is_listed(tree, edge, nodes) and is_true_of(tree, edge, layer) and every span: Span {
+    if layer.has(span) { tree.covers(span, edge) }
+  }
+}
