@@ -30,7 +30,7 @@ pub fn build(take spans: List<Span>, page_size: PageSize = 128) -> IndexFile {
 
 fn sort_by_end(edit spans: List<Span>) {
   proved require span.is_in_text_order(spans)
-  claim search.is_sorted_by(spans, :end, is_flat: false)
+  claim is_sorted_by(spans, :end, is_flat: false)
   claim span.are_same_spans(spans, old spans) and spans.size == old spans.size
 
   spans.sort_by_int(each_span => each_span.end)  // It's stable, so ties stay sorted by start.
@@ -51,7 +51,7 @@ spec fn extends(nodes: Nodes, earlier: Nodes) -> Bool {
 
 fn Builder.add_tree(edit self, spans: [Span], edge: Edge) -> Subtree {
   require not spans.is_empty()
-  proved require search.is_sorted_by(spans, edge, is_flat: false)
+  proved require is_sorted_by(spans, edge, is_flat: false)
   proved require span.are_same_spans(spans, @layer)
   claim is_root(result, edge, @nodes, @layer)
 
@@ -69,7 +69,7 @@ fn Builder.add_tree(edit self, spans: [Span], edge: Edge) -> Subtree {
 
 fn Builder.add_leaves(edit self, spans: [Span], edge: Edge) -> List<Subtree> {
   require not spans.is_empty()
-  proved require search.is_sorted_by(spans, edge, is_flat: false)
+  proved require is_sorted_by(spans, edge, is_flat: false)
   proved require span.are_same_spans(spans, @layer)
   claim is_row(result, edge, @nodes, @layer)
   claim result[0].first == spans[0] and result[result.size - 1].last == spans[spans.size - 1]

@@ -1,10 +1,10 @@
 // A layer's spans, stored as a B-tree of blocks. A search reads only the pages on its path.
-part building, layout
+part building, layout, walks, proofs/walks
 
 import bytes { Bytes }
 import lru
 import ./blocks { Address }
-import ./search { Search }
+import ./search { Search, is_sorted_by }
 import ./span { Edge, Order, Span }
 import ./window { Window }
 
@@ -32,20 +32,76 @@ pub type Index {
   header: Header,
   cache: lru.Lru<Size, Frozen<Page>>,  // by offset
   pub readonly pages_read: Int = 0,
+  layout: ProofOnly<Layout>,
+}
+  claim lru.is_well_formed(@cache)
+  // A cached page is the one that the file has there.
+  claim if @is_intact() {
+    every offset: Size {
+      if lru.value_of(@cache, offset) is some(page) {
+        @layout.nodes.get(offset) is some(node) and node.page == page.value
+      }
+    }
+  }
+  claim every method { @follows(old self) }
+
+// The file was a sound index when it was written, and all that's been read of it agrees with that.
+pub spec fn Index.is_intact(self) -> Bool { @reader.is_intact and @was_sound() }
+
+spec fn Index.was_sound(self) -> Bool {
+  @layout.describes(@reader.expected) and @header == @layout.header
 }
 
-pub fn Index.new(take reader: blocks.Reader) -> Index {
+// The spans that the index was built from.
+pub spec fn Index.layer(self) -> [Span] {
+  if @was_sound() { @layout.layer } else { [] }
+}
+
+pub spec fn Index.is_in_memory(self) -> Bool { @reader.is_in_memory() and @was_sound() }
+
+pub spec fn Index.follows(self, earlier: Index) -> Bool {
+  @reader.follows(earlier.reader)
+    and @header == earlier.header
+    and identical(@layout, earlier.layout)
+}
+
+// `layout` is what `build` said about the file. Only proofs see it.
+pub fn Index.new(
+  take reader: blocks.Reader,
+  layout: ProofOnly<Layout> = unknown_layout(),
+) -> Index {
+  claim if succeeds and result.reader.is_intact and layout.describes(old reader.expected) {
+    result.is_intact() and result.layer() == layout.layer
+  }
+
+  claim if succeeds { result.reader.follows(old reader) }
+
   header = reader.header<Header>()
-  Index { reader, header, cache: lru.Lru.new(max_entries: cached_pages, max_weight: cached_pages) }
+  cache = lru.Lru<Size, Frozen<Page>>.new(max_entries: cached_pages, max_weight: cached_pages)
+  Index { reader, header, cache, layout }
 }
 
 pub fn Index.in_memory(take spans: List<Span>, page_size: PageSize = 128) -> Index {
-  Index.new(blocks.Reader.in_memory(build(spans, page_size).contents))
+  claim if succeeds {
+    result.is_in_memory() and span.are_same_spans(result.layer(), old spans)
+  }
+
+  IndexFile { contents, layout } = take build(spans, page_size)
+  Index.new(blocks.Reader.in_memory(contents), layout)
 }
 
-pub fn Index.count(self) -> Size { @header.count }
+pub fn Index.count(self) -> Size {
+  claim if @is_intact() { result == @layer().size }
 
-pub fn Index.is_flat(self) -> Bool { @header.trees is not :nested(_, _) }
+  @header.count
+}
+
+pub fn Index.is_flat(self) -> Bool {
+  claim if result { span.are_flat(@layer()) }
+  claim if @is_intact() and span.are_flat(@layer()) { result }
+
+  @header.trees is not :nested(_, _)
+}
 
 // Returns the last position at which a span ends, or 0 if there are none.
 pub fn Index.reach(self) -> Size {
@@ -53,11 +109,15 @@ pub fn Index.reach(self) -> Size {
 }
 
 pub fn Index.seek(edit self, search: Search) -> Span? {
+  claim if succeeds and @is_intact() { search.finds(result, @layer()) }
+
   match @header.trees {
     :empty => none
     :flat(tree) => {
       var walk = Walk { search, pages_left: Int.max_value() }
       @descend(tree, edit walk)
+      if walk.pages_left < 0 { panic("no tree has that many pages") }
+
       walk.found
     }
     :nested(by_start, by_end) => if search.order.edge is :start {
@@ -68,74 +128,15 @@ pub fn Index.seek(edit self, search: Search) -> Span? {
   }
 }
 
-// One attempt at a search. If `pages_left` falls below 0, it gave up, and `found` means nothing.
-type Walk { search: Search, pages_left: Int, found: Span? = none }
-
-// The tree that's in the search's order nearly always answers at once. But where long and short
-// spans alternate, each of its pages may seem to hold a span of the middling size that's wanted,
-// while the other tree has those in one place. So they take turns, with more pages each time.
-fn Index.seek_nested(edit self, search: Search, in_order: Subtree, other: Subtree) -> Span? {
-  var pages = first_turn_pages
-  loop {
-    var walk = Walk { search, pages_left: pages }
-    @descend(in_order, edit walk)
-    if walk.pages_left >= 0 { return walk.found }
-
-    walk = Walk { search, pages_left: pages }
-    @sift(other, edit walk)
-    if walk.pages_left >= 0 { return walk.found }
-
-    pages *= 4
-  }
-}
-
-// Searches a tree that's in the search's order, so the first span that it meets is the answer.
-fn Index.descend(edit self, tree: Subtree, edit walk: Walk) {
-  search = walk.search
-  is_flat = @is_flat()
-  page = @enter(tree, search.window, edit walk) else return
-  match page {
-    :leaf(spans) => walk.found = search.first_among(spans, is_flat)
-    :branch(children) => {
-      low = children.partition_point(child => search.is_too_low(child.last, is_flat))
-      high = children.partition_point(child => not search.is_too_high(child.first, is_flat))
-      for step in 0..high - low {
-        at = if search.order.direction is :forward { low + step } else { high - 1 - step }
-        @descend(children[at], edit walk)
-        if walk.found is not none or walk.pages_left < 0 { return }
-      }
-    }
-  }
-}
-
-// Searches a tree that's in any order, by visiting each page that could beat the best span so far.
-fn Index.sift(edit self, tree: Subtree, edit walk: Walk) {
-  search = walk.search
-  var places = search.window
-  if walk.found is some(best) {
-    back = Order { ..search.order, direction: search.order.direction.reversed() }
-    places = places.onward_from(best, back, is_flat: false) else panic("it holds the best span")
-  }
-
-  page = @enter(tree, places, edit walk) else return
-  match page {
-    :leaf(spans) => for candidate in spans {
-      is_better = walk.found is not some(best) or search.order.precedes(candidate, best)
-      if is_better and search.admits(candidate) { walk.found = candidate }
-    }
-    :branch(children) => for child in children { @sift(child, edit walk) }
-  }
-}
-
-// Returns the tree's top page, unless it has nothing in these places or the walk has to give up.
-fn Index.enter(edit self, tree: Subtree, places: Window, edit walk: Walk) -> Frozen<Page>? {
-  if tree.bounds.intersection(places) is none { return none }
-
-  walk.pages_left -= 1
-  if walk.pages_left < 0 { none } else { @page(tree.page) }
-}
-
 fn Index.page(edit self, address: Address) -> Frozen<Page> {
+  proved require if @is_intact() {
+    @layout.nodes.get(address.offset) is some(node) and node.tree.page == address
+  }
+
+  claim if succeeds and @is_intact() {
+    @layout.nodes.get(address.offset) is some(node) and node.page == result.value
+  }
+
   if @cache.get(address.offset) is some(cached) { return cached }
 
   page = Frozen.of(@reader.read<Page>(address))
@@ -146,14 +147,9 @@ fn Index.page(edit self, address: Address) -> Frozen<Page> {
 
 // Returns every span, in text order.
 pub fn Index.spans(edit self) -> List<Span> {
+  claim if succeeds and @is_intact() { span.are_same_spans(result, @layer()) }
+
   var spans = List<Span>()
   if @header.trees is :flat(tree) | :nested(tree, _) { @collect(tree, edit spans) }
   spans
-}
-
-fn Index.collect(edit self, tree: Subtree, edit spans: List<Span>) {
-  match @reader.read<Page>(tree.page) {
-    :leaf(part) => spans.extend(part)
-    :branch(children) => for child in children { @collect(child, edit spans) }
-  }
 }

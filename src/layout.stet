@@ -1,5 +1,5 @@
 // What it means for a file to be a sound index of a layer. `build` is proved to write such a file,
-// and the walks can rely on it. None of this is there when the program runs.
+// and the walks to be right on any such file. None of this is there when the program runs.
 part of index
 
 // A page, and the entry that leads to it, in the tree that's sorted by `edge`.
@@ -8,6 +8,11 @@ spec data Node { tree: Subtree, edge: Edge, page: Page }
 type Nodes = SpecMap<Size, Node>  // by the page's offset
 
 pub spec type Layout { pub readonly layer: List<Span>, header: Header, nodes: Nodes }
+
+// This stands in where nothing is known about a file. It describes none.
+fn unknown_layout() -> ProofOnly<Layout> {
+  proof_only(Layout { layer: [], header: Header { count: 1, trees: :empty }, nodes: Nodes() })
+}
 
 pub spec fn Layout.describes(self, file: [u8]) -> Bool {
   blocks.has_header(file, @header)
@@ -53,15 +58,14 @@ spec fn is_sound(
 }
 
 spec fn is_stretch(spans: [Span], first: Span, last: Span, edge: Edge, layer: [Span]) -> Bool {
-  search.is_sorted_by(spans, edge, is_flat: false) and every span: Span {
-    spans.has(span)
-      == (layer.has(span) and not edge.is_lower(span, first) and not edge.is_lower(last, span))
+  is_sorted_by(spans, edge, is_flat: false) and every span: Span {
+    spans.has(span) == (layer.has(span) and edge.is_between(first, span, last))
   }
 }
 
 // A subtree's share is all of the layer's spans from its first to its last.
 spec fn Subtree.covers(self, span: Span, edge: Edge) -> Bool {
-  not edge.is_lower(span, @first) and not edge.is_lower(@last, span)
+  edge.is_between(@first, span, @last)
 }
 
 spec fn is_listed(tree: Subtree, edge: Edge, nodes: Nodes) -> Bool {

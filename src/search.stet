@@ -17,6 +17,17 @@ pub spec fn is_admitted(search: Search?, span: Span) -> Bool {
   search is some(it) and it.admits(span)
 }
 
+// Whether `found` is what a look at every one of these spans would give.
+pub spec fn Search.finds(self, found: Span?, spans: [Span]) -> Bool {
+  (found is not some(first) or (spans.has(first) and @admits(first))) and every span: Span {
+    if spans.has(span) and @admits(span) { @is_no_later(found, span) }
+  }
+}
+
+pub spec fn Search.is_no_later(self, found: Span?, span: Span) -> Bool {
+  found is some(first) and not @order.precedes(span, first)
+}
+
 // Returns the search for what follows a span that this one found, or none if nothing can.
 pub fn Search.after(self, found: Span, is_flat: Bool) -> Search? {
   require @admits(found)

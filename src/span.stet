@@ -44,6 +44,10 @@ pub spec fn Edge.is_lower(self, a: Span, b: Span) -> Bool {
   Order { edge: self, direction: :forward }.precedes(a, b)
 }
 
+pub spec fn Edge.is_between(self, first: Span, span: Span, last: Span) -> Bool {
+  not @is_lower(span, first) and not @is_lower(last, span)
+}
+
 pub spec fn is_in_text_order(spans: [Span]) -> Bool {
   every i in 0..spans.size {
     every j in i + 1..spans.size { spans[i] < spans[j] }
