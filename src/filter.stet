@@ -27,6 +27,13 @@ pub type Filter {
   misses_per_leap: Period,
   last_partner: Span? = none,  // Neighboring subjects often have the same partner.
 }
+  claim every method {
+    @condition == old @condition
+      and @subjects.spans == old @subjects.spans
+      and @partners.spans == old @partners.spans
+  }
+
+pub spec fn Filter.spans(self) -> [Span] { @condition.kept(@subjects.spans, @partners.spans) }
 
 pub fn Filter.new(
   take subjects: Operator,

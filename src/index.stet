@@ -57,6 +57,8 @@ pub spec fn Index.layer(self) -> [Span] {
   if @was_sound() { @layout.layer } else { [] }
 }
 
+pub spec fn layers_of(indexes: [Index]) -> [[Span]] { indexes.map(index => index.layer()) }
+
 pub spec fn Index.is_in_memory(self) -> Bool { @reader.is_in_memory() and @was_sound() }
 
 pub spec fn Index.follows(self, earlier: Index) -> Bool {

@@ -1,7 +1,7 @@
 // The tree of operators that runs a query. Each operator answers searches, in any order and in
 // either direction, by making searches of its operands.
 import ./filter { Filter }
-import ./index { Index }
+import ./index { Index, layers_of }
 import ./query { LayerName, Query }
 import ./search { Answer, Search }
 import ./span { Order, Span, text_order }
@@ -12,7 +12,8 @@ import ./window { everywhere }
 pub type Operator {
   query: Query,
   pub readonly kind: Kind,
-  pub readonly is_flat: Bool,  // This is true only if its spans can't nest.
+  pub readonly spans: ProofOnly<List<Span>>,  // all that it could find
+  pub readonly is_flat: Bool,
   pub readonly max_count: Int,
   pub readonly seeks: Int = 0,
   pub readonly driven_by_left: Int = 0,
@@ -26,21 +27,33 @@ pub type Operator {
   pub readonly saved: Index? = none,
   spare_seeks: Size,
 }
+  // No operator whose spans nest is ever marked flat, so none is given a shortcut.
+  claim if @is_flat { span.are_flat(@spans) }
+  claim match @kind {
+    :layer(_) => true
+    :union(left, right) => @spans == left.spans + right.spans
+    :filter(filter) => @spans == filter.spans()
+  }
+  claim every method { @spans == old @spans and @is_flat == old @is_flat }
 
 // A layer holds the position of its index, which all of the layer's mentions share.
 pub type Kind = layer(Size) | union(Operator, Operator) | filter(Box<Filter>)
 
 // `indexes` has the index for each of the `names`.
 pub fn plan(query: Query, names: [LayerName], indexes: [Index], tuning: Tuning) -> Operator {
+  claim result.spans == query.answer(names, layers_of(indexes))
+
   spare_seeks = tuning.spare_seeks
   match query {
     :layer(name) => {
       at = names.find(name) else panic("every layer of the query is open")
+      opened = indexes[at]
       Operator {
         query,
         kind: :layer(at),
-        is_flat: indexes[at].is_flat(),
-        max_count: indexes[at].count(),
+        spans: proof_only(opened.layer()),
+        is_flat: opened.is_flat(),
+        max_count: opened.count(),
         spare_seeks,
       }
     }
@@ -50,7 +63,15 @@ pub fn plan(query: Query, names: [LayerName], indexes: [Index], tuning: Tuning) 
       left = plan(left_query, names, indexes, tuning)
       right = plan(right_query, names, indexes, tuning)
       max_count = left.max_count + right.max_count
-      Operator { query, kind: :union(left, right), is_flat: false, max_count, spare_seeks }
+      spec spans = left.spans + right.spans
+      Operator {
+        query,
+        kind: :union(left, right),
+        spans: proof_only(spans),
+        is_flat: false,
+        max_count,
+        spare_seeks,
+      }
     }
 
     // A filter returns some of its left operand's spans, so it's flat if they are.
@@ -59,7 +80,15 @@ pub fn plan(query: Query, names: [LayerName], indexes: [Index], tuning: Tuning) 
       right = plan(right_query, names, indexes, tuning)
       (is_flat, max_count) = (left.is_flat, left.max_count)
       filter = Filter.new(left, condition, right, tuning)
-      Operator { query, kind: :filter(Box.of(filter)), is_flat, max_count, spare_seeks }
+      spec spans = filter.spans()
+      Operator {
+        query,
+        kind: :filter(Box.of(filter)),
+        spans: proof_only(spans),
+        is_flat,
+        max_count,
+        spare_seeks,
+      }
     }
   }
 }

@@ -9,6 +9,7 @@
 import scan { Scanner }
 import unicode
 import ./relation { Relation }
+import ./span { Span }
 
 // Operators call each other recursively, so this keeps a query within the stack.
 const max_operands = 1000
@@ -17,6 +18,26 @@ pub type Query = layer(LayerName) | union(Query, Query) | filter(Query, Conditio
 
 // A filter keeps the spans on its left that have a partner on its right, or those that have none.
 pub data Condition { relation: Relation, is_negated: Bool }
+
+// What a query means: the direct check of every span. `layers` has the spans of each of the
+// `names`. The answer is in no order, and may have repeats.
+pub spec fn Query.answer(self, names: [LayerName], layers: [[Span]]) -> [Span] {
+  match self {
+    :layer(name) => if names.find(name) is some(at) and at < layers.size { layers[at] } else { [] }
+    :union(left, right) => left.answer(names, layers) + right.answer(names, layers)
+    :filter(left, condition, right) =>
+      condition.kept(left.answer(names, layers), right.answer(names, layers))
+  }
+}
+
+pub spec fn Condition.kept(self, subjects: [Span], partners: [Span]) -> [Span] {
+  claim every subject: Span {
+    result.has(subject)
+      == (subjects.has(subject) and @relation.has_partner(subject, partners) != @is_negated)
+  }
+
+  subjects.filter(subject => @relation.has_partner(subject, partners) != @is_negated)
+}
 
 // A name is also a file's name. Capitals are left out since some disks ignore case.
 pub type LayerName = Text

@@ -24,6 +24,10 @@ pub fn Relation.holds(self, subject: Span, partner: Span) -> Bool {
   }
 }
 
+pub spec fn Relation.has_partner(self, subject: Span, partners: [Span]) -> Bool {
+  any partner: Span { partners.has(partner) and @holds(subject, partner) }
+}
+
 fn overlaps(a: Span, b: Span) -> Bool { a.start < b.end and b.start < a.end }
 
 fn is_before(a: Span, b: Span, limit: Size?) -> Bool {
