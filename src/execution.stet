@@ -14,6 +14,7 @@ pub type Execution {
   indexes: List<Index>,
   rest: Search? = none,
 }
+  claim @root.is_ready(@indexes)
 
 // Opens each layer once, however often the query names it.
 pub fn Execution.new<E>(

@@ -3,19 +3,17 @@
 // When the left operand drives a search, it offers its spans in turn, and the right one is asked
 // for a partner of each. When the right operand drives, its next span decides where the left one is
 // sought, and the subjects in between are never read.
-//
-// Those skips narrow one window. Where subjects nest, a single long one can hold that window open
-// over all of the short ones beneath it. So a search that keeps missing also *leaps*: it seeks on
-// each side of the last miss separately, and goes on from the nearest subject that it finds.
-import ./index { Index }
+part leaps
+
+import ./index { Index, are_intact, layers_of }
 import ./operator { Operator }
 import ./query { Condition }
-import ./relation { Clause }
+import ./relation { Clause, has_partner_by }
 import ./search { Search }
 import ./skip
 import ./span { Direction, Order, Span }
 import ./tuning { Period, Side, Tuning }
-import ./window { Flank, Window }
+import ./window { Window, is_in, is_in_any }
 
 pub type Filter {
   pub readonly subjects: Operator,
@@ -27,13 +25,33 @@ pub type Filter {
   misses_per_leap: Period,
   last_partner: Span? = none,  // Neighboring subjects often have the same partner.
 }
-  claim every method {
-    @condition == old @condition
-      and @subjects.spans == old @subjects.spans
-      and @partners.spans == old @partners.spans
+  // The clauses add up to the relation.
+  claim every subject: Span {
+    every partner: Span {
+      @condition.relation.holds(subject, partner)
+        == @clauses.any(clause => clause.holds(subject, partner))
+    }
   }
+  claim every method { @is_like(old self) }
+
+pub spec fn Filter.is_like(self, earlier: Filter) -> Bool {
+  @condition == earlier.condition
+    and @clauses == earlier.clauses
+    and @subjects.spans == earlier.subjects.spans
+    and @partners.spans == earlier.partners.spans
+}
 
 pub spec fn Filter.spans(self) -> [Span] { @condition.kept(@subjects.spans, @partners.spans) }
+
+pub spec fn Filter.is_right_about(self, layers: [[Span]]) -> Bool {
+  @subjects.is_right_about(layers)
+    and @partners.is_right_about(layers)
+    and (@last_partner is not some(last) or @partners.spans.has(last))
+}
+
+pub spec fn Filter.is_ready(self, indexes: [Index]) -> Bool {
+  not are_intact(indexes) or @is_right_about(layers_of(indexes))
+}
 
 pub fn Filter.new(
   take subjects: Operator,
@@ -55,6 +73,10 @@ pub fn Filter.new(
 
 // Returns the answer, and the operand that was driving when the search ended.
 pub fn Filter.seek(edit self, search: Search, edit indexes: [Index]) -> (Span?, Side) {
+  proved require @is_ready(indexes)
+  claim @is_ready(indexes) and index.follow(indexes, old indexes)
+  claim if succeeds and are_intact(indexes) { search.finds(result.0, @spans()) }
+
   var driver = @first_driver
   found = if @condition.is_negated {
     @seek_unpartnered(search, edit driver, edit indexes)
@@ -71,8 +93,17 @@ fn Filter.seek_partnered(
   edit driver: Side,
   edit indexes: [Index],
 ) -> Span? {
+  proved require not @condition.is_negated
+  proved require @is_ready(indexes)
+  claim @is_ready(indexes) and index.follow(indexes, old indexes)
+  claim if succeeds and are_intact(indexes) { search.finds(result, @spans()) }
+
   var rest = search, misses = 0
   loop {
+    invariant @is_ready(indexes) and index.follow(indexes, old indexes) and @is_like(old self)
+    invariant rest.order == search.order
+    invariant if are_intact(indexes) { rest.stands_for(search, @spans()) }
+
     if driver is :right { rest.window = try @skip_to_partner(rest, edit indexes) }
 
     subject = try @subjects.seek(rest, edit indexes)
@@ -99,14 +130,26 @@ fn Filter.seek_unpartnered(
   edit driver: Side,
   edit indexes: [Index],
 ) -> Span? {
+  proved require @condition.is_negated
+  proved require @is_ready(indexes)
+  claim @is_ready(indexes) and index.follow(indexes, old indexes)
+  claim if succeeds and are_intact(indexes) { search.finds(result, @spans()) }
+
   var rest = search, misses = 0
   loop {
+    invariant @is_ready(indexes) and index.follow(indexes, old indexes) and @is_like(old self)
+    invariant rest.order == search.order
+    invariant if are_intact(indexes) { rest.stands_for(search, @spans()) }
+
     subject = try @subjects.seek(rest, edit indexes)
     partner = @partner_of(subject, search.order.direction, edit indexes) else return subject
 
     rest = try rest.after(subject, @subjects.is_flat)
     rest.window = try @with_trailing_edge(rest, edit indexes)
     for clause in @clauses {
+      invariant rest.order == search.order
+      invariant if are_intact(indexes) { rest.stands_for(search, @spans()) }
+
       onward = skip.past_partner(rest.window, clause, partner)
       if onward != rest.window { driver = :right }
       rest.window = try onward
@@ -122,8 +165,24 @@ fn Filter.seek_unpartnered(
 
 // Narrows the search's window to the subjects that the next partner, or a later one, could have.
 fn Filter.skip_to_partner(edit self, search: Search, edit indexes: [Index]) -> Window? {
+  proved require not @condition.is_negated
+  proved require @is_ready(indexes)
+  claim @is_ready(indexes) and index.follow(indexes, old indexes)
+  claim if succeeds { search.window.encloses(result) }
+  claim if succeeds and are_intact(indexes) { search.loses_none(result, @spans()) }
+
   var reachable: Window? = none
-  for clause in @clauses {
+  for at, clause in @clauses {
+    invariant @is_ready(indexes) and index.follow(indexes, old indexes) and @is_like(old self)
+    invariant search.window.encloses(reachable)
+    invariant if are_intact(indexes) {
+      every subject: Span {
+        if search.window.has(subject) and has_partner_by(@clauses[..at], subject, @partners.spans) {
+          is_in(reachable, subject)
+        }
+      }
+    }
+
     places = clause.partners_of(search.window) else continue
     order = clause.leading_order(search.order.direction)
     first = @partners.seek(Search { window: places, order }, edit indexes) else continue
@@ -140,64 +199,17 @@ fn Filter.skip_to_partner(edit self, search: Search, edit indexes: [Index]) -> W
 // going forward by end says nothing about how early they start. So the partners that they've left
 // behind would still look like candidates. This asks the left operand for that bound.
 fn Filter.with_trailing_edge(edit self, search: Search, edit indexes: [Index]) -> Window? {
+  proved require @is_ready(indexes)
+  claim @is_ready(indexes) and index.follow(indexes, old indexes)
+  claim if succeeds { search.window.encloses(result) }
+  claim if succeeds and are_intact(indexes) { search.loses_none(result, @spans()) }
+
   Order { edge, direction } = search.order
   if @subjects.is_flat or (edge is :start) == (direction is :forward) { return search.window }
 
   order = Order { edge: edge.other(), direction }
   hindmost = try @subjects.seek(Search { window: search.window, order }, edit indexes)
   search.window.onward_from(hindmost, order, is_flat: false)
-}
-
-fn Filter.is_time_to_leap(self, misses: Int) -> Bool {
-  not @subjects.is_flat and misses % @misses_per_leap == 0
-}
-
-// `missed` has no partner, so there's a hole among the partners where one would be. The partner
-// that's closest to the hole, on each side, says which subjects that side could have.
-fn Filter.leap_to_partner(
-  edit self,
-  search: Search,
-  missed: Span,
-  edit indexes: [Index],
-) -> Window? {
-  var candidates = List<Window>()
-  for clause in @clauses {
-    places = clause.partners_of(search.window) else continue
-    hole = clause.partners_of(window.exactly(missed))
-    for flank in places.around(hole, search.order.edge) {
-      Flank { window: partners, away: order } = flank
-      first = @partners.seek(Search { window: partners, order }, edit indexes) else continue
-      onward = skip.to_partner(search.window, clause, partners, first, order, @partners.is_flat)
-      if onward is some(subjects) { candidates.push(subjects) }
-    }
-  }
-
-  @leap(search, candidates, edit indexes)
-}
-
-// The partner of `missed` rules out a hole among the subjects.
-fn Filter.leap_past_partner(
-  edit self,
-  search: Search,
-  missed: Span,
-  partner: Span,
-  edit indexes: [Index],
-) -> Window? {
-  holes = @clauses.filter_map(clause => clause.subjects_of(window.exactly(partner)))
-  flanks = search.window.around(holes.first_where(hole => hole.has(missed)), search.order.edge)
-  @leap(search, flanks.map(flank => flank.window), edit indexes)
-}
-
-// Narrows the search's window to begin at the first subject that's in any of the candidates.
-fn Filter.leap(edit self, search: Search, candidates: [Window], edit indexes: [Index]) -> Window? {
-  var nearest: Span? = none
-  for candidate in candidates {
-    places = candidate.up_to(nearest, search.order) else continue
-    found = @subjects.seek(Search { ..search, window: places }, edit indexes) else continue
-    if nearest is not some(best) or search.order.precedes(found, best) { nearest = found }
-  }
-
-  search.window.onward_from(try nearest, search.order, @subjects.is_flat)
 }
 
 // This searches against the direction of travel, to find the partner that reaches furthest ahead
@@ -208,9 +220,23 @@ fn Filter.partner_of(
   direction: Direction,
   edit indexes: [Index],
 ) -> Span? {
+  proved require @is_ready(indexes)
+  claim @is_ready(indexes) and index.follow(indexes, old indexes)
+  claim if succeeds and are_intact(indexes) {
+    match result {
+      some(partner) => @partners.spans.has(partner) and @condition.relation.holds(subject, partner)
+      none => not @condition.relation.has_partner(subject, @partners.spans)
+    }
+  }
+
   if @last_partner is some(last) and @condition.relation.holds(subject, last) { return last }
 
-  for clause in @clauses {
+  for at, clause in @clauses {
+    invariant @is_ready(indexes) and index.follow(indexes, old indexes) and @is_like(old self)
+    invariant if are_intact(indexes) {
+      not has_partner_by(@clauses[..at], subject, @partners.spans)
+    }
+
     places = clause.partners_of(window.exactly(subject)) else continue
     search = Search { window: places, order: clause.leading_order(direction.reversed()) }
     if @partners.seek(search, edit indexes) is some(partner) {

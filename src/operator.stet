@@ -1,9 +1,9 @@
 // The tree of operators that runs a query. Each operator answers searches, in any order and in
 // either direction, by making searches of its operands.
 import ./filter { Filter }
-import ./index { Index, layers_of }
+import ./index { Index, are_intact, layers_of }
 import ./query { LayerName, Query }
-import ./search { Answer, Search }
+import ./search { Answer, Search, is_admitted }
 import ./span { Order, Span, text_order }
 import ./trace { Trace }
 import ./tuning { Side, Tuning }
@@ -39,9 +39,27 @@ pub type Operator {
 // A layer holds the position of its index, which all of the layer's mentions share.
 pub type Kind = layer(Size) | union(Operator, Operator) | filter(Box<Filter>)
 
+// All that this operator and those below it remember is true of these layers.
+pub spec fn Operator.is_right_about(self, layers: [[Span]]) -> Bool {
+  (every answer in @answers { answer.search.finds(answer.found, @spans) })
+    and (@saved is not some(saved)
+      or (saved.is_in_memory() and span.are_same_spans(saved.layer(), @spans)))
+    and match @kind {
+      :layer(at) => at < layers.size and layers[at] == @spans
+      :union(left, right) => left.is_right_about(layers) and right.is_right_about(layers)
+      :filter(filter) => filter.is_right_about(layers)
+    }
+}
+
+// Nothing is promised once a file has read back differently from how it was written.
+pub spec fn Operator.is_ready(self, indexes: [Index]) -> Bool {
+  not are_intact(indexes) or @is_right_about(layers_of(indexes))
+}
+
 // `indexes` has the index for each of the `names`.
 pub fn plan(query: Query, names: [LayerName], indexes: [Index], tuning: Tuning) -> Operator {
   claim result.spans == query.answer(names, layers_of(indexes))
+  claim result.is_right_about(layers_of(indexes))
 
   spare_seeks = tuning.spare_seeks
   match query {
@@ -94,6 +112,10 @@ pub fn plan(query: Query, names: [LayerName], indexes: [Index], tuning: Tuning) 
 }
 
 pub fn Operator.seek(edit self, search: Search, edit indexes: [Index]) -> Span? {
+  proved require @is_ready(indexes)
+  claim @is_ready(indexes) and index.follow(indexes, old indexes)
+  claim if succeeds and are_intact(indexes) { search.finds(result, @spans) }
+
   slot = @answers.find_where(answer => answer.search.order == search.order)
   if slot is some(at) and @answers[at].settles(search) { return @answers[at].found }
 
@@ -104,10 +126,14 @@ pub fn Operator.seek(edit self, search: Search, edit indexes: [Index]) -> Span? 
 }
 
 fn Operator.work_out(edit self, search: Search, edit indexes: [Index]) -> Span? {
+  proved require @is_ready(indexes)
+  claim @is_ready(indexes) and index.follow(indexes, old indexes)
+  claim if succeeds and are_intact(indexes) { search.finds(result, @spans) }
+
   if @saved is none and @is_repeating_work() { @saved = Index.in_memory(@all_spans(edit indexes)) }
-  edit index = @saved else return @ask_operands(search, edit indexes)
+  edit saved = @saved else return @ask_operands(search, edit indexes)
   @seeks += 1
-  index.seek(search)
+  saved.seek(search)
 }
 
 // A single scan seeks the left operand at most twice for each of its spans.
@@ -122,8 +148,20 @@ fn Operator.is_repeating_work(self) -> Bool {
 }
 
 fn Operator.all_spans(edit self, edit indexes: [Index]) -> List<Span> {
+  proved require @is_ready(indexes)
+  claim @is_ready(indexes) and index.follow(indexes, old indexes)
+  claim if succeeds and are_intact(indexes) { span.are_same_spans(result, @spans) }
+
   var spans = List<Span>(), rest: Search? = Search { window: everywhere, order: text_order }
   while rest is some(search) and @ask_operands(search, edit indexes) is some(found) {
+    invariant @is_ready(indexes) and index.follow(indexes, old indexes)
+    invariant @spans == old @spans and @is_flat == old @is_flat
+    invariant if are_intact(indexes) {
+      every span: Span {
+        @spans.has(span) == (spans.has(span) or (@spans.has(span) and is_admitted(rest, span)))
+      }
+    }
+
     spans.push(found)
     rest = search.after(found, @is_flat)
   }
@@ -132,9 +170,13 @@ fn Operator.all_spans(edit self, edit indexes: [Index]) -> List<Span> {
 }
 
 fn Operator.ask_operands(edit self, search: Search, edit indexes: [Index]) -> Span? {
+  proved require @is_ready(indexes)
+  claim @is_ready(indexes) and index.follow(indexes, old indexes)
+  claim if succeeds and are_intact(indexes) { search.finds(result, @spans) }
+
   @seeks += 1
   (found, driver) = match edit @kind {
-    :layer(at) => return indexes[at].seek(search)
+    :layer(at) => return index.seek_in(edit indexes, at, search)
     :filter(filter) => filter.seek(search, edit indexes)
     :union(left, right) =>
       earlier(left.seek(search, edit indexes), right.seek(search, edit indexes), search.order)

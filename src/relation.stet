@@ -97,6 +97,12 @@ pub spec fn Clause.holds(self, subject: Span, partner: Span) -> Bool {
   }
 }
 
+pub spec fn has_partner_by(clauses: [Clause], subject: Span, partners: [Span]) -> Bool {
+  any partner: Span {
+    partners.has(partner) and any clause in clauses { clause.holds(subject, partner) }
+  }
+}
+
 // Returns where the partners of these subjects can be.
 pub fn Clause.partners_of(self, subjects: Window) -> Window? {
   // No partner is left out.

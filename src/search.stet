@@ -1,7 +1,7 @@
 // A search is the one request that an index or an operator answers: "the first span in this order
 // that's in this window".
 import ./span { Edge, Order, Span }
-import ./window { Window }
+import ./window { Window, is_in }
 
 pub data Search {
   window: Window,
@@ -117,4 +117,18 @@ pub fn Search.first_among(self, spans: [Span], is_flat: Bool) -> Span? {
   }
 
   none
+}
+
+// The window has all of these spans that the search admits.
+pub spec fn Search.loses_none(self, window: Window?, spans: [Span]) -> Bool {
+  every span: Span {
+    if spans.has(span) and @admits(span) { is_in(window, span) }
+  }
+}
+
+// This search admits the same ones of these spans as `whole` does.
+pub spec fn Search.stands_for(self, whole: Search, spans: [Span]) -> Bool {
+  @order == whole.order and every span: Span {
+    if spans.has(span) { @admits(span) == whole.admits(span) }
+  }
 }

@@ -28,6 +28,8 @@ pub fn to_partner(
     if is_in(result, subject) { subjects.has(subject) }
   }
 
+  claim subjects.encloses(result)
+
   remaining = try partners.onward_from(first, order, are_partners_flat)
   subjects.intersection(try clause.subjects_of(remaining))
 }

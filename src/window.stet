@@ -16,6 +16,18 @@ pub fn Window.has(self, span: Span) -> Bool {
 
 pub spec fn is_in(window: Window?, span: Span) -> Bool { window is some(it) and it.has(span) }
 
+pub spec fn is_in_any(windows: [Window], span: Span) -> Bool {
+  any window in windows { window.has(span) }
+}
+
+pub spec fn Window.encloses(self, inner: Window?) -> Bool {
+  inner is not some(it)
+    or (@min_start <= it.min_start
+      and it.max_start <= @max_start
+      and @min_end <= it.min_end
+      and it.max_end <= @max_end)
+}
+
 // Returns the window of the spans that meet these bounds, which may lie outside the text.
 pub fn bounded(
   min_start: Int = 0,
