@@ -75,6 +75,10 @@ pub spec fn are_in_memory(indexes: [Index]) -> Bool {
   every index in indexes { index.is_in_memory() }
 }
 
+pub proof fn memory_is_intact(indexes: [Index]) {
+  claim if are_in_memory(indexes) { are_intact(indexes) }
+}
+
 // These are the same indexes, after some more reading.
 pub spec fn follow(indexes: [Index], earlier: [Index]) -> Bool {
   layers_of(indexes) == layers_of(earlier)

@@ -136,7 +136,7 @@ fn Operator.work_out(edit self, search: Search, edit indexes: [Index]) -> Span? 
   saved.seek(search)
 }
 
-// A single scan seeks the left operand at most twice for each of its spans.
+// A single scan seeks the left operand at most twice for each of its spans, apart from its leaps.
 fn Operator.is_repeating_work(self) -> Bool {
   left_seeks = match @kind {
     :layer(_) => return false

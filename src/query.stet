@@ -145,8 +145,17 @@ fn Parser.eat(edit self, keyword: Str) -> Bool {
   true
 }
 
+pub spec fn Query.mentions(self, name: LayerName) -> Bool {
+  match self {
+    :layer(own) => own == name
+    :union(left, right) | :filter(left, _, right) => left.mentions(name) or right.mentions(name)
+  }
+}
+
 // Returns the layers that the query names, once each.
 pub fn Query.layers(self) -> List<LayerName> {
+  claim every name: LayerName { result.has(name) == @mentions(name) }
+
   match self {
     :layer(name) => [name]
     :union(left, right) | :filter(left, _, right) => Set.of(left.layers() + right.layers()).keys()

@@ -1,0 +1,109 @@
+// The proofs of the parts, put together: from lists of spans, through the bytes of their indexes,
+// to the spans that a query yields. The command runs the same code, but with those bytes in files.
+import ../execution { Execution, comes_before, is_in_range }
+import ../index { Index }
+import ../query { LayerName, Query }
+import ../span { Direction, Span }
+import ../tuning { Tuning }
+
+pub type Layers = Map<LayerName, List<Span>>
+
+// The direct check of one span.
+pub spec fn is_match(query: Query, layers: Layers, span: Span) -> Bool {
+  match query {
+    :layer(name) => layers.get(name) is some(layer) and layer.has(span)
+    :union(left, right) => is_match(left, layers, span) or is_match(right, layers, span)
+    :filter(left, condition, right) => is_match(left, layers, span)
+      and condition.is_negated != any partner: Span {
+        is_match(right, layers, partner) and condition.relation.holds(span, partner)
+      }
+  }
+}
+
+pub fn scan(
+  query: Query,
+  layers: Layers,
+  tuning: Tuning,
+  direction: Direction,
+  position: Size?,
+) -> List<Span> {
+  // Results match a direct check of every span.
+  claim if succeeds {
+    every span: Span {
+      result.has(span) == (is_match(query, layers, span) and is_in_range(span, direction, position))
+    }
+  }
+
+  // They're in text order, or its exact reverse, and none is repeated.
+  claim if succeeds {
+    every j in 0..result.size {
+      every i in 0..j { comes_before(result[i], result[j], direction) }
+    }
+  }
+
+  var execution = Execution.new(query, tuning, name => open(layers, name))
+  spec opened = index.layers_of(execution.indexes)
+  prove execution.names.size == execution.indexes.size and every at, name in execution.names {
+    execution.indexes[at].is_in_memory()
+      and holds_layer(execution.indexes[at].layer(), layers, name)
+  }
+
+  proof answer_has_the_matches(query, layers, execution.names, opened)
+  execution.seek(direction, position)
+
+  spec answer = execution.answer()
+  var found = List<Span>()
+  loop {
+    invariant index.are_in_memory(execution.indexes) and execution.is_going(direction)
+    invariant execution.answer() == answer
+    invariant every span: Span {
+      (found.has(span) or execution.is_pending(span))
+        == (answer.has(span) and is_in_range(span, direction, position))
+    }
+
+    invariant every j in 0..found.size {
+      every i in 0..j { comes_before(found[i], found[j], direction) }
+    }
+
+    invariant every earlier in found {
+      every span: Span {
+        if execution.is_pending(span) { comes_before(earlier, span, direction) }
+      }
+    }
+
+    next = execution.next()
+    proof index.memory_is_intact(execution.indexes)
+    found.push(next else return found)
+  }
+}
+
+fn open(layers: Layers, name: LayerName) -> Index {
+  claim if succeeds {
+    result.is_in_memory() and holds_layer(result.layer(), layers, name)
+  }
+
+  Index.in_memory(layers.get(name) else panic("each layer that the query names is given"))
+}
+
+spec fn holds_layer(spans: [Span], layers: Layers, name: LayerName) -> Bool {
+  layers.get(name) is some(layer) and span.are_same_spans(spans, layer)
+}
+
+proof fn answer_has_the_matches(
+  query: Query,
+  layers: Layers,
+  names: [LayerName],
+  opened: [[Span]],
+) {
+  require every name: LayerName { not query.mentions(name) or names.has(name) }
+  require names.size == opened.size
+    and every at, name in names { holds_layer(opened[at], layers, name) }
+  claim every span: Span {
+    query.answer(names, opened).has(span) == is_match(query, layers, span)
+  }
+
+  if query is :union(left, right) | :filter(left, _, right) {
+    answer_has_the_matches(left, layers, names, opened)
+    answer_has_the_matches(right, layers, names, opened)
+  }
+}

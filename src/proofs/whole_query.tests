@@ -1,0 +1,15 @@
+import random
+import ../model
+
+// The claims are about the scans that succeed, so this shows that they do. The model shares no code
+// with `is_match`.
+test "a scan in memory succeeds, and agrees with the model" (seed: u32, direction: Direction) {
+  var rng = random.new(seed), layers = Layers()
+  named = model.random_layers(edit rng)
+  for name, spans in named { layers[try LayerName.of(name)] = spans }
+
+  query = model.random_query(edit rng, depth: 3)
+  expected = model.answer(query, named)
+  expect scan(query, layers, Tuning {}, direction, none)
+    == if direction is :forward { expected } else { expected.reversed() }
+}
