@@ -55,6 +55,43 @@ pub proof fn containment_means_every_character(a: Span, b: Span) {
   prove a.has(a.start) and a.has(a.end - 1)
 }
 
+pub proof fn crossing_means_partly_inside_and_partly_outside(a: Span, b: Span) {
+  claim Relation.crossing.holds(a, b)
+    == ((any at: Int { a.has(at) and b.has(at) }) and any at: Int { a.has(at) and not b.has(at) })
+
+  overlap_means_a_shared_character(a, b)
+  containment_means_every_character(a, b)
+}
+
+// Every character of one span comes before every character of the other.
+pub proof fn order_means_every_character(a: Span, b: Span, limit: Size?) {
+  claim Relation.before(none).holds(a, b) == every early: Int {
+    every late: Int {
+      if a.has(early) and b.has(late) { early < late }
+    }
+  }
+
+  claim Relation.after(limit).holds(b, a) == Relation.before(limit).holds(a, b)
+
+  prove a.has(a.end - 1) and b.has(b.start)
+}
+
+// Some character of one span has at most `gap` others between it and some character of the other.
+pub proof fn distance_counts_the_characters_between(a: Span, b: Span, gap: Size) {
+  claim Relation.before(gap).holds(a, b)
+    == (Relation.before(none).holds(a, b) and any early: Int {
+      any late: Int { a.has(early) and b.has(late) and late - early - 1 <= gap }
+    })
+
+  prove a.has(a.end - 1) and b.has(b.start)
+}
+
+pub proof fn equality_means_the_same_characters(a: Span, b: Span) {
+  claim Relation.equal.holds(a, b) == every at: Int { a.has(at) == b.has(at) }
+
+  prove a.has(a.start) and a.has(a.end - 1) and b.has(b.start) and b.has(b.end - 1)
+}
+
 // One way for a relation to hold, simple enough that a span's partners fill exactly one window.
 pub type Clause =
   | within
