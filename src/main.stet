@@ -1,6 +1,7 @@
 import cli
 import io
 import system
+import ./blocks
 import ./corpus { Corpus }
 import ./explain
 import ./index { Index }
@@ -46,6 +47,14 @@ BadQuery is Shown {
   fn text(self) -> LogLine { "can't read the query: {system.unquoted_line(@problem)}" }
 }
 
+// A file is only ever replaced or removed whole, and only after taking the writers' lock.
+claim never uses files except [files.read, io.make_folders, io.lock, io.save, io.remove]
+claim before io.save(_, _) { io.lock(shared: false) returned _ }
+claim before io.remove(_) { io.lock(shared: false) returned _ }
+
+// Nothing is saved once damage has been found.
+claim before io.save(_, _) { blocks.Reader.damaged never called }
+
 fn main() -> u8 {
   command = cli.read<Command>("spans") catch e { return cli.report(e) }
   run(command) catch e { return io.report(1, "spans: {e}") }
@@ -78,6 +87,8 @@ fn run(command: Command) {
 fn print_layer(name: LayerName, layer: Index) { Console.print("{name}: {explain.summary(layer)}") }
 
 fn run_query(take opened: Corpus, text: Str, options: QueryOptions) {
+  claim never uses files except [files.read, io.lock]
+
   parsed = query.parse(text) catch e { fail BadQuery { problem: e.text() } }
   var execution = opened.start(parsed), count = 0
   execution.seek(if options.backward { :backward } else { :forward }, options.from)

@@ -148,6 +148,7 @@ fn Index.enter(
 
 fn Index.collect(edit self, tree: Subtree, edit spans: List<Span>) {
   proved require if @is_intact() { @has_subtree(tree, :start) }
+  claim if succeeds { blocks.Reader.damaged never called }
   claim if succeeds and @is_intact() {
     has_added(spans, old spans, tree.first, tree.last, @layout.layer)
   }
