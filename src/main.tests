@@ -1,7 +1,10 @@
 // These tests run the real main on a simulated machine.
+import random
 import server/scenarios {
   CommandResult, check_all_or_nothing, check_concurrent, read_file_bytes, run_command, write_file,
 }
+import ./model
+import ./samples { SmallSpan }
 
 const files: [(Str, [u8])] = [
   ("saga.txt", "Þá kvað hann: Fögur er hlíðin,\nog mun eg ríða heim."),
@@ -166,6 +169,61 @@ test "a query that can't be run says why" with scenarios {
     write_file("short/page.layer", contents("saga/page.layer"))
     expect run_command("query short page")
       == refuses("the layer page goes past the end of the text")
+  })
+}
+
+type Name = a | b
+
+type Step =
+  | add(Name, List<SmallSpan>)
+  | replace(Name, List<SmallSpan>)
+  | remove(Name, List<SmallSpan>)
+
+type Steps = List<Step> where it.size <= 6
+
+fn listing(spans: [Span]) -> Text { spans.map(it => "{it.start} {it.end}\n").join("") }
+
+// The proofs stop at the parser, the files and the printing, so this goes through all three.
+test "after any changes, a query prints what the model finds" (steps: Steps, seed: u32)
+    with scenarios {
+  set_time_limit(120s)
+  letters: List<Text> = ["Þ", "á", " ", "k", "v", "a", "ð", "𐌰"]
+  var rng = random.new(seed), layers = model.Layers()
+  scenarios.run(main, autostart: false, () => {
+    expect run_command("init saga -", input: letters.join("")) == CommandResult {}
+    for step in [Step.add(:a, []), :add(:b, [])] + steps {
+      (:add(name, given) | :replace(name, given) | :remove(name, given)) = step
+      edit layer = layers.get_or_insert(name.name, [])
+      command = match step {
+        :add(_, _) => "add saga {name} -"
+        :replace(_, _) => "add saga {name} - --replace"
+        :remove(_, _) => "remove saga {name} -"
+      }
+
+      if step is :replace(_, _) { layer.clear() }
+      layer.retain(it => not given.any(other => other == it))
+      if step is not :remove(_, _) { layer.extend(Set.of(given).keys().map(it => it)) }
+
+      nests = layer.any(x => layer.any(y => x != y and x.start <= y.start and y.end <= x.end))
+      summary = "{layer.size.with_noun("span", "spans")}, {if nests { "nested" } else { "flat" }}"
+      expect run_command(command, input: listing(given)) == prints("{name}: {summary}\n")
+    }
+
+    conditions = model.conditions(distance: rng.below(3))
+    for _ in 0..4 {
+      subjects: query.Query = if rng.below(2) == 0 {
+        :layer("a")
+      } else {
+        :union(:layer("a"), :layer("b"))
+      }
+
+      asked = query.Query.filter(subjects, conditions[rng.below(conditions.size)], :layer("b"))
+      lines = model.answer(asked, layers)
+        .map(it => "{it.start}\t{it.end}\t{letters[it.start..it.end].join("")}\n")
+      expect run_command("query saga '{asked.source()}'") == prints(lines.join(""))
+      expect run_command("query saga '{asked.source()}' --backward")
+        == prints(lines.reversed().join(""))
+    }
   })
 }
 

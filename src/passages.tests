@@ -42,3 +42,9 @@ test "damage to any block of a text is reported, and spoils no passage" {
     expect quoted >= 9  // The other two blocks can still be read.
   }
 }
+
+test "a text with more blocks than the cache holds is quoted rightly" {
+  digits = List.filled_by(3 * cached_blocks, at => "{at % 7}").join("")
+  var passages = stored(digits, block_size: 1)
+  for _ in 0..2 { expect passages.quote(span(0, digits.size)) == digits }
+}

@@ -33,3 +33,27 @@ test "every condition reads back as it was written" (inner: Condition, outer: Co
   query = Query.filter(:layer("a"), outer, :filter(:layer("b"), inner, :layer("c")))
   expect parse(query.source()) == query
 }
+
+// Reading back what was written wouldn't notice two words that had changed places in both.
+test "each word means its own relation" {
+  (word, relation) = each(
+    ("within", Relation.within),
+    ("containing", Relation.containing),
+    ("overlapping", Relation.overlapping),
+    ("crossing", Relation.crossing),
+    ("before", Relation.before(none)),
+    ("before/3", Relation.before(3)),
+    ("after", Relation.after(none)),
+    ("after/3", Relation.after(3)),
+  )
+
+  expect parse("a {word} b") == filter_of(relation, is_negated: false)
+  expect parse("a not {word} b") == filter_of(relation, is_negated: true)
+}
+
+expect parse("a and b") == filter_of(:equal, is_negated: false)
+expect parse("a except b") == filter_of(:equal, is_negated: true)
+
+fn filter_of(relation: Relation, is_negated: Bool) -> Query {
+  :filter(:layer("a"), Condition { relation, is_negated }, :layer("b"))
+}
