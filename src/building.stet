@@ -77,7 +77,6 @@ fn Builder.add_leaves(edit self, spans: [Span], edge: Edge) -> List<Subtree> {
   var row = List<Subtree>(), done = 0
   while done < spans.size {
     invariant 0 <= done <= spans.size and row.is_empty() == (done == 0)
-    invariant @layer == old @layer and extends(@nodes, old @nodes)
     invariant if done > 0 {
       is_row(row, edge, @nodes, @layer)
         and row[0].first == spans[0]

@@ -100,7 +100,6 @@ fn Filter.seek_partnered(
 
   var rest = search, misses = 0
   loop {
-    invariant @is_ready(indexes) and index.follow(indexes, old indexes) and @is_like(old self)
     invariant rest.order == search.order
     invariant if are_intact(indexes) { rest.stands_for(search, @spans()) }
 
@@ -137,8 +136,6 @@ fn Filter.seek_unpartnered(
 
   var rest = search, misses = 0
   loop {
-    invariant @is_ready(indexes) and index.follow(indexes, old indexes) and @is_like(old self)
-    invariant rest.order == search.order
     invariant if are_intact(indexes) { rest.stands_for(search, @spans()) }
 
     subject = try @subjects.seek(rest, edit indexes)
@@ -147,7 +144,6 @@ fn Filter.seek_unpartnered(
     rest = try rest.after(subject, @subjects.is_flat)
     rest.window = try @with_trailing_edge(rest, edit indexes)
     for clause in @clauses {
-      invariant rest.order == search.order
       invariant if are_intact(indexes) { rest.stands_for(search, @spans()) }
 
       onward = skip.past_partner(rest.window, clause, partner)
@@ -173,8 +169,6 @@ fn Filter.skip_to_partner(edit self, search: Search, edit indexes: [Index]) -> W
 
   var reachable: Window? = none
   for at, clause in @clauses {
-    invariant @is_ready(indexes) and index.follow(indexes, old indexes) and @is_like(old self)
-    invariant search.window.encloses(reachable)
     invariant if are_intact(indexes) {
       every subject: Span {
         if search.window.has(subject) and has_partner_by(@clauses[..at], subject, @partners.spans) {

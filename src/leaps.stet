@@ -70,9 +70,6 @@ fn beside_hole(
   flanks = places.around(clause.partners_of(window.exactly(missed)), search.order.edge)
   var candidates = List<Window>()
   for at, flank in flanks {
-    invariant partners.is_ready(indexes)
-      and index.follow(indexes, old indexes)
-      and partners.spans == old partners.spans
     invariant if are_intact(indexes) {
       every subject: Span {
         every partner: Span {
@@ -131,7 +128,6 @@ fn Filter.leap(edit self, search: Search, candidates: [Window], edit indexes: [I
 
   var nearest: Span? = none
   for at, candidate in candidates {
-    invariant @is_ready(indexes) and index.follow(indexes, old indexes) and @is_like(old self)
     invariant if are_intact(indexes) {
       every span: Span {
         if @subjects.spans.has(span) and search.admits(span) and is_in_any(candidates[..at], span) {

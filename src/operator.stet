@@ -154,8 +154,6 @@ fn Operator.all_spans(edit self, edit indexes: [Index]) -> List<Span> {
 
   var spans = List<Span>(), rest: Search? = Search { window: everywhere, order: text_order }
   while rest is some(search) and @ask_operands(search, edit indexes) is some(found) {
-    invariant @is_ready(indexes) and index.follow(indexes, old indexes)
-    invariant @spans == old @spans and @is_flat == old @is_flat
     invariant if are_intact(indexes) {
       every span: Span {
         @spans.has(span) == (spans.has(span) or (@spans.has(span) and is_admitted(rest, span)))

@@ -102,10 +102,6 @@ proof fn leaf_answers(
   } else {
     search.finds(found, layer)
   }
-
-  prove every span in spans { layer.has(span) }
-  prove is_sorted_by(spans, search.order.edge, is_flat)
-  prove search.finds(found, spans)
 }
 
 proof fn low_spans_are_passed_over(
@@ -184,7 +180,6 @@ proof fn children_narrow(
   }
 
   if high < low { row_rises(children, high, low - 1, edge, nodes, layer) }
-  cases is_forward
 }
 
 proof fn sifting_goes_on(

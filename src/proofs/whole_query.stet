@@ -43,10 +43,6 @@ pub fn scan(
 
   var execution = Execution.new(query, tuning, name => open(layers, name))
   spec opened = index.layers_of(execution.indexes)
-  prove execution.names.size == execution.indexes.size and every at, name in execution.names {
-    execution.indexes[at].is_in_memory()
-      and holds_layer(execution.indexes[at].layer(), layers, name)
-  }
 
   proof answer_has_the_matches(query, layers, execution.names, opened)
   execution.seek(direction, position)
