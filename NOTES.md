@@ -35,7 +35,8 @@ The spec is a short brief, so these were decided here. The owner may want them o
 - A query has at most 1,000 operands and 999 levels of parentheses, so that it fits on the stack.
 - A query sees its layers as they were when it began.
 - Damage is found when a block is read, so a query may print some passages and then fail.
-  `add --replace` and `drop` still work on a damaged layer.
+  `add --replace` and `drop` still work on a damaged layer. `add` and `remove` refuse it and leave it
+  as it is, unless only its tree by end is damaged, which they build anew without reading.
 - A search's driver is the operand that was driving when it ended. For `or`, that's the one whose
   span came first, or else the left. A negated operator's left operand always starts, and the right one
   takes over if one of its spans rules out a stretch of text, or if the search has to leap.

@@ -72,7 +72,7 @@ sought. If the left one keeps missing, the right one takes over (src/filter.stet
 Flat spans are in the same order by their ends as by their starts, which lets a search narrow both
 bounds at once. A layer that nests gets a second tree, sorted by end, in place of that shortcut. One
 long span can hold a search's bounds open, so a search that keeps missing among nested spans *leaps*:
-it seeks on each side of the miss separately.
+it seeks on each side of the miss separately (src/leaps.stet).
 
 With a text of 60 million characters and a layer of 10 million words, finding the words inside 20
 rare spans took 2 ms, and counting all of the words took 2 s. A change rewrites its whole layer in
@@ -80,24 +80,39 @@ memory: loading those words took under a second and 270 MB.
 
 ## What's proved, and what's tested
 
-Proved, for all spans:
-- Two spans overlap exactly when they share a character, so spans that touch never overlap or cross.
-  A span is within another exactly when all of its characters are.
-- Sorting a layer puts its spans in text order, keeps every one, and leaves no repeats.
-- The test for a flat layer passes exactly when none of its spans contains another.
-- A search of one correctly sorted page finds the first span that fits.
-- No single skip loses a match, provided that spans which are said to be flat don't nest. That covers
-  moving past a result, skipping to the next partner, skipping what a partner rules out, and reusing
-  an earlier answer.
+Proved, for every query and all layers:
+- **A query yields exactly the spans that a direct check finds,** in text order or its exact reverse,
+  and none twice. That holds from any position, and whichever operand drives. It covers building the
+  indexes down to their bytes, the walks through them, the page cache, every skip and leap, unions,
+  and reused and saved answers. src/proofs/whole_query.stet states it in a few lines.
+- **Spans that nest are never given a shortcut.** An index is marked flat exactly when none of its
+  spans contains another, and a union or a filter is marked flat only if none of its spans does.
+- **Spans that touch never overlap or cross.** Two spans overlap exactly when they share a
+  character. Every other relation has a claim in terms of characters too.
+- An index has all of the spans that it was given and no others, and the pages of both of its trees
+  are sorted. Listing a layer in order to change it gives back just those spans.
+- The program changes a file only by saving or removing it whole, and only after it has taken the
+  writers' lock. It saves nothing once it has found damage, and a query changes no file.
+
+Where those proofs stop:
+- They're about calls that return an answer. They don't show that a query ends, or how soon, or that
+  it never fails or panics.
+- For an index in a file, they suppose that `build` wrote it, and that each byte reads back as it
+  was written. Nothing is supposed of an index in memory.
+- They begin at a parsed query and lists of spans, and end at the spans that are yielded.
 
 Only tested:
-- That whole queries match a direct check of every span, in order and without repeats. The loops
-  that join the proved steps, the walks through the B-trees, and which operators are said to be flat
-  are all checked this way. The tests try every pair of very small layers, and random queries, over
-  flat and nested layers and in both directions.
-- That searches skip, by counting seeks and pages.
-- That a change is all or nothing through kills, power cuts, disk failures and other commands.
-- Reading queries and span lists, and quoting passages.
+- Reading queries and span lists, opening the right file for each layer, what `add` and `remove`
+  leave in a layer, `--limit`, `--count`, and quoting and printing passages. Random changes and
+  queries are run through the whole command, and compared with a model.
+- That queries do end with an answer: on every pair of very small layers, and on random ones.
+- That searches skip, by counting seeks and pages. That includes both directions under a span that
+  covers the whole text.
+- The drivers that `--explain` and `--trace` report.
+- That a change is all or nothing through kills, power cuts, disk failures and other commands, and
+  so that the lock is held for long enough.
+- That damage is reported, and never changes an answer. The tests damage each byte of a deep tree
+  and of a text of several blocks, swap and zero pages, and change layers that have a damaged page.
 
 Checked at run time: every block's checksum as it's read, and that each result of a query comes
 after the one before it.
