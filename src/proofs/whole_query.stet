@@ -44,6 +44,12 @@ pub fn scan(
   var execution = Execution.new(query, tuning, name => open(layers, name))
   spec opened = index.layers_of(execution.indexes)
 
+  // Each layer that the query mentions has been opened, in the same place as its name.
+  prove execution.names == query.layers()
+  prove execution.names.size == execution.indexes.size and every at, name in execution.names {
+    holds_layer(execution.indexes[at].layer(), layers, name)
+  }
+
   proof answer_has_the_matches(query, layers, execution.names, opened)
   execution.seek(direction, position)
 
