@@ -78,6 +78,15 @@ test "one bad line refuses the whole list" with scenarios {
   })
 }
 
+test "a list whose lines end with CR alone is refused, and isn't read as one line" with scenarios {
+  list = each("0\t7\tÞá kvað\r14\t30\tFögur\r", "# pages\r0 7\r14 30\r")
+  with_saga(() => {
+    expect run_command("add saga page - --replace", input: list)
+      == refuses("line 1: a line has to end with LF or CR LF, and not with CR alone")
+    expect run_command("layers saga") == prints(all_layers)
+  })
+}
+
 test "a corpus is made once, from UTF-8" with scenarios {
   with_saga(() => {
     expect run_command("init saga -", input: "another text")
