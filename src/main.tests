@@ -236,6 +236,45 @@ test "after any changes, a query prints what the model finds" (steps: Steps, see
   })
 }
 
+table Ending | characters: Str {
+  lf         | "\n"
+  cr_lf      | "\r\n"
+  cr         | "\r"
+}
+
+// A line of a span list, as a person or a spreadsheet might write it.
+type Line = blank | comment | bare(SmallSpan) | noted(SmallSpan)
+type Lines = List<(Line, Ending)> where it.size <= 8
+
+test "a list is kept whole or refused whole, however its lines look" (lines: Lines) with scenarios {
+  set_time_limit(120s)
+  var list = "", listed = List<Span>()
+  for (line, ending) in lines {
+    list.add(match line {
+      :blank => " "
+      :comment => "# 9 10"
+      :bare(it) => "{it.start} {it.end}"
+      :noted(it) => "{it.start}\t{it.end}\t9 10"
+    })
+
+    list.add(ending.characters)
+    if line is :bare(it) | :noted(it) { listed.push(it) }
+  }
+
+  quoted = samples.arranged(listed, span.text_order)
+    .map(it => "{it.start}\t{it.end}\t{"x".repeat(it.end - it.start)}\n")
+  scenarios.run(main, autostart: false, () => {
+    expect run_command("init saga -", input: "x".repeat(10)) == CommandResult {}
+    added = run_command("add saga a -", input: list)
+    if added.exit_code == 0 {
+      expect run_command("query saga a") == prints(quoted.join(""))
+    } else {
+      expect added.exit_code == 1 and lines.any(line => line.1 is :cr)
+      expect run_command("layers saga") == prints("")
+    }
+  })
+}
+
 table Change | arguments: Str {
   add        | "add saga verse speech.txt"
   add_new    | "add saga hand page.txt"
