@@ -30,6 +30,7 @@ The spec is a short brief, so these were decided here. The owner may want them o
 - A layer is a set: a span that's added twice is kept once, and removing one that isn't there does
   nothing.
 - A span list may be in any order, and have blank lines and `#` comments. One bad line refuses it all.
+- Its lines end with LF or CR LF. A CR inside a line is refused, even in a note or a comment.
 - `--from P` gives the passages that start at or after P. With `--backward`, it gives all the others.
 - A passage is printed on one line, with `\\`, `\n`, `\r`, `\t` and `\u{…}` for control characters.
 - A query has at most 1,000 operands and 999 levels of parentheses, so that it fits on the stack.

@@ -4,11 +4,12 @@ import ./span { Span }
 
 pub data Mistake { line_number: Int, problem: Problem }
 
-pub type Problem = not_two_numbers | empty | past_the_end(Size)
+pub type Problem = lone_cr | not_two_numbers | empty | past_the_end(Size)
 
 pub Mistake is Shown {
   fn text(self) -> LogLine {
     match @problem {
+      :lone_cr => "line {@line_number}: a line has to end with LF or CR LF, and not with CR alone"
       :not_two_numbers => "line {@line_number}: expected a start and an end"
       :empty => "line {@line_number}: a span has to end after it starts"
       :past_the_end(size) => "line {@line_number}: the text ends at {size}"
@@ -22,7 +23,9 @@ const blanks = ascii_set(" \t")
 pub fn parse_line(line: [u8], text_size: Size) -> Span? {
   claim if succeeds and result is some(span) { span.end <= text_size }
 
+  // What follows a CR may be another span, which a note or a comment would swallow.
   content = line.trim()
+  if content.has('\r') { fail Problem.lone_cr }
   if content.is_empty() or content.starts_with("#") { return none }
 
   (first, some(rest)) = content.cut_in(blanks) else fail Problem.not_two_numbers
