@@ -215,6 +215,16 @@ test "an operator that's asked about the same ground again and again saves its s
   expect execution.root.total_seeks() < 20_000  // It would otherwise take a million.
 }
 
+test "the work doesn't double with each crossing in a chain of ever smaller layers" {
+  var layers: Layers = Map.of_pairs([("l1", tiles(10, to: 10))]), text = "l1"
+  for count in 2..=18 {
+    layers["l{count}"] = tiles(10, to: 10 * count)
+    text = "l{count} crossing ({text})"
+  }
+
+  expect cost(text, layers, each(Direction.all)) < 10_000
+}
+
 test "no query takes more than a few scans of each operator's operands" (seed: u32) {
   var rng = random.new(seed)
   query = model.random_query(edit rng, depth: 7)
