@@ -235,6 +235,52 @@ test "no query takes more than a few scans of each operator's operands" (seed: u
   expect execution.root.total_seeks() <= 20 * size_of_operands(query, layers).total
 }
 
+type Growth = rising | level | falling
+
+// Work that multiplies at each level only shows in a deep query. How the layers' sizes change along
+// the chain decides which operand drives.
+test "nor does a long chain of one or two conditions, whichever way it leans" (seed: u32) {
+  set_time_limit(120s)
+  links = 20
+  var rng = random.new(seed), layers = Layers()
+  growth = each(Growth.all)
+  size = 1 + rng.below(6)
+  for at in 0..=links {
+    count = match growth {
+      :rising => 1 + at
+      :level => 3
+      :falling => 1 + links - at
+    }
+
+    var starts = List.filled_by(model.text_size - size, it => it)
+    rng.shuffle(edit starts)
+    layers["l{at}"] = starts[..count].map(it => span(it, it + size))
+  }
+
+  conditions = model.conditions(distance: rng.below(8))
+  leans_left = each(false, true)
+  for first in conditions {
+    second = if rng.below(2) == 0 { first } else { conditions[rng.below(conditions.size)] }
+    var query = Query.layer("l0")
+    for at in 1..=links {
+      (layer, condition) = (Query.layer("l{at}"), if at % 2 == 0 { first } else { second })
+      query = if leans_left {
+        :filter(query, condition, layer)
+      } else {
+        :filter(layer, condition, query)
+      }
+    }
+
+    expected = model.answer(query, layers)
+    for direction in Direction.all {
+      var execution = start(query, layers, Tuning { spare_seeks: 0 })
+      expect execution.scan(direction)
+        == if direction is :forward { expected } else { expected.reversed() }
+      expect execution.root.total_seeks() <= 20 * size_of_operands(query, layers).total
+    }
+  }
+}
+
 data Sizes { own: Int, total: Int }
 
 // `own` is the most spans that a query could have, and `total` adds that up over all of its parts.
