@@ -137,6 +137,7 @@ fn Operator.work_out(edit self, search: Search, edit indexes: [Index]) -> Span? 
 }
 
 // A single scan seeks the left operand at most twice for each of its spans, apart from its leaps.
+// The operator's own seeks count too, since the right operand can end one without the left.
 fn Operator.is_repeating_work(self) -> Bool {
   left_seeks = match @kind {
     :layer(_) => return false
@@ -144,7 +145,7 @@ fn Operator.is_repeating_work(self) -> Bool {
     :filter(filter) => filter.subjects.seeks
   }
 
-  left_seeks > 2 * @max_count + @spare_seeks
+  max(@seeks, left_seeks) > 2 * @max_count + @spare_seeks
 }
 
 fn Operator.all_spans(edit self, edit indexes: [Index]) -> List<Span> {
