@@ -298,6 +298,51 @@ fn size_of_operands(query: Query, layers: Layers) -> Sizes {
   }
 }
 
+// Returns the pages that the saved indexes of this operator, and of those below it, have visited.
+fn saved_visits(operator: Operator) -> Int {
+  (operator.saved?.pages_visited else 0) + match operator.kind {
+    :layer(_) => 0
+    :union(left, right) => saved_visits(left) + saved_visits(right)
+    :filter(filter) => saved_visits(filter.subjects) + saved_visits(filter.partners)
+  }
+}
+
+// Returns how many pages a query visits for each span of its operands.
+fn visits_per_span(query: Query, layers: Layers, direction: Direction) -> Int {
+  var execution = start(query, layers)
+  _ = execution.scan(direction)
+  visits = execution.indexes.sum(index => index.pages_visited) + saved_visits(execution.root)
+  visits / size_of_operands(query, layers).total
+}
+
+// Returns spans of one size, of which one starts at every `step`th character.
+fn sliding(size: Size, step: Size, to: Size) -> List<Span> {
+  List.filled_by((to - size) / step, at => span(at * step, at * step + size))
+}
+
+// The first two layers have words and very long spans all through each other, and nothing of the
+// sizes that the other two have. So each of their pages may seem to hold what a search wants.
+fn uneven_saga(size: Size) -> Layers {
+  words = tiles(6, to: size)
+  heads = List.filled_by(size / 12, at => span(0, at * 12 + 7))
+  tails = List.filled_by(size / 12, at => span(at * 12 + 1, size))
+  Map.of_pairs([
+    ("mixed", words + sliding(size / 2, step: 6, to: size)),
+    ("ends", words + heads + tails),
+    ("third", sliding(size / 3, step: 6, to: size)),
+    ("tenth", sliding(size / 10, step: 50, to: size)),
+  ])
+}
+
+test "a search for a size of span that a layer lacks isn't made over and over" {
+  text = each(
+    "third containing (mixed containing tenth)",      // by the leaps of one search
+    "third not containing (mixed containing tenth)",  // by one search for each subject
+  )
+
+  expect visits_per_span(query.parse(text), uneven_saga(60_000), :forward) < 15
+}
+
 fn explanation(text: Str, layers: Layers) -> Text {
   var execution = start(query.parse(text), layers)
   _ = execution.scan(:forward)

@@ -32,6 +32,7 @@ pub type Index {
   header: Header,
   cache: lru.Lru<Size, Frozen<Page>>,  // by offset
   pub readonly pages_read: Int = 0,
+  pub readonly pages_visited: Int = 0,  // including those that were in the cache
   layout: ProofOnly<Layout>,
 }
   claim lru.is_well_formed(@cache)
@@ -176,6 +177,7 @@ fn Index.page(edit self, address: Address) -> Frozen<Page> {
     @layout.nodes.get(address.offset) is some(node) and node.page == result.value
   }
 
+  @pages_visited += 1
   if @cache.get(address.offset) is some(cached) { return cached }
 
   page = Frozen.of(@reader.read<Page>(address))
