@@ -343,6 +343,19 @@ test "a search for a size of span that a layer lacks isn't made over and over" {
   expect visits_per_span(query.parse(text), uneven_saga(60_000), :forward) < 15
 }
 
+test "no two conditions visit more than a few pages for each span of uneven layers" {
+  set_time_limit(120s)
+  layers = uneven_saga(18_000)
+  conditions = model.conditions(distance: 3)
+  inner = Query.filter(:layer(each("mixed", "ends")), each(conditions), :layer("tenth"))
+  for outer in conditions {
+    for direction in Direction.all {
+      expect visits_per_span(:filter(inner, outer, :layer("third")), layers, direction) < 40
+      expect visits_per_span(:filter(:layer("third"), outer, inner), layers, direction) < 40
+    }
+  }
+}
+
 fn explanation(text: Str, layers: Layers) -> Text {
   var execution = start(query.parse(text), layers)
   _ = execution.scan(:forward)
