@@ -71,6 +71,10 @@ pub fn Filter.new(
   }
 }
 
+pub fn Filter.pages_wasted(self, indexes: [Index]) -> Int {
+  @subjects.pages_wasted(indexes) + @partners.pages_wasted(indexes)
+}
+
 // Returns the answer, and the operand that was driving when the search ended.
 pub fn Filter.seek(edit self, search: Search, edit indexes: [Index]) -> (Span?, Side) {
   proved require @is_ready(indexes)
@@ -114,7 +118,7 @@ fn Filter.seek_partnered(
     if driver is :left { continue }
 
     rest.window = try @with_trailing_edge(rest, edit indexes)
-    if @is_time_to_leap(misses) {
+    if @is_time_to_leap(misses, indexes) {
       rest.window = try @leap_to_partner(rest, subject, edit indexes)
     }
   }
@@ -152,7 +156,7 @@ fn Filter.seek_unpartnered(
     }
 
     misses += 1
-    if @is_time_to_leap(misses) {
+    if @is_time_to_leap(misses, indexes) {
       driver = :right
       rest.window = try @leap_past_partner(rest, subject, partner, edit indexes)
     }

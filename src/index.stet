@@ -33,6 +33,7 @@ pub type Index {
   cache: lru.Lru<Size, Frozen<Page>>,  // by offset
   pub readonly pages_read: Int = 0,
   pub readonly pages_visited: Int = 0,  // including those that were in the cache
+  pub readonly pages_wasted: Int = 0,   // by long walks that gave up
   layout: ProofOnly<Layout>,
 }
   claim lru.is_well_formed(@cache)

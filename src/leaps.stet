@@ -3,8 +3,12 @@
 // on each side of the last miss separately, and goes on from the nearest subject that it finds.
 part of filter
 
-fn Filter.is_time_to_leap(self, misses: Int) -> Bool {
-  not @subjects.is_flat and misses % @misses_per_leap == 0
+// A leap's seeks have all four bounds, so they can waste many pages and skip nothing. Then the next
+// leap waits until plain seeks have done as much work.
+fn Filter.is_time_to_leap(self, misses: Int, indexes: [Index]) -> Bool {
+  not @subjects.is_flat
+    and misses % @misses_per_leap == 0
+    and @pages_wasted(indexes) <= @subjects.seeks
 }
 
 // `missed` has no partner, so there's a hole among the partners where one would be. The partner

@@ -130,22 +130,32 @@ fn Operator.work_out(edit self, search: Search, edit indexes: [Index]) -> Span? 
   claim @is_ready(indexes) and index.follow(indexes, old indexes)
   claim if succeeds and are_intact(indexes) { search.finds(result, @spans) }
 
-  if @saved is none and @is_repeating_work() { @saved = Index.in_memory(@all_spans(edit indexes)) }
+  if @saved is none and @is_repeating_work(indexes) {
+    @saved = Index.in_memory(@all_spans(edit indexes))
+  }
+
   edit saved = @saved else return @ask_operands(search, edit indexes)
   @seeks += 1
   saved.seek(search)
 }
 
 // A single scan seeks the left operand at most twice for each of its spans, apart from its leaps.
-// The operator's own seeks count too, since the right operand can end one without the left.
-fn Operator.is_repeating_work(self) -> Bool {
-  left_seeks = match @kind {
+// Two kinds of work don't show in that count, and have the same budget: the seeks that the right
+// operand ends by itself, and the pages that are wasted when a parent's bounds make each seek long.
+fn Operator.is_repeating_work(self, indexes: [Index]) -> Bool {
+  (left_seeks, wasted) = match @kind {
     :layer(_) => return false
-    :union(left, _) => left.seeks
-    :filter(filter) => filter.subjects.seeks
+    :union(left, right) => (left.seeks, left.pages_wasted(indexes) + right.pages_wasted(indexes))
+    :filter(filter) => (filter.subjects.seeks, filter.pages_wasted(indexes))
   }
 
-  max(@seeks, left_seeks) > 2 * @max_count + @spare_seeks
+  budget = 2 * @max_count + @spare_seeks
+  @seeks > budget or left_seeks > budget or wasted > budget
+}
+
+// Returns the pages wasted by the index that this operator answers from, if it has one.
+pub fn Operator.pages_wasted(self, indexes: [Index]) -> Int {
+  if @kind is :layer(at) { indexes[at].pages_wasted } else { @saved?.pages_wasted else 0 }
 }
 
 fn Operator.all_spans(edit self, edit indexes: [Index]) -> List<Span> {

@@ -13,6 +13,6 @@ pub data Tuning {
   // A search among nested subjects leaps once in this many misses. A leap costs several seeks.
   misses_per_leap: Period = 16,
 
-  // An operator saves its spans once it has made this many more seeks than one scan could need.
+  // An operator saves its spans once its seeks, or wasted pages, are this far beyond one scan's.
   spare_seeks: Size = 256,
 }

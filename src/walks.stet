@@ -28,6 +28,8 @@ fn Index.seek_nested(edit self, search: Search, in_order: Subtree, other: Subtre
     @sift(other, edit walk)
     if walk.pages_left >= 0 { return walk.found }
 
+    // An ordinary seek can run out of pages on its first turn.
+    if pages > first_turn_pages { @pages_wasted += 2 * pages }
     pages *= 4
   }
 }
