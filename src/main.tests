@@ -1,4 +1,5 @@
 // These tests run the real main on a simulated machine.
+import codec
 import random
 import server/scenarios {
   CommandResult, check_all_or_nothing, check_concurrent, read_file_bytes, run_command, write_file,
@@ -37,6 +38,22 @@ const all_layers = "page: 2 spans, flat\nspeech: 1 span, flat\nverse: 3 spans, f
 
 test "layers are kept between runs, without repeats" with scenarios {
   with_saga(() => { expect run_command("layers saga") == prints(all_layers) })
+}
+
+// The other tests read only what the same code wrote, so they wouldn't notice a change of format.
+test "a corpus that an earlier version wrote can still be read" with scenarios {
+  text = "7370616e730a4fc39ec3a1206b7661c3b02068616e6e837a05ceb7fcfa190010a10387ab02c7fcfa1b82bbc1"
+    + "2206100c160000000000000025fd910c"
+  layer = "7370616e730ac11deba302241ff46102000c000703c11deba302241ff461020007030c008245e471f903c2b6"
+    + "70842b7bc0905e97f8bb8387ab02c7fcfa1ba8bba993060f82241ff461020084a64d9662bfb931d202000c03"
+    + "82241ff4610703842b7bc0905e97f8bb8387ab02c7fcfa1bd1094257150f82241ff461020084a64d9662bfb9"
+    + "31d202000c0382241ff4610c0024000000000000008c5c22e6"
+  scenarios.run(main, autostart: false, () => {
+    write_file("saga/corpus.text", codec.from_hex(text) else panic("it's hex"))
+    write_file("saga/word.layer", codec.from_hex(layer) else panic("it's hex"))
+    expect run_command("query saga word") == prints("0\t2\tÞá\n0\t12\tÞá kvað hann\n3\t7\tkvað\n")
+    expect run_command("query saga 'word after/1 word'") == prints("3\t7\tkvað\n")
+  })
 }
 
 test "a layer is nested from the moment that one of its spans is" with scenarios {
