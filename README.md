@@ -42,7 +42,7 @@ Both write to standard error.
 SPANS has a line `START END` for each span. Positions count characters from 0, and END is just past
 the span. A line may go on with a tab and a note, which isn't kept, so a query's output can be added
 as a layer. A file named `-` is standard input. The exit code is 1 for a failure, and 2 for a wrong
-command line.
+command line. It's 101 if `add`, `remove` or `layers` did its work but couldn't print.
 
 ## Queries
 
@@ -91,26 +91,30 @@ Proved, for every query and all layers:
   character. Every other relation has a claim in terms of characters too.
 - An index has all of the spans that it was given and no others, and the pages of both of its trees
   are sorted. Listing a layer in order to change it gives back just those spans.
-- The program changes a file only by saving or removing it whole, and only after it has taken the
-  writers' lock. It saves nothing once it has found damage, and a query changes no file.
+- The program changes a file only by saving or removing it whole, and only after it has taken an
+  exclusive lock. It saves nothing once it has found damage, and a query changes no file.
 
 Where those proofs stop:
 - They're about calls that return an answer. They don't show that a query ends, or how soon, or that
   it never fails or panics.
-- For an index in a file, they suppose that `build` wrote it, and that each byte reads back as it
-  was written. Nothing is supposed of an index in memory.
+- For an index in a file, they suppose that `build` wrote it, and that the program gets back the
+  bytes that were written. Nothing is supposed of an index in memory.
+- Nothing ties a layer's file to its text. One that's copied from another corpus is refused only if
+  it goes past the end of this text.
 - They begin at a parsed query and lists of spans, and end at the spans that are yielded.
 
 Only tested:
-- Reading queries and span lists, opening the right file for each layer, what `add` and `remove`
-  leave in a layer, `--limit`, `--count`, and quoting and printing passages. Random changes and
-  queries are run through the whole command, and compared with a model.
+- Reading queries and span lists, opening the right file for each layer and reading the right part
+  of it, what `add` and `remove` leave in a layer, `--limit`, `--count`, and quoting and printing
+  passages. Random changes and queries are run through the whole command, and compared with a model.
 - That queries do end with an answer: on every pair of very small layers, and on random ones.
 - That searches skip, by counting seeks and pages. That includes both directions under a span that
   covers the whole text.
+- That a query's work stays in proportion to its layers: in long chains of operators, and where
+  words and very long spans share a layer.
 - The drivers that `--explain` and `--trace` report.
-- That a change is all or nothing through kills, power cuts, disk failures and other commands, and
-  so that the lock is held for long enough.
+- That a change is all or nothing through kills, power cuts, disk failures and other commands. So
+  it's only tested that the lock is the corpus's own, and that it's held for long enough.
 - That damage is reported, and never changes an answer. The tests damage each byte of a deep tree
   and of a text of several blocks, swap and zero pages, and change layers that have a damaged page.
 
