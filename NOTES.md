@@ -12,6 +12,19 @@ The spec is a short brief, so these were decided here. The owner may want them o
 - **Is a span before one that it touches?** Yes, at a distance of 0.
 - **What is text order when spans start together?** The one that ends first comes first.
 - **What does a position count?** Unicode code points from 0, so `þ` is one and not two.
+- **Should `add --replace` accept an empty list?** It does, and empties the layer. But `add` can't
+  tell that a command piped into it has failed, so `query … | add … - --replace` with a mistyped
+  query loses the layer's spans. It could refuse an empty list, since `drop` does that job. A list
+  that's cut off partway would still be accepted.
+- **Should a layer belong to one text?** It doesn't. A layer's file that's copied from another
+  corpus, or left beside a replaced text, quotes the wrong words with no warning if its spans fit.
+  Each layer could record its text's checksum. That changes the file format, and two spellings of a
+  text with the same positions could no longer share a layer's file.
+- **Should `add` and `remove` report damage that they can repair?** They don't. If only a layer's
+  tree by end is damaged, they build it anew and lose nothing, but a failing disk goes unnoticed.
+  They could read that tree too, and warn.
+- **May a layer's name have combining marks?** No, so that one name can't have two spellings. That
+  rules out `ǫ́`, and most words in Devanagari or Thai. Names could be normalized instead.
 
 ## Rules that must always hold
 1. A query gives me exactly the passages that I'd find by checking every span by hand.
@@ -34,6 +47,7 @@ The spec is a short brief, so these were decided here. The owner may want them o
 - `--from P` gives the passages that start at or after P. With `--backward`, it gives all the others.
 - A passage is printed on one line, with `\\`, `\n`, `\r`, `\t` and `\u{…}` for control characters.
 - A query has at most 1,000 operands and 999 levels of parentheses, so that it fits on the stack.
+- `layers` lists nothing if it can't open one of the layers, and names that one.
 - A query sees its layers as they were when it began.
 - Damage is found when a block is read, so a query may print some passages and then fail.
   `add --replace` and `drop` still work on a damaged layer. `add` and `remove` refuse it and leave it
