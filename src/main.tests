@@ -104,6 +104,36 @@ test "a list whose lines end with CR alone is refused, and isn't read as one lin
   })
 }
 
+const no_spans = "the list has no spans, so nothing was replaced (to delete a layer, use drop)"
+
+test "a mistyped query that's piped into a replacement leaves the layer" with scenarios {
+  with_saga(() => {
+    mistyped = run_command("query saga 'speech within pgae'")
+    expect mistyped == refuses("there's no layer named pgae")
+    expect run_command("add saga speech - --replace", input: mistyped.stdout) == refuses(no_spans)
+    expect run_command("layers saga") == prints(all_layers)
+  })
+}
+
+test "a list with no spans can be added, but can't replace a layer or make one" with scenarios {
+  scenarios.run(main, autostart: false, () => {
+    write_file("saga.txt", "Þá kvað hann vísu.")
+    write_file("verse.txt", "# none found yet\r\n\r\n  \n# 8 12\n")
+    expect run_command("init saga saga.txt") == prints("")
+    expect run_command("add saga speech -", input: "0 18\n3 7\n")
+      == prints("speech: 2 spans, nested\n")
+
+    expect run_command("add saga speech - --replace") == refuses(no_spans)
+    expect run_command("add saga verse verse.txt --replace") == refuses(no_spans)
+    expect run_command("add saga hand -") == prints("hand: 0 spans, flat\n")
+    expect run_command("layers saga") == prints("hand: 0 spans, flat\nspeech: 2 spans, nested\n")
+    expect run_command("query saga speech") == prints("0\t18\tÞá kvað hann vísu.\n3\t7\tkvað\n")
+
+    expect run_command("add saga speech - --replace", input: "# only one is left\n\n8 12\n")
+      == prints("speech: 1 span, flat\n")
+  })
+}
+
 test "a corpus is made once, from UTF-8" with scenarios {
   with_saga(() => {
     expect run_command("init saga -", input: "another text")
