@@ -62,7 +62,15 @@ fn main() -> u8 {
   0
 }
 
+spec fn Command.is_replacement(self) -> Bool { self is :add(_, _, _, options) and options.replace }
+
 fn run(command: Command) {
+  // A replacement never leaves a layer with no spans, and one that's refused changes no file.
+  claim before Corpus.save(_, _, spans) { not (command.is_replacement() and spans.is_empty()) }
+  claim if command.is_replacement() { io.remove never called }
+  claim never uses io.save except [corpus.create, Corpus.save]
+  claim if (fails corpus.Refusal) or (fails span_list.Mistake) { io.save never called }
+
   match command {
     :init(folder, text) => corpus.create(folder.path(), read_text(text))
     :add(folder, name, list, options) => {

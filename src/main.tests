@@ -2,7 +2,8 @@
 import codec
 import random
 import server/scenarios {
-  CommandResult, check_all_or_nothing, check_concurrent, read_file_bytes, run_command, write_file,
+  CommandResult, check_all_or_nothing, check_concurrent, main_host, read_file_bytes, run_command,
+  write_file,
 }
 import ./model
 import ./samples { SmallSpan }
@@ -112,6 +113,19 @@ test "a mistyped query that's piped into a replacement leaves the layer" with sc
     expect mistyped == refuses("there's no layer named pgae")
     expect run_command("add saga speech - --replace", input: mistyped.stdout) == refuses(no_spans)
     expect run_command("layers saga") == prints(all_layers)
+  })
+}
+
+test "a folder that isn't a corpus is reported before a list with no spans is" with scenarios {
+  with_saga(() => {
+    expect run_command("add sgaa speech - --replace") == refuses("\"sgaa\" isn't a corpus")
+  })
+}
+
+test "remove accepts a list with no spans, and can take a layer's last span" with scenarios {
+  with_saga(() => {
+    expect run_command("remove saga speech -") == prints("speech: 1 span, flat\n")
+    expect run_command("remove saga speech speech.txt") == prints("speech: 0 spans, flat\n")
   })
 }
 
@@ -256,6 +270,11 @@ test "after any changes, a query prints what the model finds" (steps: Steps, see
         :remove(_, _) => "remove saga {name} -"
       }
 
+      if step is :replace(_, _) and given.is_empty() {
+        expect run_command(command) == refuses(no_spans)
+        continue
+      }
+
       if step is :replace(_, _) { layer.clear() }
       layer.retain(it => not given.any(other => other == it))
       if step is not :remove(_, _) { layer.extend(Set.of(given).keys().map(it => it)) }
@@ -318,6 +337,48 @@ test "a list is kept whole or refused whole, however its lines look" (lines: Lin
     } else {
       expect added.exit_code == 1 and lines.any(line => line.1 is :cr)
       expect run_command("layers saga") == prints("")
+    }
+  })
+}
+
+fn all_files() -> Map<Text, List<u8>> { main_host().edit_disk(disk => copy disk.files) }
+
+table Filler | line: Str {
+  nothing    | "\n"
+  blanks     | " \t\r\n"
+  comment    | "# 8 12\n"
+  indented   | "  #\r\n"
+}
+
+type Fillers = List<Filler> where it.size <= 4
+
+test "whatever the layer and the list, a replacement has a span or changes no file" (
+  fillers: Fillers,
+  has_mark: Bool,
+  is_piped: Bool,
+) with scenarios {
+  set_time_limit(120s)
+  padding = (if has_mark { "\u{feff}" } else { "" }) + fillers.map(it => it.line).join("")
+  with_saga(() => {
+    expect run_command("add saga empty -") == prints("empty: 0 spans, flat\n")
+    write_file("saga/damaged.layer", "spans\n")
+
+    for name in ["speech", "empty", "damaged", "missing"] {
+      command = "add saga {name} {if is_piped { "-" } else { "list.txt" }} --replace"
+      for (last_line, expected) in [
+        ("", refuses(no_spans)),
+        ("# 0 7", refuses(no_spans)),
+        ("0", refuses("line {fillers.size + 1}: expected a start and an end")),
+        ("0 7", prints("{name}: 1 span, flat\n")),
+      ] {
+        list = padding + last_line
+        write_file("list.txt", list)
+        before = all_files()
+        expect run_command(command, input: list) == expected
+        expect (all_files() == before) == (expected.exit_code != 0)
+      }
+
+      expect run_command("query saga {name}") == prints(said)
     }
   })
 }
