@@ -12,10 +12,6 @@ The spec is a short brief, so these were decided here. The owner may want them o
 - **Is a span before one that it touches?** Yes, at a distance of 0.
 - **What is text order when spans start together?** The one that ends first comes first.
 - **What does a position count?** Unicode code points from 0, so `þ` is one and not two.
-- **Should `add --replace` accept an empty list?** It does, and empties the layer. But `add` can't
-  tell that a command piped into it has failed, so `query … | add … - --replace` with a mistyped
-  query loses the layer's spans. It could refuse an empty list, since `drop` does that job. A list
-  that's cut off partway would still be accepted.
 - **Should a layer belong to one text?** It doesn't. A layer's file that's copied from another
   corpus, or left beside a replaced text, quotes the wrong words with no warning if its spans fit.
   Each layer could record its text's checksum. That changes the file format, and two spellings of a
@@ -35,6 +31,8 @@ The spec is a short brief, so these were decided here. The owner may want them o
 5. A change to a layer happens completely or not at all, even if the power fails or someone else is
    changing it too.
 6. A damaged file is reported to me, and never gives me a wrong answer.
+7. `add --replace` never leaves me with an empty layer, and when it refuses my list, the corpus is
+   just as it was.
 
 ## Other rules that a user would notice
 - A corpus's text never changes, and is kept as given: a byte-order mark or a CR is a character too.
@@ -44,6 +42,10 @@ The spec is a short brief, so these were decided here. The owner may want them o
   nothing.
 - A span list may be in any order, and have blank lines and `#` comments. One bad line refuses it all.
 - Its lines end with LF or CR LF. A CR inside a line is refused, even in a note or a comment.
+- `add --replace` refuses a list with no spans even if the layer is empty, damaged or missing. A bad
+  line, or a folder that isn't a corpus, is reported first.
+- Plain `add` and `remove` accept a list with no spans. So `add` can make an empty layer, and `remove`
+  may take a layer's last span.
 - `--from P` gives the passages that start at or after P. With `--backward`, it gives all the others.
 - A passage is printed on one line, with `\\`, `\n`, `\r`, `\t` and `\u{…}` for control characters.
 - A query has at most 1,000 operands and 999 levels of parentheses, so that it fits on the stack.

@@ -44,6 +44,13 @@ the span. A line may go on with a tab and a note, which isn't kept, so a query's
 as a layer. A file named `-` is standard input. The exit code is 1 for a failure, and 2 for a wrong
 command line. It's 101 if `add`, `remove` or `layers` did its work but couldn't print.
 
+`add --replace` refuses a list with no spans, which is what a query that fails at once leaves in a
+pipe. To delete a layer, use `drop`. But a list that's cut off partway is still accepted, so it's
+safer to save a query's output to a file, and replace the layer only if the query succeeded:
+
+    tmp/main query tmp/saga 'speech within page' > tmp/found.txt &&
+      tmp/main add tmp/saga speech tmp/found.txt --replace
+
 ## Queries
 
 A query's operands are layers' names, or queries in parentheses.
@@ -93,6 +100,8 @@ Proved, for every query and all layers:
   are sorted. Listing a layer in order to change it gives back just those spans.
 - The program changes a file only by saving or removing it whole, and only after it has taken an
   exclusive lock. It saves nothing once it has found damage, and a query changes no file.
+- `add --replace` never saves a layer from a list with no spans, and never deletes one. A command
+  that refuses a list has saved nothing.
 
 Where those proofs stop:
 - They're about calls that return an answer. They don't show that a query ends, or how soon, or that
@@ -107,6 +116,7 @@ Only tested:
 - Reading queries and span lists, opening the right file for each layer and reading the right part
   of it, what `add` and `remove` leave in a layer, `--limit`, `--count`, and quoting and printing
   passages. Random changes and queries are run through the whole command, and compared with a model.
+- That `add --replace` accepts every good list that has a span, and what it says of the others.
 - That queries do end with an answer: on every pair of very small layers, and on random ones.
 - That searches skip, by counting seeks and pages. That includes both directions under a span that
   covers the whole text.

@@ -18,6 +18,7 @@ pub type Refusal =
   | not_a_corpus(Text)
   | no_such_layer(LayerName)
   | past_the_text(LayerName)
+  | no_spans
 
 pub Refusal is Shown {
   fn text(self) -> LogLine {
@@ -26,6 +27,7 @@ pub Refusal is Shown {
       :not_a_corpus(folder) => "{folder} isn't a corpus"
       :no_such_layer(name) => "there's no layer named {name}"
       :past_the_text(name) => "the layer {name} goes past the end of the text"
+      :no_spans => "the list has no spans, so nothing was replaced (to delete a layer, use drop)"
     }
   }
 }
@@ -69,6 +71,9 @@ pub fn Corpus.start(self, query: Query) -> Execution {
 
 // Adds to a layer, which it creates if need be. Returns the layer as it now is.
 pub fn Corpus.add(self, name: LayerName, take spans: List<Span>, is_replacing: Bool) -> Index {
+  // A command that fails leaves an empty list in its pipe, and the old spans can't be got back.
+  if is_replacing and spans.is_empty() { fail Refusal.no_spans }
+
   _lock = io.lock("{@folder}/")
   if not is_replacing and io.exists(@path_of(name)) { spans.append(@layer(name).spans()) }
   @save(name, spans)
