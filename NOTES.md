@@ -33,6 +33,8 @@ The spec is a short brief, so these were decided here. The owner may want them o
 6. A damaged file is reported to me, and never gives me a wrong answer.
 7. `add --replace` never leaves me with an empty layer, and when it refuses my list, the corpus is
    just as it was.
+8. A query's answer is right for the corpus as it stood at one moment, however many changes are made
+   while it runs.
 
 ## Other rules that a user would notice
 - A corpus's text never changes, and is kept as given: a byte-order mark or a CR is a character too.

@@ -125,6 +125,8 @@ Only tested:
 - The drivers that `--explain` and `--trace` report.
 - That a change is all or nothing through kills, power cuts, disk failures and other commands. So
   it's only tested that the lock is the corpus's own, and that it's held for long enough.
+- That a query, or `layers`, sees all of its layers at one moment. The tests pause it before each of
+  its file operations, and change several layers meanwhile.
 - That damage is reported, and never changes an answer. The tests damage each byte of a deep tree
   and of a text of several blocks, swap and zero pages, and change layers that have a damaged page.
 

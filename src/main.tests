@@ -5,6 +5,7 @@ import server/scenarios {
   CommandResult, check_all_or_nothing, check_concurrent, main_host, read_file_bytes, run_command,
   write_file,
 }
+import sim
 import ./model
 import ./samples { SmallSpan }
 
@@ -341,7 +342,12 @@ test "a list is kept whole or refused whole, however its lines look" (lines: Lin
   })
 }
 
-fn all_files() -> Map<Text, List<u8>> { main_host().edit_disk(disk => copy disk.files) }
+// The fake disk also lists files that have lost their names, under keys that begin with NUL.
+fn all_files() -> Map<Text, List<u8>> {
+  var named = main_host().edit_disk(disk => copy disk.files)
+  named.retain((path, _) => not path.starts_with("\u{0}"))
+  named
+}
 
 table Filler | line: Str {
   nothing    | "\n"
@@ -409,6 +415,78 @@ test "two commands at once act as if one ran after the other" with scenarios {
     Change.all.map(change => change.arguments) + ["layers saga", "query saga 'verse or page'"]
   (first, second) = (each(commands), each(commands))
   with_saga(() => check_concurrent(first, second, reads: reads))
+}
+
+// Pauses `reader` before each of its file operations in turn, and runs the changes in the pause,
+// one after another. Each round begins with the same files. Returns the reader's different results.
+fn results_during(reader: Str, changes: [Str]) -> Set<CommandResult> {
+  start = all_files()
+  var results = Set<CommandResult>(), operation = 1
+  loop {
+    // Time is simulated, and the changes need far less, so only a lock can make the pause run out.
+    (result, have_changed) = sim.pause_at_file_operation(
+      operation,
+      1s,
+      () => run_command(reader),
+      _ => changes.all(change => run_command(change).exit_code == 0),
+    )
+
+    if have_changed is none { return results }  // The reader has no more operations.
+
+    expect have_changed == true
+    results.add(result)
+    restore(start)
+    operation += 1
+  }
+}
+
+fn restore(saved: Map<Text, List<u8>>) {
+  for path, bytes in saved { write_file(path, bytes) }
+  expect all_files() == saved
+}
+
+test "a passage that's moved to another layer during a query is counted once" with scenarios {
+  set_time_limit(120s)
+  reader = "query saga '{each("speech or verse", "verse or speech")}' --count"
+  scenarios.run(main, autostart: false, () => {
+    expect run_command("init saga -", input: "x".repeat(322)) == prints("")
+    expect run_command("add saga speech -", input: "61 144\n164 320\n188 226").exit_code == 0
+    expect run_command("add saga verse -", input: "90 144\n252 320").exit_code == 0
+    write_file("moved.txt", "90 144")
+
+    changes: List<Str> = ["add saga speech moved.txt", "remove saga verse moved.txt"]
+    expect results_during(reader, changes).keys() == [prints("5\n")]
+  })
+}
+
+test "whenever several layers change, a reader sees them all at one moment" with scenarios {
+  set_time_limit(120s)
+  reader = each(
+    "query saga 'page or speech or verse'",
+    "query saga 'verse or speech or page'",
+    "layers saga",
+  )
+  changes: List<Str> = [
+    "add saga page new.txt",
+    "add saga speech new.txt --replace",
+    "remove saga verse verse.txt",
+    "drop saga page",
+  ]
+
+  with_saga(() => {
+    write_file("new.txt", "1 2")
+    start = all_files()
+    var moments: List<CommandResult> = [run_command(reader)]
+    for change in changes {
+      expect run_command(change).exit_code == 0
+      moments.push(run_command(reader))
+    }
+
+    restore(start)
+    results = results_during(reader, changes)
+    expect Set.of(moments).has_all(results)
+    expect results.has(moments[0]) and results.has(moments[changes.size])
+  })
 }
 
 test "of two texts for one corpus, only one is kept" with scenarios {
