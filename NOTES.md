@@ -52,7 +52,7 @@ The spec is a short brief, so these were decided here. The owner may want them o
 - A passage is printed on one line, with `\\`, `\n`, `\r`, `\t` and `\u{…}` for control characters.
 - A query has at most 1,000 operands and 999 levels of parentheses, so that it fits on the stack.
 - `layers` lists nothing if it can't open one of the layers, and names that one.
-- A query sees its layers as they were when it began.
+- A query sees its layers as they were when it began. Once it's printing, it holds up no change.
 - Damage is found when a block is read, so a query may print some passages and then fail.
   `add --replace` and `drop` still work on a damaged layer. `add` and `remove` refuse it and leave it
   as it is, unless only its tree by end is damaged, which they build anew without reading.

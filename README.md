@@ -127,6 +127,7 @@ Only tested:
   it's only tested that the lock is the corpus's own, and that it's held for long enough.
 - That a query, or `layers`, sees all of its layers at one moment. The tests pause it before each of
   its file operations, and change several layers meanwhile.
+- That a query that has begun printing doesn't hold up a change, even if nobody reads its output.
 - That damage is reported, and never changes an answer. The tests damage each byte of a deep tree
   and of a text of several blocks, swap and zero pages, and change layers that have a damaged page.
 

@@ -10,10 +10,10 @@ WORD = "þáttr "
 SIZE = WORDS * len(WORD)
 
 
-def run(*arguments, input=""):
+def run(*arguments, input="", timeout=None):
     return subprocess.run(
         [os.environ["PROGRAM"], *arguments],
-        input=input, capture_output=True, encoding="utf-8", check=True,
+        input=input, capture_output=True, encoding="utf-8", check=True, timeout=timeout,
     )
 
 
@@ -89,3 +89,14 @@ for options in [], ["--backward"]:
 # The deepest queries that are allowed fit on the stack.
 assert len(found("name" + " or name" * 999)) == 10
 assert len(found("name overlapping (" * 999 + "word" + ")" * 999)) == 10
+
+# A query that has begun printing holds up no change, and sees none. It has far more to print than
+# its pipe holds, so it can't end until the rest is read.
+command = [os.environ["PROGRAM"], "query", "saga", "word or name"]
+with subprocess.Popen(command, stdout=subprocess.PIPE, encoding="utf-8") as reader:
+    assert reader.stdout.readline() == "0\t5\tþáttr\n"
+    run("add", "saga", "word", "-", "--replace", input="0 1", timeout=60)
+    run("drop", "saga", "name", timeout=60)
+    assert reader.poll() is None
+    assert 1 + sum(1 for _ in reader.stdout) == WORDS + 10
+assert reader.returncode == 0
