@@ -101,7 +101,7 @@ Proved, for every query and all layers:
 - The program changes a file only by saving or removing it whole, and only after it has taken an
   exclusive lock. It saves nothing once it has found damage, and a query changes no file.
 - `add --replace` never saves a layer from a list with no spans, and never deletes one. A command
-  that refuses a list has saved nothing.
+  that refuses a list, for that or for a bad line, has saved nothing.
 
 Where those proofs stop:
 - They're about calls that return an answer. They don't show that a query ends, or how soon, or that
