@@ -1,7 +1,8 @@
 # Notes
 
 ## Open questions
-There are none.
+- Labels are "always printed as they are". Does that cover an operand in `--explain` and `--trace`?
+  For now it's written as in a query, such as `speech[scribe [?\]]`, so that it can be run again.
 
 ## Rules that must always hold
 1. A query gives me exactly the passages that I'd find by checking every span by hand.
@@ -16,6 +17,10 @@ There are none.
    just as it was.
 8. A query's answer is right for the corpus as it stood at one moment, however many changes are made
    while it runs.
+9. A span has exactly the labels that I gave it and haven't taken away, and never another span's.
+10. Asking by label gives exactly what I'd get if those spans were a layer of their own.
+11. Labels are as safe as spans: they change together or not at all, a query sees and prints both as
+    of one moment, and damage is reported.
 
 ## Other rules that a user would notice
 - A position counts Unicode code points from 0, so `þ` is one and not two.
@@ -47,9 +52,21 @@ There are none.
 - A query sees its layers as they were when it began. Once it's printing, it holds up no change.
 - Damage is found when a block is read, so a query may print some passages and then fail.
   `add --replace` and `drop` still work on a damaged layer. `add` and `remove` refuse it and leave it
-  as it is, unless only its tree by end is damaged, which they may build anew without a word.
+  as it is, unless the damage is only in what they can build anew, which they may do without a word.
+  That's its tree by end, and what it keeps in order to find spans by label.
 - A search's driver is the operand that was driving when it ended. For `or`, that's the one whose
   span came first, or else the left. A negated operator's left operand always starts, and the right one
   takes over if one of its spans rules out a stretch of text, or if the search has to leap.
 - An answer that's reused isn't counted as a search. An operator that keeps repeating work finds all
   of its spans once, and its later searches have no driver.
+- Only the plain space, U+0020, is trimmed from a label. So `speech[ ]` is `speech[]`, and a no-break
+  space is part of its label.
+- A label exists for as long as some span of the layer has it.
+- `remove --labels` ignores a span that the layer doesn't have, and a line with no labels.
+- A missing label, or a missing layer after `--cite` or `--labels`, fails even with `--count` or
+  `--limit 0`.
+- `--cite` takes names with commas and no spaces between them. A layer that's listed twice gets two
+  columns, and an empty or impossible name is a wrong command line.
+- `--explain` describes `speech[Gunnar]` as it would a layer of those spans. It doesn't count labels,
+  or the pages that were read to find or to print them.
+- A version from before labels reports a layer that has some as damaged.
