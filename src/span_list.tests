@@ -9,3 +9,17 @@ expect parse_line(each("3", "3 x", "-3 7", "3.5 7", "1 000 2 000"), 100) fails :
 expect parse_line("3 99999999999999999999", 100) fails :not_two_numbers
 expect parse_line(each("7 7", "7 3"), 100) fails :empty
 expect parse_line("3 101", 100) fails :past_the_end(100)
+
+expect parse_labels("8 12\t Hǫ́skuldr \t\tGunnar\r") == ["Hǫ́skuldr", "Gunnar"]
+expect parse_labels("\t3\t \t7 \t9\t# a  b\\n") == ["9", "# a  b\\n"]
+expect parse_labels("3 7\t\u{a0}Njáll\u{a0}") == ["\u{a0}Njáll\u{a0}"]
+expect parse_labels(each("3 7", "3\t7", "3\t7\t", "3 7\t \t \r")) == []
+
+expect parse_labels(concat(["3 7\tNj", [0xe1], "ll"])) fails :label_not_utf8
+
+test "a character that passages escape by its number is refused anywhere in a label" {
+  c = each("\u{0}", "\u{b}", "\u{c}", "\u{1b}", "\u{7f}", "\u{85}", "\u{2028}", "\u{202e}")
+  expect parse_labels(
+    "3 7\t" + each(c, "{c}a", "a{c}", "a{c}b", "a\t{c} ")
+  ) fails :unprintable_label
+}
