@@ -1,6 +1,6 @@
 // A file that's written once and then read a block at a time. It holds a magic number, the blocks,
 // a header, and a footer with the header's offset and checksum. A block's address includes its
-// checksum, so every byte is checked before it's used.
+// checksum, so every byte is checked before it's used. One such file may hold others whole.
 import bytes { Anywhere, Bytes }
 import crc
 import io
@@ -43,6 +43,17 @@ pub fn Writer.add<T: Bytes<Anywhere>>(edit self, value: T) -> Address {
   Address { offset, size: block.size, checksum: crc.crc32c(0, block) }
 }
 
+// Adds a finished file. Its address has its header's checksum, which covers all of its blocks.
+pub fn Writer.add_file(edit self, file: [u8]) -> Address {
+  require file.size >= footer_size
+  claim @contents == old @contents + file
+  claim result.offset == old @contents.size and result.size == file.size
+
+  offset = @contents.size
+  @contents.extend(file)
+  Address { offset, size: file.size, checksum: file.load_le32(file.size - 4) }
+}
+
 // Returns the whole file.
 pub fn Writer.finish<T: Bytes<Anywhere>>(take self, header: T) -> List<u8> {
   claim (old @contents).is_prefix_of(result) and has_header(result, header)
@@ -66,7 +77,7 @@ pub type Reader {
   claim if @source is :memory(contents) { @is_intact and contents == @expected }
   claim every method { @follows(old self) }
 
-type Source = file(io.File) | memory(List<u8>)
+type Source = file(io.File, start: Size) | memory(List<u8>)
 
 pub spec fn Reader.is_in_memory(self) -> Bool { @source is :memory(_) }
 
@@ -82,7 +93,12 @@ fn nothing_known() -> ProofOnly<List<u8>> { proof_only([]) }
 pub fn Reader.open(path: Path, expected: ProofOnly<List<u8>> = nothing_known()) -> Reader {
   file = io.open(path)
   size = file.size()
-  Reader { source: :file(file), size, expected, is_intact: proof_only(size == expected.size) }
+  Reader {
+    source: :file(file, start: 0),
+    size,
+    expected,
+    is_intact: proof_only(size == expected.size),
+  }
 }
 
 pub fn Reader.in_memory(take contents: List<u8>) -> Reader {
@@ -121,8 +137,27 @@ pub fn Reader.read<T: Bytes<Anywhere> + Owned>(edit self, address: Address) -> T
   bytes.try_decode<T>(block) else fail @damaged()
 }
 
+// Returns a reader of the file that `add_file` put at this address.
+pub fn Reader.into_inner(take self, address: Address) -> Reader {
+  Address { offset, size, checksum } = address
+  if size < footer_size { fail @damaged() }
+
+  // Another sound file in its place would pass all of its own checks.
+  if @bytes_at(offset + size - 4, 4).load_le32(0) != checksum { fail @damaged() }
+
+  match take @source {
+    :file(file, start) => Reader {
+      source: :file(file, start: start + offset),
+      size,
+      expected: nothing_known(),
+      is_intact: proof_only(false),
+    }
+    :memory(contents) => Reader.in_memory(copy contents[offset..offset + size])
+  }
+}
+
 pub fn Reader.damaged(self) -> Damaged {
-  Damaged { file: if @source is :file(file) { file.name } else { "an index in memory" } }
+  Damaged { file: if @source is :file(file, _) { file.name } else { "an index in memory" } }
 }
 
 fn Reader.bytes_at(edit self, offset: Int, size: Size) -> List<u8> {
@@ -133,7 +168,7 @@ fn Reader.bytes_at(edit self, offset: Int, size: Size) -> List<u8> {
   if not 0 <= offset <= @size - size { fail @damaged() }
 
   found = match @source {
-    :file(file) => file.read_exact(offset, size) else fail @damaged()
+    :file(file, start) => file.read_exact(start + offset, size) else fail @damaged()
     :memory(contents) => copy contents[offset..offset + size]
   }
 

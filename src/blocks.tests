@@ -37,3 +37,44 @@ test "a file that's cut short is reported by its name" {
   io.save("saga", file[..each(0..file.size)])
   expect chapters(Reader.open("saga")) fails Damaged { file: "saga" }
 }
+
+fn file_of(chapter: Str) -> List<u8> {
+  var writer = Writer.new()
+  address = writer.add<Text>(chapter)
+  writer.finish(Contents { chapters: [address] })
+}
+
+fn holding(files: [List<u8>]) -> List<u8> {
+  var writer = Writer.new()
+  addresses = files.map(file => writer.add_file(file))
+  writer.finish(Contents { chapters: addresses })
+}
+
+fn inner_chapters(file: [u8], is_on_disk: Bool) -> List<Text> {
+  io.save("saga", file)
+  var outer = Reader.open("saga")
+  outer.header<Contents>().chapters.flat_map(address => {
+    reader = if is_on_disk { Reader.open("saga") } else { Reader.in_memory(copy file) }
+    chapters(reader.into_inner(address))
+  })
+}
+
+test "files inside a file read back, and damage to any of their bytes is reported" {
+  is_on_disk = each(false, true)
+  file = holding([file_of("Njáll"), file_of("Gunnar")])
+  expect inner_chapters(file, is_on_disk) == ["Njáll", "Gunnar"]
+
+  for at in 0..file.size {
+    var damaged = copy file
+    damaged[at] ^= u8(1 << (at % 8))
+    expect inner_chapters(damaged, is_on_disk) fails Damaged { .. }
+  }
+}
+
+test "so is a sound file that's in another's place" {
+  (right, wrong) = (file_of("Njáll"), file_of("Gunnar"))
+  expect right.size == wrong.size
+  expect inner_chapters(holding([right]).replace(right, wrong), each(false, true)) fails Damaged {
+    ..,
+  }
+}
