@@ -4,3 +4,6 @@
 pub type Label = Text
 
 pub fn trimmed(text: Str) -> Str { text.trim_chars(" ") }
+
+// Which of a layer's spans are meant.
+pub type Selection = all | unlabelled | labelled(Label)
