@@ -53,7 +53,7 @@
 - Damage is found when a block is read, so a query may print some passages and then fail.
   `add --replace` and `drop` still work on a damaged layer. `add` and `remove` refuse it and leave it
   as it is, unless the damage is only in what they can build anew, which they may do without a word.
-  That's its tree by end, and what it keeps in order to find spans by label.
+  That's its tree by end, and the extra copies of its labelled spans, which speed up queries.
 - A search's driver is the operand that was driving when it ended. For `or`, that's the one whose
   span came first, or else the left. A negated operator's left operand always starts, and the right one
   takes over if one of its spans rules out a stretch of text, or if the search has to leap.

@@ -117,13 +117,18 @@ pub fn Reader.header<T: Bytes<Anywhere> + Owned>(edit self) -> T {
     if succeeds and @is_intact and has_header(@expected, header) { result == header }
   }
 
+  @try_header<T>() else fail @damaged()
+}
+
+// Returns none if the header is sound, but is of another type.
+pub fn Reader.try_header<T: Bytes<Anywhere> + Owned>(edit self) -> T? {
   if @bytes_at(0, magic.size) != magic.bytes { fail @damaged() }
 
   footer_offset = @size - footer_size
   footer = @bytes_at(footer_offset, footer_size)
   offset = Size.of(footer.load_le64(0)) else fail @damaged()
   size = Size.of(footer_offset - offset) else fail @damaged()
-  @read<T>(Address { offset, size, checksum: footer.load_le32(8) })
+  bytes.try_decode<T>(@block(Address { offset, size, checksum: footer.load_le32(8) }))
 }
 
 pub fn Reader.read<T: Bytes<Anywhere> + Owned>(edit self, address: Address) -> T {
@@ -131,10 +136,14 @@ pub fn Reader.read<T: Bytes<Anywhere> + Owned>(edit self, address: Address) -> T
     if succeeds and @is_intact and has_block(@expected, address, value) { result == value }
   }
 
+  bytes.try_decode<T>(@block(address)) else fail @damaged()
+}
+
+fn Reader.block(edit self, address: Address) -> List<u8> {
   block = @bytes_at(address.offset, address.size)
   if crc.crc32c(0, block) != address.checksum { fail @damaged() }
 
-  bytes.try_decode<T>(block) else fail @damaged()
+  block
 }
 
 // Returns a reader of the file that `add_file` put at this address.

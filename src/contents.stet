@@ -115,3 +115,30 @@ pub fn Contents.select(self, selection: Selection) -> List<Span> {
     }
   }
 }
+
+// One label of one span. The label is a position in a list.
+pub data Tag { span: Span, label: Size }
+
+pub Tag is Ordered
+
+// Returns these labels' spans in text order, and each span's labels in the order of the list.
+pub fn Contents.tags(self, labels: [Label]) -> List<Tag> {
+  claim every tag: Tag {
+    result.has(tag) == (tag.label < labels.size and @has_label(tag.span, labels[tag.label]))
+  }
+
+  claim every j in 0..result.size {
+    every i in 0..j { result[i] < result[j] }
+  }
+
+  var tags = List<Tag>()
+  for at, label in labels {
+    for span in @select(:labelled(label)) { tags.push(Tag { span, label: at }) }
+  }
+
+  tags.sort()
+  tags.dedup()
+  tags
+}
+
+pub fn Contents.into_spans(take self) -> List<Span> { take @spans }

@@ -1,0 +1,179 @@
+// A layer's file. Without labels, it's just the index of the spans. With them, it holds that index
+// whole, and one more for each label and for the spans that have none. So a query reads any of them
+// exactly as it reads a layer. One tree leads from a label to its index, and another from a span to
+// its labels.
+import bytes { Bytes }
+import ./blocks { Address }
+import ./contents { Contents }
+import ./index { Index, PageSize }
+import ./label { Label, Selection }
+import ./span { Span }
+import ./tree { Bounds, Tree }
+import ./window { Window }
+
+data Header {
+  reach: Size,
+  label_count: Size,
+  all: Address,
+  unlabelled: Address,
+  by_label: Address,
+  by_span: Address,
+}
+
+data LabelRow { label: Label, count: Size, index: Address }
+data SpanRow { span: Span, labels: List<Label> }
+
+// Both ends are inclusive.
+data LabelRange { first: Label, last: Label }
+
+LabelRange is Bounds {
+  fn hull(self, other: LabelRange) -> LabelRange {
+    LabelRange { first: min(@first, other.first), last: max(@last, other.last) }
+  }
+}
+
+data Region { window: Window }
+
+Region is Bounds {
+  fn hull(self, other: Region) -> Region { Region { window: @window.hull(other.window) } }
+}
+
+Header is Bytes { is_saved = true }
+LabelRow is Bytes
+SpanRow is Bytes
+LabelRange is Bytes
+Region is Bytes
+
+// Returns the layer's file. `page_size` is for the two trees, whose pages are searched row by row.
+pub fn build(take contents: Contents, page_size: PageSize = 32) -> List<u8> {
+  labels = contents.labels()
+  if labels.is_empty() { return index.build(contents.into_spans()).contents }
+
+  var writer = blocks.Writer.new()
+  header = Header {
+    reach: contents.spans.max_by(span => span.end)?.end else panic("some span has a label"),
+    label_count: labels.size,
+    all: writer.add_file(index.build(contents.select(:all)).contents),
+    unlabelled: writer.add_file(index.build(contents.select(:unlabelled)).contents),
+    by_label: add_label_rows(contents, labels, page_size, edit writer),
+    by_span: add_span_rows(contents, labels, page_size, edit writer),
+  }
+
+  writer.finish(header)
+}
+
+fn add_label_rows(
+  contents: Contents,
+  labels: [Label],
+  page_size: PageSize,
+  edit writer: blocks.Writer,
+) -> Address {
+  var rows = tree.Builder.new<LabelRow, LabelRange>(page_size)
+  for label in labels {
+    var spans = contents.select(:labelled(label))
+    span.normalize(edit spans)
+    row = LabelRow { label, count: spans.size, index: writer.add_file(index.build(spans).contents) }
+    rows.add(row, LabelRange { first: label, last: label }, edit writer)
+  }
+
+  rows.finish(edit writer)
+}
+
+fn add_span_rows(
+  contents: Contents,
+  labels: [Label],
+  page_size: PageSize,
+  edit writer: blocks.Writer,
+) -> Address {
+  var rows = tree.Builder.new<SpanRow, Region>(page_size)
+  for tags in contents.tags(labels).chunks_by(tag => tag.span) {
+    row = SpanRow { span: tags[0].span, labels: tags.map(tag => copy labels[tag.label]) }
+    rows.add(row, Region { window: window.exactly(tags[0].span) }, edit writer)
+  }
+
+  rows.finish(edit writer)
+}
+
+pub type Layer { form: Form }
+
+type Form = bare(Index) | labelled(Labelled)
+
+type Labelled {
+  reader: blocks.Reader,
+  header: Header,
+  by_label: Tree<LabelRow, LabelRange>,
+  by_span: Tree<SpanRow, Region>,
+}
+
+pub fn Layer.new(take reader: blocks.Reader) -> Layer {
+  header = reader.try_header<Header>() else return Layer { form: :bare(Index.new(reader)) }
+  by_label = Tree.new<LabelRow, LabelRange>(header.by_label)
+  by_span = Tree.new<SpanRow, Region>(header.by_span)
+  Layer { form: :labelled(Labelled { reader, header, by_label, by_span }) }
+}
+
+// Returns the last position at which a span ends, or 0 if there are none.
+pub fn Layer.reach(self) -> Size {
+  match @form {
+    :bare(spans) => spans.reach()
+    :labelled(file) => file.header.reach
+  }
+}
+
+pub fn Layer.label_count(self) -> Size {
+  if @form is :labelled(file) { file.header.label_count } else { 0 }
+}
+
+// Returns the index of these spans, or none if they're asked for by a label that no span has.
+pub fn Layer.into_index(take self, selection: Selection) -> Index? {
+  match take @form {
+    :bare(spans) => if selection is :labelled(_) { none } else { spans }
+    :labelled(file) => file.into_index(selection)
+  }
+}
+
+fn Labelled.into_index(take self, selection: Selection) -> Index? {
+  address = match selection {
+    :all => @header.all
+    :unlabelled => @header.unlabelled
+    :labelled(label) => try @index_of(label)
+  }
+
+  Index.new(@reader.into_inner(address))
+}
+
+fn Labelled.index_of(edit self, label: Label) -> Address? {
+  var found: Address? = none
+  @by_label.search(
+    edit @reader,
+    range => range.first <= label <= range.last,
+    row => {
+      if row.label == label { found = row.index }
+    },
+  )
+
+  found
+}
+
+// Returns each label in order, with the number of spans that have it.
+pub fn Layer.label_counts(edit self) -> List<(Label, Size)> {
+  var counts = List<(Label, Size)>()
+  if edit @form is :labelled(file) {
+    file.by_label.search(edit file.reader, _ => true, row => counts.push((row.label, row.count)))
+  }
+
+  counts
+}
+
+// Reads every span and label, in order to change them.
+pub fn Layer.into_contents(take self) -> Contents {
+  var labelled = Contents.new()
+  if edit @form is :labelled(file) {
+    file.by_span.search(edit file.reader, _ => true, row => labelled.add_span(row.span, row.labels))
+  }
+
+  var unlabelled = @into_index(:unlabelled) else panic("only a label can be missing")
+  var whole = Contents.new(unlabelled.spans())
+  whole.add(labelled)
+  whole
+}

@@ -1,0 +1,50 @@
+import ./samples { SmallSpan, arranged }
+import ./span { text_order }
+
+type Name = a | b | c | d | e
+type Lines = List<(SmallSpan, List<Name>)>
+
+fn contents_of(lines: Lines) -> Contents {
+  var contents = Contents.new()
+  for (listed, names) in lines { contents.add_span(listed, names.map(it => "{it}")) }
+  contents
+}
+
+// With two rows to a page, the trees are deep.
+fn file_of(lines: Lines) -> List<u8> { build(contents_of(lines), page_size: 2) }
+
+fn open(file: [u8]) -> Layer { Layer.new(blocks.Reader.in_memory(copy file)) }
+
+fn spans_with(name: Name, lines: Lines) -> List<Span> {
+  arranged(lines.filter(line => line.1.has(name)).map(line => line.0), text_order)
+}
+
+test "a layer gives back its spans and their labels, once each" (lines: Lines) {
+  contents = open(file_of(lines)).into_contents()
+  expect arranged(contents.spans, text_order) == arranged(lines.map(line => line.0), text_order)
+  for name in Name.all {
+    expect contents.select(:labelled("{name}")) == spans_with(name, lines)
+  }
+}
+
+test "each label has an index of just its spans" (lines: Lines, name: Name) {
+  found = open(file_of(lines)).into_index(:labelled("{name}"))
+  var index = found else {
+    expect spans_with(name, lines).is_empty()
+    return
+  }
+
+  expect index.count() > 0 and index.spans() == spans_with(name, lines)
+}
+
+test "it counts the spans that have each label" (lines: Lines) {
+  var layer = open(file_of(lines))
+  counts: List<(Label, Size)> =
+    Name.all.map(name => ("{name}", Size(spans_with(name, lines).size))).filter(it => it.1 > 0)
+  expect layer.label_counts() == counts and layer.label_count() == counts.size
+  expect layer.reach() == (lines.map(line => line.0.end).max() else 0)
+}
+
+test "without labels, its file is just an index, as it always was" (spans: List<Span>) {
+  expect build(Contents.new(spans)) == index.build(spans).contents
+}
