@@ -1,10 +1,11 @@
 // A corpus is a folder with a text and its layers, each in one file. The text never changes. A
 // change to a layer saves a whole new file in place of the old one, so a crash leaves one or the
-// other.
+// other. Its labels are in that file too.
 import io
 import ./blocks
+import ./contents { Contents }
 import ./execution { Execution }
-import ./index { Index }
+import ./layer { Layer }
 import ./passages { Passages }
 import ./query { LayerName, Query }
 import ./span { Span }
@@ -54,36 +55,49 @@ pub fn Corpus.open(folder: Path) -> Corpus {
   Corpus { folder, text: Passages.new(reader) }
 }
 
-// Returns every layer, by name.
-pub fn Corpus.layers(self) -> List<(LayerName, Index)> {
+// Returns a summary of every layer, by name.
+pub fn Corpus.layers(self) -> List<(LayerName, Text)> {
   _lock = io.lock("{@folder}/", shared: true)
   names =
     io.list_names(@folder).filter_map(file => LayerName.of(try file.strip_suffix(layer_suffix)))
-  names.sorted().map(name => (name, @layer(name)))
+  names.sorted().map(name => (name, @layer(name).into_summary()))
 }
 
 // Opens all of the query's layers at one moment. Later changes don't affect it, and it doesn't hold
 // them up.
 pub fn Corpus.start(self, query: Query) -> Execution {
   _lock = io.lock("{@folder}/", shared: true)
-  Execution.new(query, Tuning {}, name => @layer(name))
+  Execution.new(
+    query,
+    Tuning {},
+    name => @layer(name).into_index(:all) else panic("only a label can be missing"),
+  )
 }
 
-// Adds to a layer, which it creates if need be. Returns the layer as it now is.
-pub fn Corpus.add(self, name: LayerName, take spans: List<Span>, is_replacing: Bool) -> Index {
+// Adds to a layer, which it creates if need be. Like each change, it returns the new summary.
+pub fn Corpus.add(self, name: LayerName, take listed: Contents, is_replacing: Bool) -> Text {
   // A command that fails leaves an empty list in its pipe, and the old spans can't be got back.
-  if is_replacing and spans.is_empty() { fail Refusal.no_spans }
+  if is_replacing and listed.spans.is_empty() { fail Refusal.no_spans }
 
   _lock = io.lock("{@folder}/")
-  if not is_replacing and io.exists(@path_of(name)) { spans.append(@layer(name).spans()) }
-  @save(name, spans)
+  if not is_replacing and io.exists(@path_of(name)) { listed.add(@layer(name).into_contents()) }
+  @save(name, listed)
 }
 
-// Spans that the layer doesn't have are ignored. Returns the layer as it now is.
-pub fn Corpus.remove(self, name: LayerName, spans: [Span]) -> Index {
-  unwanted = Set.of(spans)
+// Spans that the layer doesn't have are ignored.
+pub fn Corpus.remove(self, name: LayerName, spans: [Span]) -> Text {
   _lock = io.lock("{@folder}/")
-  @save(name, @layer(name).spans().filter(span => not unwanted.has(span)))
+  var kept = @layer(name).into_contents()
+  kept.remove_spans(spans)
+  @save(name, kept)
+}
+
+// Labels that a span doesn't have are ignored, and every span stays.
+pub fn Corpus.remove_labels(self, name: LayerName, listed: Contents) -> Text {
+  _lock = io.lock("{@folder}/")
+  var kept = @layer(name).into_contents()
+  kept.remove_labels(listed)
+  @save(name, kept)
 }
 
 // This doesn't read the layer, so it works on a damaged one.
@@ -94,22 +108,23 @@ pub fn Corpus.drop_layer(self, name: LayerName) {
   io.remove(@path_of(name))
 }
 
-fn Corpus.save(self, name: LayerName, take spans: List<Span>) -> Index {
-  contents = index.build(spans).contents
-  io.save(@path_of(name), contents)
-  Index.new(blocks.Reader.in_memory(contents))
+fn Corpus.save(self, name: LayerName, take contents: Contents) -> Text {
+  file = layer.build(contents)
+  io.save(@path_of(name), file)
+  Layer.new(blocks.Reader.in_memory(file)).into_summary()
 }
 
-fn Corpus.layer(self, name: LayerName) -> Index {
+// The layer stays as it is now, even if it's changed while it's being read.
+pub fn Corpus.layer(self, name: LayerName) -> Layer {
   reader = blocks.Reader.open(@path_of(name)) catch io.Error { reason: :missing, .. } {
     fail Refusal.no_such_layer(name)
   }
 
   // This catches a file that was copied from the corpus of a longer text.
-  layer = Index.new(reader)
-  if layer.reach() > @text.size() { fail Refusal.past_the_text(name) }
+  opened = Layer.new(reader)
+  if opened.reach() > @text.size() { fail Refusal.past_the_text(name) }
 
-  layer
+  opened
 }
 
 fn Corpus.path_of(self, name: LayerName) -> Path { "{@folder}/{name}{layer_suffix}" }

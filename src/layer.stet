@@ -5,6 +5,7 @@
 import bytes { Bytes }
 import ./blocks { Address }
 import ./contents { Contents }
+import ./explain
 import ./index { Index, PageSize }
 import ./label { Label, Selection }
 import ./span { Span }
@@ -120,8 +121,15 @@ pub fn Layer.reach(self) -> Size {
   }
 }
 
-pub fn Layer.label_count(self) -> Size {
-  if @form is :labelled(file) { file.header.label_count } else { 0 }
+// Describes the layer, as in "3 spans, nested, 2 labels".
+pub fn Layer.into_summary(take self) -> Text {
+  match take @form {
+    :bare(spans) => explain.summary(spans)
+    :labelled(file) => {
+      labels = file.header.label_count.with_noun("label", "labels")
+      "{explain.summary(file.into_index_at(file.header.all))}, {labels}"
+    }
+  }
 }
 
 // Returns the index of these spans, or none if they're asked for by a label that no span has.
@@ -139,6 +147,10 @@ fn Labelled.into_index(take self, selection: Selection) -> Index? {
     :labelled(label) => try @index_of(label)
   }
 
+  @into_index_at(address)
+}
+
+fn Labelled.into_index_at(take self, address: Address) -> Index {
   Index.new(@reader.into_inner(address))
 }
 

@@ -41,7 +41,7 @@ test "it counts the spans that have each label" (lines: Lines) {
   var layer = open(file_of(lines))
   counts: List<(Label, Size)> =
     Name.all.map(name => ("{name}", Size(spans_with(name, lines).size))).filter(it => it.1 > 0)
-  expect layer.label_counts() == counts and layer.label_count() == counts.size
+  expect layer.label_counts() == counts
   expect layer.reach() == (lines.map(line => line.0.end).max() else 0)
 }
 

@@ -2,11 +2,9 @@ import cli
 import io
 import system
 import ./blocks
+import ./contents { Contents }
 import ./corpus { Corpus }
-import ./explain
-import ./index { Index }
 import ./query { LayerName }
-import ./span { Span }
 import ./span_list
 import ./trace { Trace }
 
@@ -17,16 +15,23 @@ type Command =
   // add spans to a layer, from lines of START END
   | add(corpus: cli.File, layer: LayerName, spans: cli.FileOrDash, AddOptions)
   // remove spans from a layer
-  | remove(corpus: cli.File, layer: LayerName, spans: cli.FileOrDash)
+  | remove(corpus: cli.File, layer: LayerName, spans: cli.FileOrDash, RemoveOptions)
   // delete a layer
   | drop(corpus: cli.File, layer: LayerName)
   // list the layers
   | layers(corpus: cli.File)
+  // list a layer's labels, and how many spans have each
+  | labels(corpus: cli.File, layer: LayerName)
   // print the passages that match, as in 'verse within (speech crossing page)'
   | query(corpus: cli.File, query: Text, QueryOptions)
 
 data AddOptions {
-  replace: Bool,  // discard the spans that the layer has
+  replace: Bool,  // discard the spans that the layer has, and their labels
+  labels: Bool,   // keep each tab-separated field after END as a label
+}
+
+data RemoveOptions {
+  labels: Bool,  // take just the listed labels off the spans, and leave the spans
 }
 
 data QueryOptions {
@@ -66,7 +71,10 @@ spec fn Command.is_replacement(self) -> Bool { self is :add(_, _, _, options) an
 
 fn run(command: Command) {
   // A replacement never leaves a layer with no spans, and one that's refused changes no file.
-  claim before Corpus.save(_, _, spans) { not (command.is_replacement() and spans.is_empty()) }
+  claim before Corpus.save(_, _, saved) {
+    not (command.is_replacement() and saved.spans.is_empty())
+  }
+
   claim if command.is_replacement() { io.remove never called }
   claim never uses io.save except [corpus.create, Corpus.save]
   claim if (fails corpus.Refusal) or (fails span_list.Mistake) { io.save never called }
@@ -75,24 +83,40 @@ fn run(command: Command) {
     :init(folder, text) => corpus.create(folder.path(), read_text(text))
     :add(folder, name, list, options) => {
       opened = Corpus.open(folder.path())
-      layer = opened.add(name, read_spans(list, opened.text.size()), is_replacing: options.replace)
-      print_layer(name, layer)
+      listed = read_list(list, opened.text.size(), has_labels: options.labels)
+      print_layer(name, opened.add(name, listed, is_replacing: options.replace))
     }
-    :remove(folder, name, list) => {
+    :remove(folder, name, list, options) => {
       opened = Corpus.open(folder.path())
-      print_layer(name, opened.remove(name, read_spans(list, opened.text.size())))
+      listed = read_list(list, opened.text.size(), has_labels: options.labels)
+      summary = if options.labels {
+        opened.remove_labels(name, listed)
+      } else {
+        opened.remove(name, listed.spans)
+      }
+
+      print_layer(name, summary)
     }
     :drop(folder, name) => Corpus.open(folder.path()).drop_layer(name)
-    :layers(folder) => for (name, layer) in Corpus.open(folder.path()).layers() {
-      print_layer(name, layer)
+    :layers(folder) => for (name, summary) in Corpus.open(folder.path()).layers() {
+      print_layer(name, summary)
     }
+    :labels(folder, name) => print_labels(Corpus.open(folder.path()), name)
     :query(folder, text, options) => with Trace = trace.ErrorStream { is_on: options.trace } {
       run_query(Corpus.open(folder.path()), text, options)
     }
   }
 }
 
-fn print_layer(name: LayerName, layer: Index) { Console.print("{name}: {explain.summary(layer)}") }
+fn print_layer(name: LayerName, summary: Str) { Console.print("{name}: {summary}") }
+
+fn print_labels(opened: Corpus, name: LayerName) {
+  claim never uses files except [files.read]
+
+  var layer = opened.layer(name)
+  counts = layer.label_counts()
+  io.with_stdout(add => for (label, count) in counts { add("{label}\t{count}\n") })
+}
 
 fn run_query(take opened: Corpus, text: Str, options: QueryOptions) {
   claim never uses files except [files.read, io.lock]
@@ -120,16 +144,17 @@ fn read_text(file: cli.FileOrDash) -> Text {
     else fail io.Error { path: file.text(), reason: :not_utf8 }
 }
 
-fn read_spans(file: cli.FileOrDash, text_size: Size) -> List<Span> {
-  var spans = List<Span>(), line_number = 0
+fn read_list(file: cli.FileOrDash, text_size: Size, has_labels: Bool) -> Contents {
+  var listed = Contents.new(), line_number = 0
   io.reader_or_stdin(file.path()).each_line(line => {
     line_number += 1
-    parsed = span_list.parse_line(line, text_size) catch problem {
+    {
+      span = span_list.parse_line(line, text_size) else return
+      listed.add_span(span, if has_labels { span_list.parse_labels(line) } else { [] })
+    } catch problem {
       fail span_list.Mistake { line_number, problem }
     }
-
-    if parsed is some(span) { spans.push(span) }
   })
 
-  spans
+  listed
 }

@@ -8,6 +8,7 @@ import server/scenarios {
 import sim
 import ./model
 import ./samples { SmallSpan }
+import ./span { Span }
 
 const files: [(Str, [u8])] = [
   ("saga.txt", "Þá kvað hann: Fögur er hlíðin,\nog mun eg ríða heim."),
@@ -608,5 +609,70 @@ test "a new text is never put under old layers" with scenarios {
   with_saga(() => {
     write_file("old/page.layer", contents("saga/page.layer"))
     expect run_command("init old saga.txt") == refuses("\"old\" already holds a corpus")
+  })
+}
+
+const speakers = "0 18\tNjáll\n8 12\t Hǫ́skuldr \t\tGunnar\r\n# the speaker of the last is unknown\n"
+  + "19 29\n0 18\tscribe [?]\tNjáll\n3 8\tGunnar\n13 17\tGunar\n"
+
+// Runs a test on a corpus named saga, whose layers speech and page have labels.
+fn with_labelled_saga(scene: fn()) {
+  scenarios.run(main, autostart: false, () => {
+    expect run_command("init saga -", input: "Þá kvað hann vísu. Njáll hló.") == prints("")
+    expect run_command("add saga speech - --labels", input: speakers)
+      == prints("speech: 5 spans, nested, 5 labels\n")
+    expect run_command("add saga page - --labels", input: "19\t24\t10v\n0\t8\t9v\n8\t19\t10r\n")
+      == prints("page: 3 spans, flat, 3 labels\n")
+    expect run_command(
+      "remove saga speech - --labels",
+      input: "13 17\tGunar\n3 8\tNjáll\n0 2\tGunnar\n8 12\n",
+    ) == prints("speech: 5 spans, nested, 4 labels\n")
+    scene()
+  })
+}
+
+const labelled_layers = "page: 3 spans, flat, 3 labels\nspeech: 5 spans, nested, 4 labels\n"
+const speech_labels = "Gunnar\t2\nHǫ́skuldr\t1\nNjáll\t1\nscribe [?]\t1\n"
+
+test "labels are kept between runs, and listed with their counts" with scenarios {
+  with_labelled_saga(() => {
+    expect run_command("layers saga") == prints(labelled_layers)
+    expect run_command("labels saga speech") == prints(speech_labels)
+    expect run_command("labels saga verse") == refuses("there's no layer named verse")
+  })
+}
+
+test "without --labels, notes are ignored and old labels stay" with scenarios {
+  with_labelled_saga(() => {
+    expect run_command("add saga speech -", input: concat(["0 18\tFlosi\n0 2\t", [0xff, 0]]))
+      == prints("speech: 6 spans, nested, 4 labels\n")
+    expect run_command("labels saga speech") == prints(speech_labels)
+  })
+}
+
+test "a span's labels go with it, whether it's removed or replaced" with scenarios {
+  with_labelled_saga(() => {
+    expect run_command("remove saga speech -", input: "0 18\tNjáll\n8 12")
+      == prints("speech: 3 spans, flat, 1 label\n")
+    expect run_command("add saga speech -", input: "0 18")
+      == prints("speech: 4 spans, nested, 1 label\n")
+    expect run_command("add saga speech - --replace --labels", input: "3 8\ta\\b \"c\"")
+      == prints("speech: 1 span, flat, 1 label\n")
+    expect run_command("labels saga speech") == prints("a\\b \"c\"\t1\n")
+    expect run_command("add saga speech - --replace", input: "3 8\tGunnar")
+      == prints("speech: 1 span, flat\n")
+    expect run_command("labels saga speech") == prints("")
+  })
+}
+
+test "one bad label refuses the whole list" with scenarios {
+  command = "{each("add", "add --replace", "remove")} saga speech - --labels"
+  with_labelled_saga(() => {
+    before = all_files()
+    expect run_command(command, input: concat(["3 8\tGunnar\n0 18\tNj", [0xe1], "ll"]))
+      == refuses("line 2: a label has to be UTF-8")
+    expect run_command(command, input: "3 8\tGunnar\n0 18\tNjáll\u{c}\r\n")
+      == refuses("line 2: a label can't have a control character")
+    expect all_files() == before
   })
 }
