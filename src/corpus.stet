@@ -2,12 +2,15 @@
 // change to a layer saves a whole new file in place of the old one, so a crash leaves one or the
 // other. Its labels are in that file too.
 import io
+import system
 import ./blocks
 import ./contents { Contents }
 import ./execution { Execution }
+import ./index { Index }
+import ./label { Label }
 import ./layer { Layer }
 import ./passages { Passages }
-import ./query { LayerName, Query }
+import ./query { LayerName, Operand, Query }
 import ./span { Span }
 import ./tuning { Tuning }
 
@@ -18,6 +21,7 @@ pub type Refusal =
   | already_a_corpus(Text)
   | not_a_corpus(Text)
   | no_such_layer(LayerName)
+  | no_such_label(LayerName, Label)
   | past_the_text(LayerName)
   | no_spans
 
@@ -27,6 +31,8 @@ pub Refusal is Shown {
       :already_a_corpus(folder) => "{folder} already holds a corpus"
       :not_a_corpus(folder) => "{folder} isn't a corpus"
       :no_such_layer(name) => "there's no layer named {name}"
+      :no_such_label(name, wanted) =>
+        system.unquoted_line("the layer {name} has no label \"{wanted}\"")
       :past_the_text(name) => "the layer {name} goes past the end of the text"
       :no_spans => "the list has no spans, so nothing was replaced (to delete a layer, use drop)"
     }
@@ -67,11 +73,14 @@ pub fn Corpus.layers(self) -> List<(LayerName, Text)> {
 // them up.
 pub fn Corpus.start(self, query: Query) -> Execution {
   _lock = io.lock("{@folder}/", shared: true)
-  Execution.new(
-    query,
-    Tuning {},
-    name => @layer(name).into_index(:all) else panic("only a label can be missing"),
-  )
+  Execution.new(query, Tuning {}, operand => @index(operand))
+}
+
+fn Corpus.index(self, operand: Operand) -> Index {
+  if @layer(operand.layer).into_index(operand.selection) is some(found) { return found }
+
+  :labelled(wanted) = operand.selection else panic("only a label can be missing")
+  fail Refusal.no_such_label(operand.layer, wanted)
 }
 
 // Adds to a layer, which it creates if need be. Like each change, it returns the new summary.

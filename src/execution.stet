@@ -2,7 +2,7 @@
 import ./explain
 import ./index { Index }
 import ./operator { Operator }
-import ./query { LayerName, Query }
+import ./query { Operand, Query }
 import ./search { Search, is_admitted }
 import ./span { Direction, Order, Span }
 import ./tuning { Tuning }
@@ -10,7 +10,7 @@ import ./window { bounded }
 
 pub type Execution {
   root: Operator,
-  pub readonly names: List<LayerName>,
+  pub readonly names: List<Operand>,
   pub readonly indexes: List<Index>,
   rest: Search? = none,
 }
@@ -43,7 +43,7 @@ pub spec fn comes_before(a: Span, b: Span, direction: Direction) -> Bool {
 pub fn Execution.new<E>(
   query: Query,
   tuning: Tuning = Tuning {},
-  open: fn(LayerName) -> Index fails E,
+  open: fn(Operand) -> Index fails E,
 ) -> Execution fails E {
   claim if succeeds {
     result.answer() == query.answer(result.names, index.layers_of(result.indexes))

@@ -7,7 +7,7 @@ import ./window { exactly }
 
 fn start(query: Query, layers: Layers, tuning: Tuning = Tuning {}) -> Execution {
   Execution.new(query, tuning, name => {
-    Index.in_memory(layers.get(name) else panic("the test defines each layer"), page_size: 3)
+    Index.in_memory(layers.get(name.layer) else panic("the test defines each layer"), page_size: 3)
   })
 }
 
@@ -56,7 +56,7 @@ fn small_layers(text_size: Size, most: Int) -> List<List<Span>> {
 
 test "every condition matches the direct check on every pair of small layers" {
   set_time_limit(120s)
-  query = Query.filter(:layer("a"), each(model.conditions(distance: 1)), :layer("b"))
+  query = Query.filter(model.layer("a"), each(model.conditions(distance: 1)), model.layer("b"))
   tuning = each(
     Tuning { driver: :left },
     Tuning { driver: :right },
@@ -261,9 +261,9 @@ test "nor does a long chain of one or two conditions, whichever way it leans" (s
   leans_left = each(false, true)
   for first in conditions {
     second = if rng.below(2) == 0 { first } else { conditions[rng.below(conditions.size)] }
-    var query = Query.layer("l0")
+    var query = model.layer("l0")
     for at in 1..=links {
-      (layer, condition) = (Query.layer("l{at}"), if at % 2 == 0 { first } else { second })
+      (layer, condition) = (model.layer("l{at}"), if at % 2 == 0 { first } else { second })
       query = if leans_left {
         :filter(query, condition, layer)
       } else {
@@ -287,7 +287,7 @@ data Sizes { own: Int, total: Int }
 fn size_of_operands(query: Query, layers: Layers) -> Sizes {
   match query {
     :layer(name) => {
-      own = (layers.get(name) else panic("the test defines each layer")).size + 1
+      own = (layers.get(name.layer) else panic("the test defines each layer")).size + 1
       Sizes { own, total: own }
     }
     :union(left, right) | :filter(left, _, right) => {
@@ -347,11 +347,11 @@ test "no two conditions visit more than a few pages for each span of uneven laye
   set_time_limit(120s)
   layers = uneven_saga(18_000)
   conditions = model.conditions(distance: 3)
-  inner = Query.filter(:layer(each("mixed", "ends")), each(conditions), :layer("tenth"))
+  inner = Query.filter(model.layer(each("mixed", "ends")), each(conditions), model.layer("tenth"))
   for outer in conditions {
     for direction in Direction.all {
-      expect visits_per_span(:filter(inner, outer, :layer("third")), layers, direction) < 40
-      expect visits_per_span(:filter(:layer("third"), outer, inner), layers, direction) < 40
+      expect visits_per_span(:filter(inner, outer, model.layer("third")), layers, direction) < 40
+      expect visits_per_span(:filter(model.layer("third"), outer, inner), layers, direction) < 40
     }
   }
 }

@@ -2,11 +2,11 @@
 import unicode
 import ./index { Index }
 import ./operator { Operator }
-import ./query { LayerName }
+import ./query { Operand }
 
-type Table { names: [LayerName], indexes: [Index], rows: List<List<Text>> }
+type Table { names: [Operand], indexes: [Index], rows: List<List<Text>> }
 
-pub fn tree(root: Operator, names: [LayerName], indexes: [Index]) -> Text {
+pub fn tree(root: Operator, names: [Operand], indexes: [Index]) -> Text {
   var table = Table {
     names,
     indexes,
@@ -25,7 +25,7 @@ pub fn tree(root: Operator, names: [LayerName], indexes: [Index]) -> Text {
 fn Table.add(edit self, operator: Operator, branch: Str, indent: Str) {
   match operator.kind {
     :layer(at) =>
-      @rows.push([branch + @names[at], "{operator.seeks}", "", "", summary(@indexes[at])])
+      @rows.push([branch + @names[at].source(), "{operator.seeks}", "", "", summary(@indexes[at])])
     :union(left, right) => {
       @rows.push(row(operator, "{branch}or"))
       @add_operands(left, right, indent)

@@ -289,12 +289,12 @@ test "after any changes, a query prints what the model finds" (steps: Steps, see
     conditions = model.conditions(distance: rng.below(3))
     for _ in 0..4 {
       subjects: query.Query = if rng.below(2) == 0 {
-        :layer("a")
+        model.layer("a")
       } else {
-        :union(:layer("a"), :layer("b"))
+        :union(model.layer("a"), model.layer("b"))
       }
 
-      asked = query.Query.filter(subjects, conditions[rng.below(conditions.size)], :layer("b"))
+      asked = query.Query.filter(subjects, conditions[rng.below(conditions.size)], model.layer("b"))
       lines = model.answer(asked, layers)
         .map(it => "{it.start}\t{it.end}\t{letters[it.start..it.end].join("")}\n")
       expect run_command("query saga '{asked.source()}'") == prints(lines.join(""))
@@ -674,5 +674,47 @@ test "one bad label refuses the whole list" with scenarios {
     expect run_command(command, input: "3 8\tGunnar\n0 18\tNjáll\u{c}\r\n")
       == refuses("line 2: a label can't have a control character")
     expect all_files() == before
+  })
+}
+
+test "a query asks for the spans that have a label, or that have none" with scenarios {
+  with_labelled_saga(() => {
+    expect run_command("query saga 'speech[Gunnar]'") == prints("3\t8\tkvað \n8\t12\thann\n")
+    expect run_command("query saga 'speech[] within page[10r]'") == prints("13\t17\tvísu\n")
+    expect run_command("query saga 'page[]'") == prints("")
+  })
+
+  with_saga(() => {
+    expect run_command("query saga 'verse[]'") == run_command("query saga verse")
+  })
+}
+
+test "a label that the layer lacks fails the query" with scenarios {
+  options = each("", "--count", "--limit 0")
+  with_labelled_saga(() => {
+    expect run_command("add saga bare -", input: "0 2\tGunnar") == prints("bare: 1 span, flat\n")
+    for (name, wanted) in [
+      ("speech", "Gunar"),
+      ("page", "Njáll"),
+      ("bare", "Gunnar"),
+      ("page", "a \"b\""),
+    ] {
+      expect run_command("query saga 'page not overlapping {name}[{wanted}]' {options}")
+        == refuses("the layer {name} has no label \"{wanted}\"")
+    }
+  })
+}
+
+test "a label's spans are searched and explained just as a layer of their own is" with scenarios {
+  with_labelled_saga(() => {
+    // Their names are as wide as the operands that they stand for.
+    expect run_command("add saga gunnar--------  -", input: "3 8\n8 12").exit_code == 0
+    expect run_command("add saga unknown- -", input: "13 17\n19 29").exit_code == 0
+    own = run_command("query saga 'page containing (gunnar-------- or unknown-)' --explain --trace")
+    stderr = own.stderr.replace("gunnar--------", "speech[Gunnar]").replace("unknown-", "speech[]")
+    expect run_command(
+      "query saga 'page containing (speech[Gunnar] or speech[])' --explain --trace"
+    ) == CommandResult { stdout: own.stdout, stderr }
+    expect stderr.contains("2 spans, flat") and not stderr.contains("label")
   })
 }

@@ -1,16 +1,18 @@
 // The direct check of every span. It works on sets of characters, and calls nothing of the
 // engine's.
 import random
-import ./query { Condition, Query }
+import ./query { Condition, LayerName, Operand, Query }
 import ./relation { Relation }
 import ./span { Span }
 
 pub type Layers = Map<Text, List<Span>>
 
+pub fn layer(name: LayerName) -> Query { :layer(Operand { layer: name }) }
+
 // Returns the query's spans in text order.
 pub fn answer(query: Query, layers: Layers) -> List<Span> {
   spans = match query {
-    :layer(name) => layers.get(name) else panic("the test defines each layer")
+    :layer(name) => layers.get(name.layer) else panic("the test defines each layer")
     :union(left, right) => answer(left, layers) + answer(right, layers)
     :filter(left, condition, right) => {
       partners = answer(right, layers)
@@ -42,7 +44,7 @@ fn is_related(subject: Span, relation: Relation, partner: Span) -> Bool {
 }
 
 pub const text_size = 60
-const names: List<Text> = ["a", "b", "c", "d"]
+const names: List<LayerName> = ["a", "b", "c", "d"]
 
 // Each layer is a partition like pages, flat with overlaps, or free to nest.
 pub fn random_layers(edit rng: random.Rng) -> Layers {
@@ -65,7 +67,7 @@ pub fn random_layers(edit rng: random.Rng) -> Layers {
 }
 
 pub fn random_query(edit rng: random.Rng, depth: Int) -> Query {
-  if depth == 0 or rng.below(8) == 0 { return :layer(names[rng.below(names.size)]) }
+  if depth == 0 or rng.below(8) == 0 { return layer(names[rng.below(names.size)]) }
 
   left = random_query(edit rng, depth - 1)
   right = random_query(edit rng, depth - 1)

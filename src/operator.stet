@@ -2,7 +2,7 @@
 // either direction, by making searches of its operands.
 import ./filter { Filter }
 import ./index { Index, are_intact, layers_of }
-import ./query { LayerName, Query }
+import ./query { Operand, Query }
 import ./search { Answer, Search, is_admitted }
 import ./span { Order, Span, text_order }
 import ./trace { Trace }
@@ -57,7 +57,7 @@ pub spec fn Operator.is_ready(self, indexes: [Index]) -> Bool {
 }
 
 // `indexes` has the index for each of the `names`.
-pub fn plan(query: Query, names: [LayerName], indexes: [Index], tuning: Tuning) -> Operator {
+pub fn plan(query: Query, names: [Operand], indexes: [Index], tuning: Tuning) -> Operator {
   claim result.spans == query.answer(names, layers_of(indexes))
   claim result.is_right_about(layers_of(indexes))
 

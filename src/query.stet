@@ -5,23 +5,27 @@
 //   related   = operand { ["not"] relation operand }
 //   relation  = "within" | "containing" | "overlapping" | "crossing"
 //             | ("before" | "after") ["/" distance]
-//   operand   = layer | "(" query ")"
+//   operand   = layer ["[" [label] "]"] | "(" query ")"
 import scan { Scanner }
 import unicode
+import ./label { Selection }
 import ./relation { Relation }
 import ./span { Span }
 
 // Operators call each other recursively, so this keeps a query within the stack.
 const max_operands = 1000
 
-pub type Query = layer(LayerName) | union(Query, Query) | filter(Query, Condition, Query)
+pub type Query = layer(Operand) | union(Query, Query) | filter(Query, Condition, Query)
+
+// A layer, or the part of one that's picked by label. From here on, each is a layer of its own.
+pub data Operand { layer: LayerName, selection: Selection = :all }
 
 // A filter keeps the spans on its left that have a partner on its right, or those that have none.
 pub data Condition { relation: Relation, is_negated: Bool }
 
 // What a query means: the direct check of every span. `layers` has the spans of each of the
 // `names`. The answer is in no order, and may have repeats.
-pub spec fn Query.answer(self, names: [LayerName], layers: [[Span]]) -> [Span] {
+pub spec fn Query.answer(self, names: [Operand], layers: [[Span]]) -> [Span] {
   match self {
     :layer(name) => if names.find(name) is some(at) and at < layers.size { layers[at] } else { [] }
     :union(left, right) => left.answer(names, layers) + right.answer(names, layers)
@@ -132,7 +136,30 @@ fn Parser.operand(edit self) -> Query {
     fail @input.error_at(start, "more than {max_operands} operands")
   }
 
-  :layer(name)
+  :layer(Operand { layer: name, selection: @selection() })
+}
+
+fn Parser.selection(edit self) -> Selection {
+  start = @input.offset()
+  if not @input.eat("[") { return :all }
+
+  var written = ""
+  loop {
+    written.add(@input.eat_chars_while(c => c is not ']' | '\\'))
+    if @input.eat("]") { break }
+    if @input.is_at_end() { fail @input.error_at(start, "this [ is never closed") }
+
+    if @input.eat(`\]`) {
+      written.add("]")
+    } else if @input.eat(`\\`) {
+      written.add(`\`)
+    } else {
+      fail @input.error(`expected ] or \ after the backslash`)
+    }
+  }
+
+  wanted = label.trimmed(written)
+  if wanted.is_empty() { :unlabelled } else { :labelled(wanted) }
 }
 
 // Consumes the keyword if it comes next as a whole word.
@@ -145,7 +172,7 @@ fn Parser.eat(edit self, keyword: Str) -> Bool {
   true
 }
 
-pub spec fn Query.mentions(self, name: LayerName) -> Bool {
+pub spec fn Query.mentions(self, name: Operand) -> Bool {
   match self {
     :layer(own) => own == name
     :union(left, right) | :filter(left, _, right) => left.mentions(name) or right.mentions(name)
@@ -153,8 +180,8 @@ pub spec fn Query.mentions(self, name: LayerName) -> Bool {
 }
 
 // Returns the layers that the query names, once each.
-pub fn Query.layers(self) -> List<LayerName> {
-  claim every name: LayerName { result.has(name) == @mentions(name) }
+pub fn Query.layers(self) -> List<Operand> {
+  claim every name: Operand { result.has(name) == @mentions(name) }
 
   match self {
     :layer(name) => [name]
@@ -165,7 +192,7 @@ pub fn Query.layers(self) -> List<LayerName> {
 // Returns the query as it was understood, with parentheses around each inner operator.
 pub fn Query.source(self) -> Text {
   match self {
-    :layer(name) => name
+    :layer(operand) => operand.source()
     :union(left, right) => "{left.as_operand()} or {right.as_operand()}"
     :filter(left, condition, right) =>
       "{left.as_operand()} {condition.source()} {right.as_operand()}"
@@ -173,7 +200,15 @@ pub fn Query.source(self) -> Text {
 }
 
 pub fn Query.as_operand(self) -> Text {
-  if self is :layer(name) { name } else { "({@source()})" }
+  if self is :layer(operand) { operand.source() } else { "({@source()})" }
+}
+
+pub fn Operand.source(self) -> Text {
+  match @selection {
+    :all => @layer
+    :unlabelled => "{@layer}[]"
+    :labelled(wanted) => @layer + "[" + wanted.replace(`\`, `\\`).replace("]", `\]`) + "]"
+  }
 }
 
 pub fn Condition.source(self) -> Text {

@@ -1,3 +1,5 @@
+import ./model
+
 fn grouped(text: Str) -> Text { parse(text).source() }
 
 fn problem(text: Str) -> Text {
@@ -30,7 +32,7 @@ test "a query that could overflow the stack is refused" {
 }
 
 test "every condition reads back as it was written" (inner: Condition, outer: Condition) {
-  query = Query.filter(:layer("a"), outer, :filter(:layer("b"), inner, :layer("c")))
+  query = Query.filter(model.layer("a"), outer, :filter(model.layer("b"), inner, model.layer("c")))
   expect parse(query.source()) == query
 }
 
@@ -55,5 +57,31 @@ expect parse("a and b") == filter_of(:equal, is_negated: false)
 expect parse("a except b") == filter_of(:equal, is_negated: true)
 
 fn filter_of(relation: Relation, is_negated: Bool) -> Query {
-  :filter(:layer("a"), Condition { relation, is_negated }, :layer("b"))
+  :filter(model.layer("a"), Condition { relation, is_negated }, model.layer("b"))
+}
+
+fn selection(text: Str) -> Selection? {
+  if parse(text) is :layer(operand) { operand.selection } else { none }
+}
+
+expect selection("speech") == :all
+expect selection(each("speech[]", "speech[  ]")) == :unlabelled
+expect selection("speech[ Hǫ́skuldr or  (Njáll ] ") == :labelled("Hǫ́skuldr or  (Njáll")
+expect selection(`speech[scribe [?\] \\]`) == :labelled(`scribe [?] \`)
+expect grouped("a within(b[ x ]crossing c[])") == "a within (b[x] crossing c[])"
+
+expect problem("speech [Gunnar]") == "8: expected an operator"
+expect problem("speech[a][b]") == "10: expected an operator"
+expect problem("(speech)[a]") == "9: expected an operator"
+expect problem(each("speech[Gunnar", `speech[Gunnar\]`)) == "7: this [ is never closed"
+
+expect problem(each(`speech[a\[]`, `speech[a\n]`, `speech[a\`))
+  == `9: expected ] or \ after the backslash`
+
+expect problem("a[x]" + " or a[y]".repeat(999)) == "accepted"
+
+test "every label reads back as it was written" (middle: Text) {
+  wanted = each("a", "]", `\`) + middle + each("[", "]", `\`)
+  query = Query.layer(Operand { layer: "a", selection: :labelled(wanted) })
+  expect parse(query.source()) == query
 }

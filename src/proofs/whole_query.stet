@@ -1,17 +1,18 @@
 // The proofs of the parts, put together: from lists of spans, through the bytes of their indexes,
 // to the spans that a query yields. The command runs the same code, but with those bytes in files.
+import ../contents { Contents }
 import ../execution { Execution, comes_before, is_in_range }
 import ../index { Index }
-import ../query { LayerName, Query }
+import ../query { LayerName, Operand, Query }
 import ../span { Direction, Span }
 import ../tuning { Tuning }
 
-pub type Layers = Map<LayerName, List<Span>>
+pub type Layers = Map<LayerName, Contents>
 
 // The direct check of one span.
 pub spec fn is_match(query: Query, layers: Layers, span: Span) -> Bool {
   match query {
-    :layer(name) => layers.get(name) is some(layer) and layer.has(span)
+    :layer(name) => layers.get(name.layer) is some(layer) and layer.has(span, name.selection)
     :union(left, right) => is_match(left, layers, span) or is_match(right, layers, span)
     :filter(left, condition, right) => is_match(left, layers, span)
       and condition.is_negated != any partner: Span {
@@ -79,25 +80,22 @@ pub fn scan(
   }
 }
 
-fn open(layers: Layers, name: LayerName) -> Index {
+fn open(layers: Layers, name: Operand) -> Index {
   claim if succeeds {
     result.is_in_memory() and holds_layer(result.layer(), layers, name)
   }
 
-  Index.in_memory(layers.get(name) else panic("each layer that the query names is given"))
+  layer = layers.get(name.layer) else panic("each layer that the query names is given")
+  Index.in_memory(layer.select(name.selection))
 }
 
-spec fn holds_layer(spans: [Span], layers: Layers, name: LayerName) -> Bool {
-  layers.get(name) is some(layer) and span.are_same_spans(spans, layer)
+spec fn holds_layer(spans: [Span], layers: Layers, name: Operand) -> Bool {
+  layers.get(name.layer) is some(layer)
+    and every span: Span { spans.has(span) == layer.has(span, name.selection) }
 }
 
-proof fn answer_has_the_matches(
-  query: Query,
-  layers: Layers,
-  names: [LayerName],
-  opened: [[Span]],
-) {
-  require every name: LayerName { not query.mentions(name) or names.has(name) }
+proof fn answer_has_the_matches(query: Query, layers: Layers, names: [Operand], opened: [[Span]]) {
+  require every name: Operand { not query.mentions(name) or names.has(name) }
   require names.size == opened.size
     and every at, name in names { holds_layer(opened[at], layers, name) }
   claim every span: Span {

@@ -6,7 +6,7 @@ import ../model
 test "a scan in memory succeeds, and agrees with the model" (seed: u32, direction: Direction) {
   var rng = random.new(seed), layers = Layers()
   named = model.random_layers(edit rng)
-  for name, spans in named { layers[try LayerName.of(name)] = spans }
+  for name, spans in named { layers[try LayerName.of(name)] = Contents.new(spans) }
 
   query = model.random_query(edit rng, depth: 3)
   expected = model.answer(query, named)
