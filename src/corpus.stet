@@ -69,11 +69,12 @@ pub fn Corpus.layers(self) -> List<(LayerName, Text)> {
   names.sorted().map(name => (name, @layer(name).into_summary()))
 }
 
-// Opens all of the query's layers at one moment. Later changes don't affect it, and it doesn't hold
-// them up.
-pub fn Corpus.start(self, query: Query) -> Execution {
+// Opens all of the query's layers, and those whose labels are `shown`, at one moment. Later changes
+// don't affect them, and they don't hold those up.
+pub fn Corpus.start(self, query: Query, shown: [LayerName]) -> (Execution, List<Layer>) {
   _lock = io.lock("{@folder}/", shared: true)
-  Execution.new(query, Tuning {}, operand => @index(operand))
+  execution = Execution.new(query, Tuning {}, operand => @index(operand))
+  (execution, shown.map(name => @layer(name)))
 }
 
 fn Corpus.index(self, operand: Operand) -> Index {

@@ -8,6 +8,7 @@ import ./contents { Contents }
 import ./explain
 import ./index { Index, PageSize }
 import ./label { Label, Selection }
+import ./relation { Relation }
 import ./span { Span }
 import ./tree { Bounds, Tree }
 import ./window { Window }
@@ -175,6 +176,35 @@ pub fn Layer.label_counts(edit self) -> List<(Label, Size)> {
   }
 
   counts
+}
+
+// Returns the labels of this very span, in order.
+pub fn Layer.labels_of(edit self, span: Span) -> List<Label> { @labels_in(window.exactly(span)) }
+
+// Returns the labels of the spans that overlap the passage, in the text order of those spans.
+pub fn Layer.cite(edit self, passage: Span) -> List<Label> { @labels_in(overlapping(passage)) }
+
+fn overlapping(passage: Span) -> Window {
+  claim every span: Span {
+    result.has(span) == Relation.overlapping.holds(span, passage)
+  }
+
+  window.bounded(max_start: passage.end - 1, min_end: passage.start + 1)
+    else panic("a passage overlaps itself")
+}
+
+// Each label comes only the first time that it's met.
+fn Layer.labels_in(edit self, places: Window) -> List<Label> {
+  var labels = Set<Label>()
+  if edit @form is :labelled(file) {
+    file.by_span.search(
+      edit file.reader,
+      region => region.window.intersection(places) is not none,
+      row => if places.has(row.span) { labels.extend(row.labels) },
+    )
+  }
+
+  labels.keys()
 }
 
 // Reads every span and label, in order to change them.

@@ -37,6 +37,37 @@ test "each label has an index of just its spans" (lines: Lines, name: Name) {
   expect index.count() > 0 and index.spans() == spans_with(name, lines)
 }
 
+test "it finds a span's own labels, and those of the spans that overlap it" (lines: Lines) {
+  var layer = open(file_of(lines))
+  everywhere = samples.all_spans(samples.text_size)
+  own = everywhere.map(
+    it => Name.all.filter(name => spans_with(name, lines).has(it)).map(name => "{name}")
+  )
+  for at, passage in everywhere {
+    var cited = List<Label>()
+    for position, other in everywhere {
+      if max(other.start, passage.start) >= min(other.end, passage.end) { continue }
+      for label in own[position] { cited.push_unique(label) }
+    }
+
+    expect layer.labels_of(passage) == own[at] and layer.cite(passage) == cited
+  }
+}
+
+test "a label or a citation takes one page at each level, and a few more under a long span" {
+  var contents = Contents.new()
+  contents.add_span(samples.span(0, 100_000), ["all"])
+  for at in 0..10_000 {
+    contents.add_span(samples.span(at * 10, at * 10 + 5), ["word {at}"])
+  }
+
+  var layer = open(build(contents))
+  expect layer.cite(samples.span(50_005, 50_011)) == ["all", "word 5001"]
+  :labelled(file) = edit layer.form else panic("it has labels")
+  expect file.index_of("word 5001") is not none
+  expect file.by_span.pages_read == 5 and file.by_label.pages_read == 3
+}
+
 test "it counts the spans that have each label" (lines: Lines) {
   var layer = open(file_of(lines))
   counts: List<(Label, Size)> =

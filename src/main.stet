@@ -4,7 +4,10 @@ import system
 import ./blocks
 import ./contents { Contents }
 import ./corpus { Corpus }
+import ./layer { Layer }
+import ./passages { Passages }
 import ./query { LayerName }
+import ./span { Span }
 import ./span_list
 import ./trace { Trace }
 
@@ -39,12 +42,32 @@ data QueryOptions {
   backward: Bool,  // last passage first
   limit: Size?,  // stop after N passages
   count: Bool,  // print only how many there are
-  explain: Bool,  // show the operators, and which operand drove them, on standard error
-  trace: Bool,  // show which operand drove each single search, on standard error
+  // before the text, a column of labels for each of these layers, as in page,speech
+  cite: LayerNames?,
+  labels: LayerName?,  // in place of the text, the labels that each passage has in this layer
+  explain: Bool,       // show the operators, and which operand drove them, on standard error
+  trace: Bool,         // show which operand drove each single search, on standard error
+} where cite is none or labels is none, "--cite and --labels can't be used together"
+
+data LayerNames { names: List<LayerName> }
+
+LayerNames is Shown, FromText {
+  misfit = "must be layers' names with commas between them"
+
+  fn text(self) -> Text { @names.join(",") }
+
+  fn read(text: Str) -> LayerNames? {
+    var names = List<LayerName>()
+    for name in text.split(',') { names.push(try LayerName.of(name)) }
+    LayerNames { names }
+  }
 }
 
 Command is cli.Cli
-QueryOptions is cli.Cli { from as "--from POSITION" }
+
+QueryOptions is cli.Cli {
+  from as "--from POSITION", cite as "--cite LAYERS", labels as "--labels LAYER"
+}
 
 data BadQuery { problem: Text }
 
@@ -122,13 +145,13 @@ fn run_query(take opened: Corpus, text: Str, options: QueryOptions) {
   claim never uses files except [files.read, io.lock]
 
   parsed = query.parse(text) catch e { fail BadQuery { problem: e.text() } }
-  var execution = opened.start(parsed), count = 0
+  var (execution, shown) = opened.start(parsed, options.shown()), count = 0
   execution.seek(if options.backward { :backward } else { :forward }, options.from)
 
   io.with_stdout(add => {
     while options.limit != count and execution.next() is some(span) {
       count += 1
-      if not options.count { add("{span.start}\t{span.end}\t{opened.text.quote(span)}\n") }
+      if not options.count { add(line_for(span, options, edit shown, edit opened.text)) }
     }
 
     if options.count { add("{count}\n") }
@@ -137,6 +160,24 @@ fn run_query(take opened: Corpus, text: Str, options: QueryOptions) {
   if options.explain {
     io.print_error("{parsed.source()}\n{execution.explanation()}")
   }
+}
+
+// Returns the layers whose labels are printed.
+fn QueryOptions.shown(self) -> List<LayerName> {
+  if @labels is some(name) { [name] } else { @cite?.names else [] }
+}
+
+// A line is made whole before any of it is printed, since it may meet damage.
+fn line_for(span: Span, options: QueryOptions, edit shown: [Layer], edit text: Passages) -> Text {
+  var line = "{span.start}\t{span.end}"
+  if options.labels is not none {
+    for label in shown[0].labels_of(span) { line.add("\t{label}") }
+  } else {
+    for edit layer in shown { line.add("\t{layer.cite(span).join("; ")}") }
+    line.add("\t{text.quote(span)}")
+  }
+
+  line + "\n"
 }
 
 fn read_text(file: cli.FileOrDash) -> Text {

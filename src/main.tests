@@ -8,7 +8,6 @@ import server/scenarios {
 import sim
 import ./model
 import ./samples { SmallSpan }
-import ./span { Span }
 
 const files: [(Str, [u8])] = [
   ("saga.txt", "Þá kvað hann: Fögur er hlíðin,\nog mun eg ríða heim."),
@@ -716,5 +715,56 @@ test "a label's spans are searched and explained just as a layer of their own is
       "query saga 'page containing (speech[Gunnar] or speech[])' --explain --trace"
     ) == CommandResult { stdout: own.stdout, stderr }
     expect stderr.contains("2 spans, flat") and not stderr.contains("label")
+  })
+}
+
+test "a query cites the labels of the spans that overlap each passage" with scenarios {
+  with_labelled_saga(() => {
+    asked = `'speech[Gunnar] or speech[scribe [?\]] crossing page or speech[]'`
+    expect run_command("query saga {asked} --cite page,speech --backward") == prints(
+      "19\t29\t10v\t\tNjáll hló.\n"
+        + "13\t17\t10r\tNjáll; scribe [?]\tvísu\n"
+        + "8\t12\t10r\tNjáll; scribe [?]; Gunnar; Hǫ́skuldr\thann\n"
+        + "3\t8\t9v\tNjáll; scribe [?]; Gunnar\tkvað \n"
+        + "0\t18\t9v; 10r\tNjáll; scribe [?]; Gunnar; Hǫ́skuldr\tÞá kvað hann vísu.\n"
+    )
+
+    expect run_command("add saga bare -", input: "0 2").exit_code == 0
+    expect run_command("query saga bare --cite page,bare,page") == prints("0\t2\t9v\t\t9v\tÞá\n")
+  })
+}
+
+test "a query prints each span's own labels, so that a layer can be narrowed" with scenarios {
+  with_labelled_saga(() => {
+    expect run_command("query saga 'speech or page[9v]' --labels speech") == prints(
+      "0\t8\n0\t18\tNjáll\tscribe [?]\n3\t8\tGunnar\n8\t12\tGunnar\tHǫ́skuldr\n13\t17\n19\t29\n"
+    )
+
+    found = run_command("query saga 'speech within page' --labels speech")
+    expect run_command("add saga speech - --labels --replace", input: found.stdout)
+      == prints("speech: 3 spans, flat, 2 labels\n")
+    expect run_command("query saga speech --labels speech") == found
+  })
+}
+
+test "a count is only a count, but the layers to show have to be there" with scenarios {
+  option = each("--cite", "--labels")
+  with_labelled_saga(() => {
+    expect run_command("query saga speech {option} page --count") == prints("5\n")
+    expect run_command("query saga speech {option} hand {each("", "--count")}")
+      == refuses("there's no layer named hand")
+  })
+}
+
+test "labels are shown in only one way, for names that layers could have" with scenarios {
+  options = each(
+    "--cite page --labels page",
+    "--cite page,",
+    "--cite ''",
+    "--cite ../page",
+    "--labels page,speech",
+  )
+  with_labelled_saga(() => {
+    expect run_command("query saga speech {options}").exit_code == 2
   })
 }
