@@ -33,7 +33,7 @@ pub fn Contents.new(take spans: List<Span> = []) -> Contents {
   Contents { spans }
 }
 
-pub fn Contents.add_span(edit self, span: Span, labels: [Label]) {
+pub inline fn Contents.add_span(edit self, span: Span, labels: [Label]) {
   claim @spans == old @spans + [span]
   claim every label: Label {
     every other: Span {

@@ -151,7 +151,13 @@ fn run_query(take opened: Corpus, text: Str, options: QueryOptions) {
   io.with_stdout(add => {
     while options.limit != count and execution.next() is some(span) {
       count += 1
-      if not options.count { add(line_for(span, options, edit shown, edit opened.text)) }
+      if options.count { continue }
+
+      if shown.is_empty() {
+        add("{span.start}\t{span.end}\t{opened.text.quote(span)}\n")
+      } else {
+        add(labelled_line(span, options, edit shown, edit opened.text))
+      }
     }
 
     if options.count { add("{count}\n") }
@@ -168,16 +174,20 @@ fn QueryOptions.shown(self) -> List<LayerName> {
 }
 
 // A line is made whole before any of it is printed, since it may meet damage.
-fn line_for(span: Span, options: QueryOptions, edit shown: [Layer], edit text: Passages) -> Text {
-  var line = "{span.start}\t{span.end}"
+fn labelled_line(
+  span: Span,
+  options: QueryOptions,
+  edit shown: [Layer],
+  edit text: Passages,
+) -> Text {
+  var columns = ""
   if options.labels is not none {
-    for label in shown[0].labels_of(span) { line.add("\t{label}") }
-  } else {
-    for edit layer in shown { line.add("\t{layer.cite(span).join("; ")}") }
-    line.add("\t{text.quote(span)}")
+    for label in shown[0].labels_of(span) { columns.add("\t{label}") }
+    return "{span.start}\t{span.end}{columns}\n"
   }
 
-  line + "\n"
+  for edit layer in shown { columns.add("\t{layer.cite(span).join("; ")}") }
+  "{span.start}\t{span.end}{columns}\t{text.quote(span)}\n"
 }
 
 fn read_text(file: cli.FileOrDash) -> Text {
@@ -191,7 +201,11 @@ fn read_list(file: cli.FileOrDash, text_size: Size, has_labels: Bool) -> Content
     line_number += 1
     {
       span = span_list.parse_line(line, text_size) else return
-      listed.add_span(span, if has_labels { span_list.parse_labels(line) } else { [] })
+      if has_labels {
+        listed.add_span(span, span_list.parse_labels(line))
+      } else {
+        listed.add_span(span, [])
+      }
     } catch problem {
       fail span_list.Mistake { line_number, problem }
     }
