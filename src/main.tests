@@ -768,3 +768,89 @@ test "labels are shown in only one way, for names that layers could have" with s
     expect run_command("query saga speech {options}").exit_code == 2
   })
 }
+
+// These are in the order of their code points.
+table Sample | label: Str | in_query: Str {
+  odd        | `[a] \; b` | `[a\] \\; b`
+  combined   | "a\u{301}" | " a\u{301}"
+  composed   | "á"        | "á "
+  wide       | "\u{ff5e}" | "\u{ff5e}"
+  gothic     | "𐌰"        | "𐌰"
+}
+
+table Edit       | arguments: Str {
+  add_labels     | "add --labels"
+  add            | "add"
+  replace_labels | "add --labels --replace"
+  replace        | "add --replace"
+  remove_labels  | "remove --labels"
+  remove         | "remove"
+}
+
+// Makes a change both to the corpus and to the model. The text is so short that spans often recur.
+fn change_at_random(name: Str, edit layer: model.Labelled, edit rng: random.Rng) {
+  edits = Edit.all[..] + [Edit.add_labels, :add_labels, :remove_labels]
+  change = edits[rng.below(edits.size)]
+  if change is :replace | :replace_labels { layer.clear() }
+
+  var list = ""
+  for _ in 0..=rng.below(8) {
+    listed = samples.all_spans(4)[rng.below(10)]
+    labels = List.filled_by(rng.below(4), _ => "{Sample.all[rng.below(Sample.all.size)].label}")
+    list.add("{listed.start} {listed.end}{labels.map(it => "\t{it} ").join("")}\n")
+    match change {
+      :add_labels | :replace_labels => layer.get_or_insert(listed, Set()).extend(labels)
+      :add | :replace => _ = layer.get_or_insert(listed, Set())
+      :remove_labels => if edit layer.get(listed) is some(own) {
+        own.retain(it => not labels.has(it))
+      }
+      :remove => layer.swap_remove(listed)
+    }
+  }
+
+  expect run_command("{change.arguments} saga {name} -", input: list)
+    == prints("{name}: {model.summary(layer)}\n")
+}
+
+test "after any changes, labels are listed, asked by and shown as the model says" (seed: u32)
+    with scenarios {
+  set_time_limit(120s)
+  var rng = random.new(seed), a = model.Labelled(), b = model.Labelled()
+  scenarios.run(main, autostart: false, () => {
+    expect run_command("init saga -", input: "xxxx") == prints("")
+    for name in ["a", "b"] { expect run_command("add saga {name} -").exit_code == 0 }
+    for _ in 0..=rng.below(4) {
+      change_at_random("a", edit a, edit rng)
+      change_at_random("b", edit b, edit rng)
+    }
+
+    counts = Sample.all.map(it => (it, model.spans_with(it.label, a).size)).filter(it => it.1 > 0)
+    expect run_command("labels saga a")
+      == prints(counts.map(it => "{it.0.label}\t{it.1}\n").join(""))
+
+    // The model is asked about layers of their own.
+    sample = Sample.all[rng.below(Sample.all.size)]
+    own: model.Layers = Map.of_pairs([
+      ("p", model.spans_with(sample.label, a)),
+      ("q", model.spans_with("", b)),
+      ("b", b.keys()),
+    ])
+    condition = model.conditions(distance: 1)[rng.below(18)].source()
+    found = model.answer(query.parse("p {condition} b or q"), own)
+    command = "query saga 'a[{sample.in_query}] {condition} b or b[]'"
+    if own["p"].is_empty() {
+      expect run_command(command) == refuses("the layer a has no label \"{sample.label}\"")
+      return
+    }
+
+    cited = found.map(
+      it => "{it.start}\t{it.end}\t{model.citation(it, b)}\t{model.citation(it, a)}\t{"x".repeat(it.end - it.start)}\n"
+    )
+    expect run_command("{command} --cite b,a") == prints(cited.join(""))
+    expect run_command("{command} --cite b,a --backward") == prints(cited.reversed().join(""))
+
+    labelled =
+      found.map(it => (["{it.start}", "{it.end}"] + model.labels_of(it, a)).join("\t") + "\n")
+    expect run_command("{command} --labels a") == prints(labelled.join(""))
+  })
+}

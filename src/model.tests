@@ -43,6 +43,41 @@ fn is_related(subject: Span, relation: Relation, partner: Span) -> Bool {
   }
 }
 
+// A layer with labels, as each span and the labels that it has.
+pub type Labelled = Map<Span, Set<Text>>
+
+// Returns the spans that have this label, or that have none if it's empty, in text order.
+pub fn spans_with(label: Str, layer: Labelled) -> List<Span> {
+  in_text_order(layer.filter((_, labels) => if label == "" {
+    labels.is_empty()
+  } else {
+    labels.has(label)
+  }))
+}
+
+pub fn labels_of(span: Span, layer: Labelled) -> List<Text> {
+  labels = layer.get(span) else return []
+  labels.keys().sorted_by(label => label.char_list().map(c => Int(c)))
+}
+
+pub fn citation(passage: Span, layer: Labelled) -> Text {
+  var cited = List<Text>()
+  for span in in_text_order(layer).filter(it => is_related(it, :overlapping, passage)) {
+    for label in labels_of(span, layer) { cited.push_unique(label) }
+  }
+
+  cited.join("; ")
+}
+
+pub fn summary(layer: Labelled) -> Text {
+  nests = layer.any((a, _) => layer.any((b, _) => a != b and is_related(a, :within, b)))
+  labels = Set.of(layer.values().flat_map(it => it.keys())).size
+  "{layer.size.with_noun("span", "spans")}, {if nests { "nested" } else { "flat" }}"
+    + if labels == 0 { "" } else { ", {labels.with_noun("label", "labels")}" }
+}
+
+fn in_text_order(layer: Labelled) -> List<Span> { layer.keys().sorted_by(it => (it.start, it.end)) }
+
 pub const text_size = 60
 const names: List<LayerName> = ["a", "b", "c", "d"]
 
