@@ -79,3 +79,43 @@ test "it counts the spans that have each label" (lines: Lines) {
 test "without labels, its file is just an index, as it always was" (spans: List<Span>) {
   expect build(Contents.new(spans)) == index.build(spans).contents
 }
+
+type Reading = counts | citation | spans(Selection)
+
+// Returns none if it finds damage.
+fn reading_of(file: [u8], reading: Reading) -> Text? {
+  {
+    var layer = open(file)
+    match reading {
+      :counts => "{layer.label_counts()}"
+      :citation => "{layer.cite(samples.span(0, 8))}"
+      :spans(selection) => {
+        var found = layer.into_index(selection) else return "no such label"
+        "{found.spans()}"
+      }
+    }
+  } catch blocks.Damaged(_) {
+    none
+  }
+}
+
+// Each of its indexes is flat, so it has no tree by end, which these readings wouldn't need.
+test "damage to any byte of a layer with labels is reported, and never changes an answer" {
+  set_time_limit(120s)
+  var lines: Lines = [(samples.span(6, 7), [])]
+  for at, name in Name.all { lines.push((samples.span(at, at + 1), [name, :a])) }
+
+  readings = [Reading.counts, :citation, :spans(:all), :spans(:unlabelled)][..]
+    + Name.all.map(name => Reading.spans(:labelled("{name}")))
+  sound = file_of(lines)
+  right = readings.map(reading => reading_of(sound, reading))
+  expect not right.has(none)
+
+  for at in 0..sound.size {
+    var damaged = copy sound
+    damaged[at] ^= u8(1 << (at % 8))
+    results = readings.map(reading => reading_of(damaged, reading))
+    expect results.has(none)
+    for step, result in results { expect result is none or result == right[step] }
+  }
+}

@@ -459,6 +459,21 @@ test "a passage that's moved to another layer during a query is counted once" wi
   })
 }
 
+// The reader has to give what it would before the changes, between two of them, or after them.
+fn expect_one_moment(reader: Str, changes: [Str]) {
+  start = all_files()
+  var moments: List<CommandResult> = [run_command(reader)]
+  for change in changes {
+    expect run_command(change).exit_code == 0
+    moments.push(run_command(reader))
+  }
+
+  restore(start)
+  results = results_during(reader, changes)
+  expect Set.of(moments).has_all(results)
+  expect results.has(moments[0]) and results.has(moments[changes.size])
+}
+
 test "whenever several layers change, a reader sees them all at one moment" with scenarios {
   set_time_limit(120s)
   reader = each(
@@ -475,17 +490,7 @@ test "whenever several layers change, a reader sees them all at one moment" with
 
   with_saga(() => {
     write_file("new.txt", "1 2")
-    start = all_files()
-    var moments: List<CommandResult> = [run_command(reader)]
-    for change in changes {
-      expect run_command(change).exit_code == 0
-      moments.push(run_command(reader))
-    }
-
-    restore(start)
-    results = results_during(reader, changes)
-    expect Set.of(moments).has_all(results)
-    expect results.has(moments[0]) and results.has(moments[changes.size])
+    expect_one_moment(reader, changes)
   })
 }
 
@@ -852,5 +857,93 @@ test "after any changes, labels are listed, asked by and shown as the model says
     labelled =
       found.map(it => (["{it.start}", "{it.end}"] + model.labels_of(it, a)).join("\t") + "\n")
     expect run_command("{command} --labels a") == prints(labelled.join(""))
+  })
+}
+
+table Relabelling | arguments: Str {
+  add             | "add saga speech new.txt --labels"
+  add_plain       | "add saga speech new.txt"
+  replace         | "add saga speech new.txt --labels --replace"
+  remove          | "remove saga speech new.txt --labels"
+  remove_plain    | "remove saga speech new.txt"
+}
+
+// Each of those changes does something different with this list.
+const new_labels = "0 2\tFlosi\n3 8\tGunnar\tFlosi\n"
+
+const label_reads: List<Text> = [
+  "layers saga",
+  "labels saga speech",
+  "query saga speech --labels speech",
+]
+
+test "whatever fails, spans and their labels change together or not at all" with scenarios {
+  set_time_limit(120s)
+  change = each(Relabelling.all)
+  with_labelled_saga(() => {
+    write_file("new.txt", new_labels)
+    check_all_or_nothing(change.arguments, reads: label_reads)
+  })
+}
+
+test "two changes to labels at once act as if one ran after the other" with scenarios {
+  set_time_limit(120s)
+  first = "{each("add", "remove")} saga speech other.txt --labels"
+  second = each(Relabelling.all).arguments
+  with_labelled_saga(() => {
+    write_file("new.txt", new_labels)
+    write_file("other.txt", "3 8\tKári\tFlosi\n8 12\tGunnar\n")
+    check_concurrent(first, second, reads: label_reads)
+  })
+}
+
+test "whenever labels change, a reader sees them and the spans at one moment" with scenarios {
+  set_time_limit(120s)
+  reader = each(
+    "query saga 'speech[Gunnar] or speech[]' --cite page,speech",
+    "query saga speech --labels speech",
+    "labels saga speech",
+  )
+
+  with_labelled_saga(() => {
+    write_file("new.txt", new_labels)
+    expect_one_moment(reader, [
+      "add saga speech new.txt --labels",
+      "add saga page new.txt --labels --replace",
+      "remove saga speech new.txt --labels",
+    ])
+  })
+}
+
+test "a damaged byte among labels is reported, and never printed or saved" with scenarios {
+  set_time_limit(120s)
+  command = each(
+    "query saga 'speech[Gunnar] or speech[]'",
+    "query saga page --cite speech",
+    "query saga page --labels speech",
+    "labels saga speech",
+    "add saga speech new.txt",
+    "remove saga speech new.txt --labels",
+  )
+  path = "saga/speech.layer"
+  with_labelled_saga(() => {
+    write_file("new.txt", new_labels)
+    sound = contents(path)
+    right = run_command(command)
+    changed = contents(path)
+
+    var reports = 0
+    for damaged in damaged_copies(sound, 60) {
+      write_file(path, damaged)
+      result = run_command(command)
+      if result == right {
+        expect contents(path) == if changed == sound { damaged } else { changed }
+      } else {
+        expect result == refuses("\"{path}\" is damaged") and contents(path) == damaged
+        reports += 1
+      }
+    }
+
+    expect reports > 0
   })
 }
