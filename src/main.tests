@@ -58,6 +58,26 @@ test "a corpus that an earlier version wrote can still be read" with scenarios {
   })
 }
 
+test "so can a layer with labels" with scenarios {
+  layer = "7370616e730a7370616e730ac11deba202241ff461020007038245e471f902c1700d842b7bc0905e97f8bb"
+    + "8387ab02c7fcfa1b7793761a060d82241ff461020084a64d9662bfb931d20200070382241ff46107031300"
+    + "000000000000d290126d7370616e730ac11deba102241ff46107038245e471f901c1700d842b7bc0905e97"
+    + "f8bb8387ab02c7fcfa1bb9515795060b82241ff461070384a64d9662bfb931d20703070382241ff4610703"
+    + "1100000000000000a3f0f9b87370616e730ac11deba102241ff46102008245e471f901c1700d842b7bc090"
+    + "5e97f8bb8387ab02c7fcfa1be65b2fdb060b82241ff461020084a64d9662bfb931d20200020082241ff461"
+    + "02001100000000000000a9a03d85c11deba103a1a06ae145e48387ab02c7fcfa1ba9a03d8518b8185844c3"
+    + "bec3a101c11deba10250a9c0ab6144c3bec3a182241ff461020086851c8e25ad45e1589c76b4eb078387ab"
+    + "02c7fcfa1ba3736570193101168387ab02c7fcfa1ba3f0f9b8186018588387ab02c7fcfa1bd290126d0618"
+    + "5a018387ab02c7fcfa1bb76cfa34191001182147010000000000009b8b263c"
+  scenarios.run(main, autostart: false, () => {
+    expect run_command("init saga -", input: "Þá kvað hann") == prints("")
+    write_file("saga/word.layer", codec.from_hex(layer) else panic("it's hex"))
+    expect run_command("layers saga") == prints("word: 2 spans, flat, 1 label\n")
+    expect run_command("query saga 'word[þá] or word[]' --labels word")
+      == prints("0\t2\tþá\n3\t7\n")
+  })
+}
+
 test "a layer is nested from the moment that one of its spans is" with scenarios {
   with_saga(() => {
     expect run_command("add saga speech -", input: "23 29") == prints("speech: 2 spans, nested\n")
