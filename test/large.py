@@ -1,8 +1,10 @@
 #!/usr/bin/env python3
 # Runs the built program, $PROGRAM, on layers that are too large for one page of an index.
+import collections
 import os
 import random
 import re
+import resource
 import subprocess
 
 WORDS = 2_000_000
@@ -89,6 +91,37 @@ for options in [], ["--backward"]:
 # The deepest queries that are allowed fit on the stack.
 assert len(found("name" + " or name" * 999)) == 10
 assert len(found("name overlapping (" * 999 + "word" + ")" * 999)) == 10
+
+# Millions of words keep their dictionary forms, which are as uneven as a language's.
+forms = [f"orð{int(100_000 ** random.random())}" for _ in range(WORDS)]
+forms[WORDS // 2] = "fágæti"
+listed = "".join(f"{at * 6}\t{at * 6 + 5}\t{form}\n" for at, form in enumerate(forms))
+run("add", "saga", "form", "-", "--labels", input=listed)
+assert run("query", "saga", "form", "--labels", "form").stdout == listed
+
+counts = sorted(collections.Counter(forms).items())
+assert run("labels", "saga", "form").stdout == "".join(f"{form}\t{n}\n" for form, n in counts)
+assert found("form[orð77]") == [(at * 6, at * 6 + 5) for at in range(WORDS) if forms[at] == "orð77"]
+
+thousand = " or ".join(f"form[{form}]" for form, _ in counts[-1000:])
+assert len(found(thousand)) == sum(n for _, n in counts[-1000:])
+
+summary = run("add", "saga", "form", "-", input=f"0 {SIZE}").stdout
+assert summary == f"form: 2,000,001 spans, nested, {len(counts):,} labels\n"
+
+
+def timed(*arguments):
+    before = resource.getrusage(resource.RUSAGE_CHILDREN)
+    output = run(*arguments).stdout
+    after = resource.getrusage(resource.RUSAGE_CHILDREN)
+    return output, after.ru_utime + after.ru_stime - before.ru_utime - before.ru_stime
+
+
+# Finding a rare label and citing it take a small part of the time that a pass over the layer does.
+_, whole_pass = timed("query", "saga", "form", "--count")
+output, rare = timed("query", "saga", "form[fágæti]", "--cite", "form")
+assert output == f"{SIZE // 2}\t{SIZE // 2 + 5}\tfágæti\tþáttr\n"
+assert rare < whole_pass / 5, (rare, whole_pass)
 
 # A query that has begun printing holds up no change, and sees none. It has far more to print than
 # its pipe holds, so it can't end until the rest is read.
