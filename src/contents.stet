@@ -13,7 +13,11 @@ pub type Contents { pub readonly spans: List<Span> = [], by_label: Map<Label, Li
   }
 
 pub spec fn Contents.has_label(self, span: Span, label: Label) -> Bool {
-  @by_label.get(label) is some(spans) and spans.has(span)
+  is_listed(@by_label, label, span)
+}
+
+spec fn is_listed(by_label: Map<Label, List<Span>>, label: Label, span: Span) -> Bool {
+  by_label.get(label) is some(spans) and spans.has(span)
 }
 
 pub spec fn Contents.has(self, span: Span, selection: Selection) -> Bool {
@@ -55,8 +59,19 @@ pub fn Contents.add(edit self, take more: Contents) {
     }
   }
 
+  for label, spans in more.by_label {
+    invariant every other: Label {
+      every span: Span {
+        is_listed(@by_label, other, span)
+          == (is_listed(old @by_label, other, span)
+            or (is_listed(more.by_label, other, span) and not _rest.has(other)))
+      }
+    }
+
+    @by_label.get_or_insert(label, []).extend(spans)
+  }
+
   @spans.append(take more.spans)
-  for label, spans in more.by_label { @by_label.get_or_insert(label, []).extend(spans) }
 }
 
 // Takes these spans away, with their labels.
@@ -73,7 +88,16 @@ pub fn Contents.remove_spans(edit self, spans: [Span]) {
 
   unwanted = Set.of(spans)
   @spans.retain(span => not unwanted.has(span))
-  for _, edit labelled in @by_label { labelled.retain(span => not unwanted.has(span)) }
+  for _, edit labelled in @by_label {
+    invariant every label: Label {
+      every span: Span {
+        is_listed(@by_label, label, span)
+          == (is_listed(old @by_label, label, span) and (_rest.has(label) or not spans.has(span)))
+      }
+    }
+
+    labelled.retain(span => not unwanted.has(span))
+  }
 }
 
 // Takes each listed label off the span that it's listed with.
@@ -87,6 +111,14 @@ pub fn Contents.remove_labels(edit self, listed: Contents) {
   }
 
   for label, spans in listed.by_label {
+    invariant every other: Label {
+      every span: Span {
+        is_listed(@by_label, other, span)
+          == (is_listed(old @by_label, other, span)
+            and (_rest.has(other) or not listed.has_label(span, other)))
+      }
+    }
+
     edit labelled = @by_label.get(label) else continue
     unwanted = Set.of(spans)
     labelled.retain(span => not unwanted.has(span))
@@ -99,6 +131,7 @@ pub fn Contents.labels(self) -> List<Label> {
     result.has(label) == any span: Span { @has_label(span, label) }
   }
 
+  prove every label, spans in @by_label { spans.is_empty() or @has_label(spans[0], label) }
   @by_label.filter_map((label, spans) => if spans.is_empty() { none } else { copy label }).sorted()
 }
 
@@ -133,7 +166,11 @@ pub fn Contents.tags(self, labels: [Label]) -> List<Tag> {
 
   var tags = List<Tag>()
   for at, label in labels {
-    for span in @select(:labelled(label)) { tags.push(Tag { span, label: at }) }
+    invariant every tag: Tag {
+      tags.has(tag) == (tag.label < at and @has_label(tag.span, labels[tag.label]))
+    }
+
+    tags.append(@select(:labelled(label)).map(span => Tag { span, label: at }))
   }
 
   tags.sort()
