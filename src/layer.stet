@@ -108,6 +108,8 @@ type Labelled {
 }
 
 pub fn Layer.new(take reader: blocks.Reader) -> Layer {
+  claim if succeeds { blocks.Reader.damaged never called }
+
   header = reader.try_header<Header>() else return Layer { form: :bare(Index.new(reader)) }
   by_label = Tree.new<LabelRow, LabelRange>(header.by_label)
   by_span = Tree.new<SpanRow, Region>(header.by_span)
@@ -209,6 +211,8 @@ fn Layer.labels_in(edit self, places: Window) -> List<Label> {
 
 // Reads every span and label, in order to change them.
 pub fn Layer.into_contents(take self) -> Contents {
+  claim if succeeds { blocks.Reader.damaged never called }
+
   var labelled = Contents.new()
   if edit @form is :labelled(file) {
     file.by_span.search(edit file.reader, _ => true, row => labelled.add_span(row.span, row.labels))

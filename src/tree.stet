@@ -82,6 +82,8 @@ pub fn Tree.search<R: Owned + Bytes<Anywhere>, B: Bounds, E>(
   is_wanted: fn(B) -> Bool,
   visit: fn(R) fails E,
 ) {
+  claim if succeeds { blocks.Reader.damaged never called }
+
   var pending: List<Address> = [@top]
   while pending.pop() is some(address) {
     match @page(edit reader, address).value {
