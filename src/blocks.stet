@@ -148,18 +148,26 @@ fn Reader.block(edit self, address: Address) -> List<u8> {
 
 // Returns a reader of the file that `add_file` put at this address.
 pub fn Reader.into_inner(take self, address: Address) -> Reader {
+  claim if succeeds and result.is_intact {
+    appears_at(old @expected, result.expected, address.offset)
+      and result.expected.size == address.size
+  }
+
   Address { offset, size, checksum } = address
   if size < footer_size { fail @damaged() }
 
   // Another sound file in its place would pass all of its own checks.
   if @bytes_at(offset + size - 4, 4).load_le32(0) != checksum { fail @damaged() }
 
+  expected: ProofOnly<List<u8>> =
+    proof_only(if @is_intact { @expected[offset..offset + size] } else { [] })
+  is_intact = @is_intact
   match take @source {
     :file(file, start) => Reader {
       source: :file(file, start: start + offset),
       size,
-      expected: nothing_known(),
-      is_intact: proof_only(false),
+      expected,
+      is_intact,
     }
     :memory(contents) => Reader.in_memory(copy contents[offset..offset + size])
   }
