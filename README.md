@@ -8,7 +8,9 @@ and a layer's own spans may overlap and nest.
 
     stet build    # writes tmp/main
     tmp/main init tmp/saga example/saga.txt
-    for layer in page speech verse second_hand; do tmp/main add tmp/saga $layer example/$layer.txt; done
+    for layer in page speech verse second_hand; do
+      tmp/main add tmp/saga $layer example/$layer.txt --labels
+    done
     tmp/main query tmp/saga 'verse within (speech crossing page)' --explain
 
 That asks for the verses inside a speech that continues across a page break. It prints each passage
@@ -29,10 +31,11 @@ as its start, its end and its text, with tabs between them, and then how it was 
 | Command | What it does |
 |-|-|
 | `init CORPUS TEXT` | Makes the folder CORPUS from a UTF-8 text |
-| `add CORPUS LAYER SPANS` | Adds spans to a layer, new or old. `--replace` discards the ones that it had |
-| `remove CORPUS LAYER SPANS` | Removes those spans from a layer |
+| `add CORPUS LAYER SPANS` | Adds spans to a layer, new or old. `--replace` discards the ones that it had. `--labels` keeps their labels |
+| `remove CORPUS LAYER SPANS` | Removes those spans from a layer. `--labels` removes only the listed labels |
 | `drop CORPUS LAYER` | Deletes a layer |
 | `layers CORPUS` | Lists the layers. A *flat* one has no span that contains another |
+| `labels CORPUS LAYER` | Lists a layer's labels in code-point order, each with a tab and how many spans have it |
 | `query CORPUS QUERY` | Prints the passages, in text order |
 
 A query takes `--from POSITION`, `--backward`, `--limit N` and `--count`. `--explain` shows how many
@@ -40,9 +43,10 @@ of each operator's searches each operand drove, and `--trace` names the driver o
 Both write to standard error.
 
 SPANS has a line `START END` for each span. Positions count characters from 0, and END is just past
-the span. A line may go on with a tab and a note, which isn't kept, so a query's output can be added
-as a layer. A file named `-` is standard input. The exit code is 1 for a failure, and 2 for a wrong
-command line. It's 101 if `add`, `remove` or `layers` did its work but couldn't print.
+the span. A line may go on with a tab and a note, which is ignored without `--labels`, so a query's
+output can be added as a layer. A file named `-` is standard input. The exit code is 1 for a failure,
+and 2 for a wrong command line. It's 101 if `add`, `remove` or `layers` did its work but couldn't
+print.
 
 `add --replace` refuses a list with no spans, which is what a query that fails at once leaves in a
 pipe. To delete a layer, use `drop`. But a list that's cut off partway is still accepted, so it's
@@ -53,7 +57,7 @@ safer to save a query's output to a file, and replace the layer only if the quer
 
 ## Queries
 
-A query's operands are layers' names, or queries in parentheses.
+A query's operands are layers' names, with or without a label, or queries in parentheses.
 
 | Query | The spans of A that |
 |-|-|
@@ -68,6 +72,37 @@ A query's operands are layers' names, or queries in parentheses.
 
 `A or B` has the spans of both. It binds loosest, then `and` and `except`, and then the relations.
 Each groups to the left, so `verse within speech crossing page` means the verses that cross a page.
+
+## Labels
+
+With `--labels`, each tab-separated field after END is a label, such as a speaker or a page number.
+Spaces at its ends are trimmed, and empty fields are ignored. Labels match code point for code point.
+One that isn't UTF-8, or has a character that passages print as `\u{…}`, makes a bad line.
+
+A span may have any number of labels, which belong to it in that layer alone. Adding it again adds to
+them, and adding it without `--labels` leaves them. `remove --labels` takes the listed ones off and
+leaves the span. Plain `remove` and `add --replace` discard a span's labels with it. A layer's line
+says how many different ones it has, as in `speech: 3 spans, nested, 3 labels`.
+
+| In a query | Means |
+|-|-|
+| `speech[Gunnar]` | The speeches with that label. If there are none, the query fails |
+| `speech[]` | The speeches with no label, if any |
+| `--cite page,speech` | Before the text, print a column for each of these layers, with the labels of its spans that overlap the passage |
+| `--labels speech` | In place of the text, print the labels that this very span has in that layer, each after a tab |
+
+The bracket directly follows the name. Inside it, write `\]` for `]` and `\\` for `\`. A query takes
+`--cite` or `--labels` but not both, and their layers needn't be in it. They print labels as they
+are, without escapes. A citation joins them with `; `, once each, in the text order of their spans,
+and one span's labels are in code-point order:
+
+    tmp/main query tmp/saga 'verse within speech[Gunnar]' --cite page,speech
+    252	320	1v	Gunnar	Fair is the slope, and pale the fields,\nI will ride home and not go.
+
+To narrow a layer without losing its labels, give `--labels` to both commands:
+
+    tmp/main query tmp/saga 'speech within page' --labels speech > tmp/found.txt &&
+      tmp/main add tmp/saga speech tmp/found.txt --labels --replace
 
 ## How it works
 
@@ -85,6 +120,12 @@ With a text of 60 million characters and a layer of 10 million words, finding th
 rare spans took 2 ms, and counting all of the words took 2 s. A change rewrites its whole layer in
 memory: loading those words took under a second and 270 MB.
 
+Labels are in their layer's file, so they change with it (src/layer.stet). Each label has an index of
+its own there. One tree leads from a label to that index, and another from a span to its labels. With
+460,000 dictionary forms on those words, a change took about 10 s and 1.4 GB, and the file was five
+times as large. With a different label on every word, it took 20 s and 4.3 GB. Finding one of those
+and citing it still took under 30 ms.
+
 ## What's proved, and what's tested
 
 Proved, for every query and all layers:
@@ -97,7 +138,12 @@ Proved, for every query and all layers:
 - **Spans that touch never overlap or cross.** Two spans overlap exactly when they share a
   character. Every other relation has a claim in terms of characters too.
 - An index has all of the spans that it was given and no others, and the pages of both of its trees
-  are sorted. Listing a layer in order to change it gives back just those spans.
+  are sorted. Listing an index in order to change its layer gives back just those spans.
+- **A change gives each span exactly the labels that it should have.** Adding labels, taking them off
+  and removing spans each do just that to the layer in memory, and no label outlives its span.
+- **A label picks exactly the spans that have it,** and `[]` those that have none. The theorem about
+  queries covers such operands, given their indexes. Finding the index in the file is only tested.
+- A label that's read from a list is never empty, and has no tab, line break or control character.
 - The program changes a file only by saving or removing it whole, and only after it has taken an
   exclusive lock. It saves nothing once it has found damage, and a query changes no file.
 - `add --replace` never saves a layer from a list with no spans, and never deletes one. A command
@@ -110,12 +156,15 @@ Where those proofs stop:
   bytes that were written. Nothing is supposed of an index in memory.
 - Nothing ties a layer's file to its text. One that's copied from another corpus is refused only if
   it goes past the end of this text.
-- They begin at a parsed query and lists of spans, and end at the spans that are yielded.
+- They begin at a parsed query and lists of spans and labels, and end at the spans that are yielded.
 
 Only tested:
 - Reading queries and span lists, opening the right file for each layer and reading the right part
   of it, what `add` and `remove` leave in a layer, `--limit`, `--count`, and quoting and printing
   passages. Random changes and queries are run through the whole command, and compared with a model.
+- Writing labels to a layer's file and reading them back, including the labelled spans when it's
+  changed. So what `labels`, `--cite` and `--labels` print is only tested, against a model, and so is
+  that finding a label or citing a passage reads only a few pages.
 - That `add --replace` accepts every good list that has a span, and what it says of the others.
 - That queries do end with an answer: on every pair of very small layers, and on random ones.
 - That searches skip, by counting seeks and pages. That includes both directions under a span that
@@ -123,13 +172,14 @@ Only tested:
 - That a query's work stays in proportion to its layers: in long chains of operators, and where
   words and very long spans share a layer.
 - The drivers that `--explain` and `--trace` report.
-- That a change is all or nothing through kills, power cuts, disk failures and other commands. So
-  it's only tested that the lock is the corpus's own, and that it's held for long enough.
-- That a query, or `layers`, sees all of its layers at one moment. The tests pause it before each of
-  its file operations, and change several layers meanwhile.
+- That a change to spans and labels is all or nothing through kills, power cuts, disk failures and
+  other commands. So it's only tested that the lock is the corpus's own, and is held for long enough.
+- That a query, or `layers`, sees all of its layers and labels at one moment. The tests pause it
+  before each of its file operations, and change several layers meanwhile.
 - That a query that has begun printing doesn't hold up a change, even if nobody reads its output.
-- That damage is reported, and never changes an answer. The tests damage each byte of a deep tree
-  and of a text of several blocks, swap and zero pages, and change layers that have a damaged page.
+- That damage is reported, and never changes an answer. The tests damage each byte of a deep tree,
+  of a layer with labels and of a text of several blocks, swap and zero pages, and change layers that
+  have a damaged page.
 
 Checked at run time: every block's checksum as it's read, and that each result of a query comes
 after the one before it.
