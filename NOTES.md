@@ -1,8 +1,8 @@
 # Notes
 
 ## Open questions
-- Labels are "always printed as they are". Does that cover an operand in `--explain` and `--trace`?
-  For now it's written as in a query, such as `speech[scribe [?\]]`, so that it can be run again.
+- Near an end of the text, several spans can widen to the very same passage. Should it be printed for
+  each of them? For now rule 2 holds, so it's printed, counted and limited as one passage.
 
 ## Rules that must always hold
 1. A query gives me exactly the passages that I'd find by checking every span by hand.
@@ -21,6 +21,8 @@
 10. Asking by label gives exactly what I'd get if those spans were a layer of their own.
 11. Labels are as safe as spans: they change together or not at all, a query sees and prints both as
     of one moment, and damage is reported.
+12. A widened passage never reaches outside the text, and its text is exactly what lies between its
+    START and END.
 
 ## Other rules that a user would notice
 - A position counts Unicode code points from 0, so `þ` is one and not two.
@@ -69,4 +71,11 @@
   columns, and an empty or impossible name is a wrong command line.
 - `--explain` describes `speech[Gunnar]` as it would a layer of those spans. It doesn't count labels,
   or the pages that were read to find or to print them.
+- `--explain` and `--trace` write an operand as it's written in a query, with its backslashes.
+- Widened passages are in text order by their own START and END. So those that reach the start of the
+  text come shortest first, whichever of their spans starts first.
+- `--widen` takes the numbers that `--limit` does, up to 2^56. Even `--widen 0` can't go with `--labels`.
+- With `--widen`, `--explain` and `--trace` report the searches that were made, and the spans as they're
+  stored. If a query's spans may nest, those that widen to the start of the text are sought separately,
+  so the searches can differ from those without it.
 - A version from before labels reports a layer that has some as damaged.
