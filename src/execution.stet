@@ -1,10 +1,11 @@
-// One run of a query, which yields its spans as they're asked for.
+// One run of a query, which yields its passages as they're asked for.
 import ./explain
 import ./index { Index }
+import ./margin { Margin, no_margin }
 import ./operator { Operator }
 import ./query { Operand, Query }
 import ./search { Search, is_admitted }
-import ./span { Direction, Order, Span }
+import ./span { Direction, Edge, Order, Span }
 import ./tuning { Tuning }
 import ./window { bounded }
 
@@ -12,7 +13,10 @@ pub type Execution {
   root: Operator,
   pub readonly names: List<Operand>,
   pub readonly indexes: List<Index>,
+  pub readonly margin: Margin = no_margin,
   rest: Search? = none,
+  then: Search? = none,  // The scan goes on with this once `rest` has found everything.
+  last: Span? = none,    // the passage that was yielded last
 }
   claim @root.is_ready(@indexes)
   claim every method {
@@ -55,21 +59,54 @@ pub fn Execution.new<E>(
   Execution { root, names, indexes }
 }
 
-// Begins a scan. Going forward, it has the spans that start at or after `position`. Going backward,
-// it has all the others, last first. With no position, it has every span.
-pub fn Execution.seek(edit self, direction: Direction, position: Size? = none) {
+// Begins a scan of the query's passages, which are its spans with `margin` around them. Going
+// forward, it has those that start at or after `position`. Going backward, it has all the others,
+// last first. With no position, it has every one.
+pub fn Execution.seek(
+  edit self,
+  direction: Direction,
+  position: Size? = none,
+  margin: Margin = no_margin,
+) {
   claim @is_going(direction)
   claim every span: Span {
     @is_pending(span) == (@answer().has(span) and is_in_range(span, direction, position))
   }
 
-  places = match (direction, position) {
-    (_, none) => bounded()
-    (:forward, some(at)) => bounded(min_start: at)
-    (:backward, some(at)) => bounded(max_start: at - 1)
+  @margin = margin
+  (@rest, @then) = searches(direction, position, margin, @root.is_flat)
+  @last = none
+}
+
+// Returns the two searches that, one after the other, find the spans in the order of their
+// passages.
+fn searches(
+  direction: Direction,
+  position: Size?,
+  margin: Margin,
+  is_flat: Bool,
+) -> (Search?, Search?) {
+  (first, last) = match (direction, position) {
+    (_, none) => (0, Int.max_value())
+    (:forward, some(at)) => (margin.first_start(at), Int.max_value())
+    (:backward, some(at)) => (0, margin.first_start(at) - 1)
   }
 
-  @rest = places.map(window => Search { window, order: Order { edge: :start, direction } })
+  if is_flat or margin.width == 0 { return (starting(first, last, :start, direction), none) }
+
+  // The passages that reach the start of the text all start together, so their ends decide their
+  // order. Where spans nest, that isn't the order of the spans' starts.
+  head = starting(first, min(last, margin.width), :end, direction)
+  body = starting(max(first, margin.width + 1), last, :start, direction)
+  if direction is :forward { (head, body) } else { (body, head) }
+}
+
+// Returns the search by `edge` for the spans that start from `first` to `last`.
+fn starting(first: Int, last: Int, edge: Edge, direction: Direction) -> Search? {
+  Search {
+    window: try bounded(min_start: first, max_start: last),
+    order: Order { edge, direction },
+  }
 }
 
 pub fn Execution.next(edit self) -> Span? {
@@ -91,10 +128,18 @@ pub fn Execution.next(edit self) -> Span? {
     }
   }
 
-  search = try @rest.take()
-  found = try @root.seek(search, edit @indexes)
-  @rest = search.after(found, @root.is_flat)
-  found
+  loop {
+    search = @rest.take() else try @then.take()
+    found = @root.seek(search, edit @indexes) else continue
+    @rest = search.after(found, @root.is_flat)
+
+    // At the ends of the text, several spans in a row can widen to the same passage.
+    passage = @margin.widen(found)
+    if @last != passage {
+      @last = passage
+      return passage
+    }
+  }
 }
 
 // Returns a table of the operators, and of which operand has driven their searches so far.

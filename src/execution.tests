@@ -1,7 +1,6 @@
 import random
 import ./model { Layers }
 import ./samples { all_spans, first_by_hand, span, spans }
-import ./span as orders { Edge }
 import ./tuning { Side }
 import ./window { exactly }
 
@@ -11,8 +10,13 @@ fn start(query: Query, layers: Layers, tuning: Tuning = Tuning {}) -> Execution 
   })
 }
 
-fn Execution.scan(edit self, direction: Direction, position: Size? = none) -> List<Span> {
-  @seek(direction, position)
+fn Execution.scan(
+  edit self,
+  direction: Direction,
+  position: Size? = none,
+  margin: Margin = no_margin,
+) -> List<Span> {
+  @seek(direction, position, margin)
   var found = List<Span>()
   while @next() is some(next) { found.push(next) }
   found
@@ -379,4 +383,74 @@ test "the explanation shows which operand drove the searches" {
 test "the explanation says when an operator saved its spans" {
   layers: Layers = Map.of_pairs([("word", tiles(10, to: 10_000))])
   expect explanation("word not after (word except word)", layers).contains("saved its 0 spans")
+}
+
+test "widened passages are in their own order, and none comes twice" {
+  layers: Layers = Map.of_pairs([("a", spans([(0, 9), (1, 3), (2, 3), (5, 8), (5, 10), (6, 7)]))])
+  expected = spans([(0, 5), (0, 10), (3, 10), (4, 9)])
+  margin = Margin { width: 2, text_size: 10 }
+  var execution = start(model.layer("a"), layers)
+  expect execution.scan(:forward, none, margin) == expected
+  expect execution.scan(:backward, none, margin) == expected.reversed()
+}
+
+test "every small layer is widened as the model says, by every width and from every position" {
+  width = each(0..=6)
+  margin = Margin { width, text_size: 5 }
+  for layer in small_layers(5, most: 3) {
+    expected = model.widened(layer, width, size: 5)
+    var execution = start(model.layer("a"), Map.of_pairs([("a", layer)]))
+    for position in 0..=6 {
+      expect execution.scan(:forward, position, margin)
+        == expected.filter(it => it.start >= position)
+      expect execution.scan(:backward, position, margin)
+        == expected.filter(it => it.start < position).reversed()
+    }
+  }
+}
+
+test "so is the answer to any query" (seed: u32) {
+  var rng = random.new(seed)
+  layers = model.random_layers(edit rng)
+  for _ in 0..10 {
+    query = model.random_query(edit rng, depth: 3)
+    margin = Margin { width: rng.below(1 + rng.below(70)), text_size: model.text_size }
+    expected = model.widened(model.answer(query, layers), margin.width)
+    position = rng.below(model.text_size + 2)
+
+    var execution = start(query, layers, random_tuning(edit rng))
+    expect execution.scan(:forward, position, margin) == expected.filter(it => it.start >= position)
+    expect execution.scan(:backward, position, margin)
+      == expected.filter(it => it.start < position).reversed()
+    expect execution.scan(:forward, none, margin) == expected
+    expect execution.scan(:backward, none, margin) == expected.reversed()
+  }
+}
+
+test "a few widened passages take a few seeks, wherever they are and whether or not spans nest" {
+  layers = long_saga()
+  text = each("word", "phrase", "wide", "word or division", "wide within hand")
+  var execution = start(query.parse(text), layers)
+  margin = Margin { width: 40, text_size: 130_000 }
+  for (direction, position) in [
+    (Direction.forward, 0),
+    (:forward, 70_000),
+    (:backward, 1),
+    (:backward, 70_000),
+    (:backward, 130_000),
+  ] {
+    before = execution.root.total_seeks()
+    execution.seek(direction, position, margin)
+    for _ in 0..3 { expect execution.next() is not none }
+    expect execution.root.total_seeks() - before < 40
+  }
+}
+
+test "putting the first passages in order doesn't wait for a later one that's slow to find" {
+  words = tiles(10, to: 10_000)
+  layers: Layers = Map.of_pairs([("word", words + [span(0, 15)]), ("line", words[1..])])
+  var execution = start(query.parse("word except line"), layers)
+  execution.seek(:forward, none, Margin { width: 40, text_size: 10_000 })
+  expect execution.next() == span(0, 50) and execution.next() == span(0, 55)
+  expect execution.root.total_seeks() < 40
 }

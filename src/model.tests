@@ -26,6 +26,22 @@ pub fn answer(query: Query, layers: Layers) -> List<Span> {
   Set.of(spans).keys().sorted_by(it => (it.start, it.end))
 }
 
+// Grows each span a character at a time. Returns the different passages, in text order.
+pub fn widened(spans: [Span], width: Size, size: Size = text_size) -> List<Span> {
+  var passages = Set<Span>()
+  for span in spans {
+    var start = span.start, end = span.end
+    for _ in 0..width {
+      if start > 0 { start -= 1 }
+      if end < size { end += 1 }
+    }
+
+    passages.add(Span { start, end })
+  }
+
+  passages.keys().sorted_by(it => (it.start, it.end))
+}
+
 // A set of characters is a mask, so the text can have up to 62 of them.
 fn characters(span: Span) -> Int { (1 << span.end) - (1 << span.start) }
 
