@@ -5,6 +5,7 @@ import ./blocks
 import ./contents { Contents }
 import ./corpus { Corpus }
 import ./layer { Layer }
+import ./margin { Margin }
 import ./passages { Passages }
 import ./query { LayerName }
 import ./span { Span }
@@ -42,12 +43,15 @@ data QueryOptions {
   backward: Bool,  // last passage first
   limit: Size?,  // stop after N passages
   count: Bool,  // print only how many there are
+  widen: Size?,  // start each passage N characters earlier, and end it N characters later
   // before the text, a column of labels for each of these layers, as in page,speech
   cite: LayerNames?,
   labels: LayerName?,  // in place of the text, the labels that each passage has in this layer
   explain: Bool,       // show the operators, and which operand drove them, on standard error
   trace: Bool,         // show which operand drove each single search, on standard error
-} where cite is none or labels is none, "--cite and --labels can't be used together"
+}
+  where cite is none or labels is none, "--cite and --labels can't be used together",
+    widen is none or labels is none, "--widen and --labels can't be used together"
 
 data LayerNames { names: List<LayerName> }
 
@@ -146,7 +150,8 @@ fn run_query(take opened: Corpus, text: Str, options: QueryOptions) {
 
   parsed = query.parse(text) catch e { fail BadQuery { problem: e.text() } }
   var (execution, shown) = opened.start(parsed, options.shown()), count = 0
-  execution.seek(if options.backward { :backward } else { :forward }, options.from)
+  margin = Margin { width: options.widen else 0, text_size: opened.text.size() }
+  execution.seek(if options.backward { :backward } else { :forward }, options.from, margin)
 
   io.with_stdout(add => {
     while options.limit != count and execution.next() is some(span) {

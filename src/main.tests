@@ -967,3 +967,153 @@ test "a damaged byte among labels is reported, and never printed or saved" with 
     expect reports > 0
   })
 }
+
+// Runs a test on a corpus named saga, whose layers word and page have labels.
+fn with_worded_saga(scene: fn()) {
+  words = "0 2\tþá\n3 7\tkveða\n8 12\thann\n13 17\tvísa\n19 24\tNjáll\n25 28\thlæja\n"
+  scenarios.run(main, autostart: false, () => {
+    expect run_command("init saga -", input: "Þá kvað hann vísu.\nNjáll hló.") == prints("")
+    expect run_command("add saga word - --labels", input: words)
+      == prints("word: 6 spans, flat, 6 labels\n")
+    expect run_command("add saga page - --labels", input: "0 8\t9v\n8 19\t10r\n19 29\t10v\n")
+      == prints("page: 3 spans, flat, 3 labels\n")
+    scene()
+  })
+}
+
+test "widened passages overlap, stop at the ends of the text, and can be added as a layer"
+    with scenarios {
+  with_worded_saga(() => {
+    found = run_command("query saga word --widen 2")
+    expect found == prints(
+      "0\t4\tÞá k\n1\t9\tá kvað h\n6\t14\tð hann v\n11\t19\tn vísu.\\n\n"
+        + "17\t26\t.\\nNjáll h\n23\t29\tl hló.\n"
+    )
+
+    expect run_command("add saga context -", input: found.stdout)
+      == prints("context: 6 spans, flat\n")
+    expect run_command("query saga context") == found
+  })
+}
+
+test "a position, a limit and a citation go by the widened passages" with scenarios {
+  with_worded_saga(() => {
+    expect run_command("query saga 'word within page[10r]' --widen 3 --cite page")
+      == prints("5\t15\t9v; 10r\tað hann ví\n10\t20\t10r; 10v\tnn vísu.\\nN\n")
+    expect run_command("query saga word --widen 2 --from 7 --backward --limit 2")
+      == prints("6\t14\tð hann v\n1\t9\tá kvað h\n")
+    expect run_command("query saga word --widen 2 --from 7 --limit 1")
+      == prints("11\t19\tn vísu.\\n\n")
+    expect run_command("query saga word --widen 3 --from 0 --count") == prints("6\n")
+    expect run_command("query saga word --widen 3 --from 1 --count") == prints("4\n")
+  })
+}
+
+test "a margin that's longer than the text gives the whole text, once" with scenarios {
+  width = each(1000, 1 << 56)
+  with_worded_saga(() => {
+    for asked in ["word[kveða]", "word", "word or page"] {
+      command = "query saga '{asked}' --widen {width}"
+      expect run_command(command) == prints("0\t29\tÞá kvað hann vísu.\\nNjáll hló.\n")
+      expect run_command("{command} --count") == prints("1\n")
+      expect run_command("{command} --from {width} --count") == prints("0\n")
+      expect run_command("{command} --from {width} --backward --count") == prints("1\n")
+    }
+  })
+}
+
+test "widening by 0 changes nothing, not even the searches" with scenarios {
+  options = each("", "--backward", "--from 3 --limit 2", "--cite page")
+  command = "query saga '(word or page) within page' --explain --trace {options}"
+  with_worded_saga(() => {
+    expect run_command("{command} --widen 0") == run_command(command)
+  })
+}
+
+test "a widened query is explained and traced by its own operators and stored spans"
+    with scenarios {
+  with_worded_saga(() => {
+    flat = "query saga 'word within page' --explain --trace"
+    expect run_command("{flat} --widen 3").stderr == run_command(flat).stderr
+
+    expect run_command("query saga 'word[kveða] or page[9v]' --widen 3 --explain --trace")
+      == CommandResult {
+        stdout: "0\t10\tÞá kvað ha\n0\t11\tÞá kvað han\n",
+        stderr: """
+          word[kveða] or page[9v]: driven by word[kveða], found 3 7
+          word[kveða] or page[9v]: driven by page[9v], found 0 8
+          word[kveða] or page[9v]: driven by word[kveða], found nothing
+          word[kveða] or page[9v]: driven by word[kveða], found nothing
+          word[kveða] or page[9v]
+          operator        searches  left drove  right drove
+          or                     4           3            1
+          ├─ word[kveða]         3                           1 span, flat
+          └─ page[9v]            3                           1 span, flat
+          10 searches in all, and 2 index pages read
+
+          """,
+      }
+  })
+}
+
+test "an operand is explained and traced with its backslashes" with scenarios {
+  operand = `speech[scribe [?\]]`
+  with_labelled_saga(() => {
+    expect run_command("query saga '{operand}' --explain").stderr.count(operand) == 2
+    expect run_command("query saga '{operand} or page' --trace --limit 1 --backward").stderr
+      == "{operand} or page: driven by page, found 19 24\n"
+  })
+}
+
+test "a margin is a whole number, and doesn't go with a span's own labels" with scenarios {
+  with_worded_saga(() => {
+    for bad in ["", "''", "-1", "1.5", "two", "--count"] {
+      result = run_command("query saga word --widen {bad}")
+      expect result.exit_code == 2 and result.stdout == "" and result.stderr.contains("--widen")
+    }
+
+    for width in [0, 2] {
+      expect run_command("query saga word --widen {width} --labels word") == CommandResult {
+        exit_code: 2,
+        stderr: "spans: --widen and --labels can't be used together (see --help)\n",
+      }
+    }
+  })
+}
+
+test "with any options, widened passages are printed as the model says" (
+  stored: List<SmallSpan>,
+  seed: u32,
+) with scenarios {
+  set_time_limit(120s)
+  letters: List<Text> = ["Þ", "á", " ", "k", "v", "a", "ð", "𐌰"]
+  pages: model.Labelled = Map.of_pairs([
+    (samples.span(0, 3), Set.of<Text>(["1r"])),
+    (samples.span(3, 7), Set.of<Text>(["1v"])),
+  ])
+  var rng = random.new(seed)
+  scenarios.run(main, autostart: false, () => {
+    expect run_command("init saga -", input: letters.join("")) == prints("")
+    expect run_command("add saga a -", input: listing(stored)).exit_code == 0
+    expect run_command("add saga page - --labels", input: "0 3\t1r\n3 7\t1v").exit_code == 0
+
+    for direction in span.Direction.all {
+      (width, from, limit) =
+        (rng.below(1 + rng.below(10)), rng.below(1 + rng.below(10)), rng.below(8))
+      all = model.widened(stored, width, size: letters.size)
+      (option, found) = match direction {
+        :forward => ("", all.filter(it => it.start >= from))
+        :backward => ("--backward", all.filter(it => it.start < from).reversed())
+      }
+
+      command = "query saga a --widen {width} --from {from} {option}"
+      lines = found.first_items(limit).map(it => {
+        quoted = letters[it.start..it.end].join("")
+        "{it.start}\t{it.end}\t{model.citation(it, pages)}\t{quoted}\n"
+      })
+
+      expect run_command("{command} --limit {limit} --cite page") == prints(lines.join(""))
+      expect run_command("{command} --count") == prints("{found.size}\n")
+    }
+  })
+}
