@@ -123,6 +123,29 @@ output, rare = timed("query", "saga", "form[fágæti]", "--cite", "form")
 assert output == f"{SIZE // 2}\t{SIZE // 2 + 5}\tfágæti\tþáttr\n"
 assert rare < whole_pass / 5, (rare, whole_pass)
 
+# So do a few widened passages, at either end or in the middle, and whether or not the words nest.
+text = WORD * WORDS
+words = [(at, at + 5) for at in range(0, SIZE, 6)]
+nearby = words[:20] + words[WORDS // 2 - 20:WORDS // 2 + 20] + words[-20:]
+for query, spans in [("word", nearby), ("wide", nearby + [(0, SIZE)])]:
+    passages = sorted({(max(start - 40, 0), min(end + 40, SIZE)) for start, end in spans})
+    for options, expected in [
+        ([], passages),
+        (["--backward"], passages[::-1]),
+        (["--from", f"{SIZE // 2}"], [it for it in passages if it[0] >= SIZE // 2]),
+    ]:
+        output, few = timed("query", "saga", query, "--widen", "40", "--limit", "5", *options)
+        lines = [f"{start}\t{end}\t{text[start:end]}\n" for start, end in expected[:5]]
+        assert output == "".join(lines), (query, options)
+        assert few < whole_pass / 5, (query, options, few, whole_pass)
+
+# Millions of spans can widen to the start of the text, and even to one passage.
+for width in SIZE // 2, SIZE:
+    count = len({(max(a - width, 0), min(b + width, SIZE)) for a, b in words + [(0, SIZE)]})
+    for options in [], ["--backward"]:
+        result = run("query", "saga", "wide", "--widen", f"{width}", "--count", *options)
+        assert int(result.stdout) == count, (width, result.stdout)
+
 # A query that has begun printing holds up no change, and sees none. It has far more to print than
 # its pipe holds, so it can't end until the rest is read.
 command = [os.environ["PROGRAM"], "query", "saga", "word or name"]
