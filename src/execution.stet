@@ -19,6 +19,7 @@ pub type Execution {
   last: Span? = none,    // the passage that was yielded last
 }
   claim @root.is_ready(@indexes)
+  claim @is_going(:forward) or @is_going(:backward)
   claim every method {
     @answer() == (old self).answer() and index.follow(@indexes, old @indexes)
   }
@@ -26,13 +27,53 @@ pub type Execution {
 // All of the query's spans, by a direct check.
 pub spec fn Execution.answer(self) -> [Span] { @root.spans }
 
-// The scan has yet to yield this span.
-pub spec fn Execution.is_pending(self, span: Span) -> Bool {
-  @answer().has(span) and is_admitted(@rest, span)
+// The scan has yet to yield this passage.
+pub spec fn Execution.is_pending(self, passage: Span) -> Bool {
+  @last != passage and any span: Span {
+    @answer().has(span) and @is_ahead(span) and @margin.widens(span, passage)
+  }
 }
 
+spec fn Execution.is_ahead(self, span: Span) -> Bool {
+  is_admitted(@rest, span) or is_admitted(@then, span)
+}
+
+// From the last passage on, through both searches, the passages never turn back.
 pub spec fn Execution.is_going(self, direction: Direction) -> Bool {
-  @rest is not some(search) or search.order == Order { edge: :start, direction }
+  are_in_order(@rest, @then, direction, @margin, @root.is_flat) and every span: Span {
+    if @last is some(last) and @is_ahead(span) { @margin.is_no_earlier(span, last, direction) }
+  }
+}
+
+spec fn are_in_order(
+  first: Search?,
+  second: Search?,
+  direction: Direction,
+  margin: Margin,
+  is_flat: Bool,
+) -> Bool {
+  is_in_order(first, direction, margin, is_flat)
+    and is_in_order(second, direction, margin, is_flat)
+    and every a: Span {
+      every b: Span {
+        if is_admitted(first, a) and is_admitted(second, b) {
+          if direction is :forward {
+            a.start <= margin.width < b.start
+          } else {
+            b.start <= margin.width < a.start
+          }
+        }
+      }
+    }
+}
+
+// The search's own order is that of its spans' passages.
+spec fn is_in_order(search: Search?, direction: Direction, margin: Margin, is_flat: Bool) -> Bool {
+  search is not some(it)
+    or (it.order.direction == direction and match it.order.edge {
+      :start => is_flat or margin.width == 0 or it.window.min_start > margin.width
+      :end => it.window.max_start <= margin.width
+    })
 }
 
 pub spec fn is_in_range(span: Span, direction: Direction, position: Size?) -> Bool {
@@ -68,9 +109,11 @@ pub fn Execution.seek(
   position: Size? = none,
   margin: Margin = no_margin,
 ) {
-  claim @is_going(direction)
-  claim every span: Span {
-    @is_pending(span) == (@answer().has(span) and is_in_range(span, direction, position))
+  claim @is_going(direction) and @margin == margin
+  claim every passage: Span {
+    @is_pending(passage)
+      == (is_in_range(passage, direction, position)
+        and any span: Span { @answer().has(span) and margin.widens(span, passage) })
   }
 
   @margin = margin
@@ -86,6 +129,16 @@ fn searches(
   margin: Margin,
   is_flat: Bool,
 ) -> (Search?, Search?) {
+  claim are_in_order(result.0, result.1, direction, margin, is_flat)
+  claim every span: Span {
+    every passage: Span {
+      if margin.widens(span, passage) {
+        (is_admitted(result.0, span) or is_admitted(result.1, span))
+          == is_in_range(passage, direction, position)
+      }
+    }
+  }
+
   (first, last) = match (direction, position) {
     (_, none) => (0, Int.max_value())
     (:forward, some(at)) => (margin.first_start(at), Int.max_value())
@@ -110,7 +163,7 @@ fn starting(first: Int, last: Int, edge: Edge, direction: Direction) -> Search? 
 }
 
 pub fn Execution.next(edit self) -> Span? {
-  // It yields a span that was pending, and all of the others still are.
+  // It yields a passage that was pending, and all of the others still are.
   claim if succeeds and index.are_intact(@indexes) {
     every span: Span {
       (old self).is_pending(span) == (@is_pending(span) or result == span)
@@ -128,16 +181,55 @@ pub fn Execution.next(edit self) -> Span? {
     }
   }
 
+  // A passage never reaches outside the text.
+  claim if succeeds and result is some(passage) { passage.end <= @margin.text_size }
+  claim @margin == old @margin
+
   loop {
+    invariant @margin == old @margin and @last == old @last
+    invariant @root.is_ready(@indexes) and index.follow(@indexes, old @indexes)
+    invariant @answer() == (old self).answer()
+    invariant every direction: Direction {
+      if (old self).is_going(direction) { @is_going(direction) }
+    }
+
+    invariant if index.are_intact(@indexes) {
+      every passage: Span { @is_pending(passage) == (old self).is_pending(passage) }
+    }
+
     search = @rest.take() else try @then.take()
     found = @root.seek(search, edit @indexes) else continue
     @rest = search.after(found, @root.is_flat)
 
     // At the ends of the text, several spans in a row can widen to the same passage.
     passage = @margin.widen(found)
+    proof none_turns_back(search, found, passage, @then, @margin, @root.is_flat)
     if @last != passage {
       @last = passage
       return passage
+    }
+  }
+}
+
+// Whatever is left to find once `search` has found a span widens to its passage, or a later one.
+proof fn none_turns_back(
+  search: Search,
+  found: Span,
+  passage: Span,
+  then: Search?,
+  margin: Margin,
+  is_flat: Bool,
+) {
+  require search.admits(found) and margin.widens(found, passage)
+
+  spec rest = search.after(found, is_flat)
+  claim every direction: Direction {
+    if are_in_order(search, then, direction, margin, is_flat) {
+      are_in_order(rest, then, direction, margin, is_flat) and every span: Span {
+        if is_admitted(rest, span) or is_admitted(then, span) {
+          margin.is_no_earlier(span, passage, direction)
+        }
+      }
     }
   }
 }

@@ -1,5 +1,5 @@
 // How much of the text is shown on each side of a span.
-import ./span { Span }
+import ./span { Direction, Span }
 
 // `width` may be longer than the text.
 pub data Margin { width: Size, text_size: Size }
@@ -9,6 +9,15 @@ pub const no_margin = Margin { width: 0, text_size: 1 << 56 }
 
 pub spec fn Margin.widens(self, span: Span, passage: Span) -> Bool {
   passage.start == max(span.start - @width, 0) and passage.end == min(span.end + @width, @text_size)
+}
+
+// The span's passage is `passage`, or comes after it in this direction.
+pub spec fn Margin.is_no_earlier(self, span: Span, passage: Span, direction: Direction) -> Bool {
+  (start, end) = (max(span.start - @width, 0), min(span.end + @width, @text_size))
+  match direction {
+    :forward => start > passage.start or (start == passage.start and end >= passage.end)
+    :backward => start < passage.start or (start == passage.start and end <= passage.end)
+  }
 }
 
 pub fn Margin.widen(self, span: Span) -> Span {

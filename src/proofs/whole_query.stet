@@ -1,8 +1,10 @@
 // The proofs of the parts, put together: from lists of spans, through the bytes of their indexes,
-// to the spans that a query yields. The command runs the same code, but with those bytes in files.
+// to the passages that a query yields. The command runs the same code, but with those bytes in
+// files.
 import ../contents { Contents }
 import ../execution { Execution, comes_before, is_in_range }
 import ../index { Index }
+import ../margin { Margin }
 import ../query { LayerName, Operand, Query }
 import ../span { Direction, Span }
 import ../tuning { Tuning }
@@ -27,9 +29,24 @@ pub fn scan(
   tuning: Tuning,
   direction: Direction,
   position: Size?,
+  margin: Margin,
 ) -> List<Span> {
-  // Results match a direct check of every span.
+  // Results match a direct check of every span, each widened by the margin.
   claim if succeeds {
+    every passage: Span {
+      result.has(passage)
+        == (is_in_range(passage, direction, position) and any span: Span {
+          is_match(query, layers, span) and margin.widens(span, passage)
+        })
+    }
+  }
+
+  // With a width of 0, they're the very spans that match, if those are inside the text.
+  claim if succeeds
+      and margin.width == 0
+      and (every span: Span {
+        if is_match(query, layers, span) { span.end <= margin.text_size }
+      }) {
     every span: Span {
       result.has(span) == (is_match(query, layers, span) and is_in_range(span, direction, position))
     }
@@ -52,16 +69,17 @@ pub fn scan(
   }
 
   proof answer_has_the_matches(query, layers, execution.names, opened)
-  execution.seek(direction, position)
+  execution.seek(direction, position, margin)
 
   spec answer = execution.answer()
   var found = List<Span>()
   loop {
     invariant index.are_in_memory(execution.indexes) and execution.is_going(direction)
     invariant execution.answer() == answer
-    invariant every span: Span {
-      (found.has(span) or execution.is_pending(span))
-        == (answer.has(span) and is_in_range(span, direction, position))
+    invariant every passage: Span {
+      (found.has(passage) or execution.is_pending(passage))
+        == (is_in_range(passage, direction, position)
+          and any span: Span { answer.has(span) and margin.widens(span, passage) })
     }
 
     invariant every j in 0..found.size {

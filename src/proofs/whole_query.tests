@@ -9,7 +9,8 @@ test "a scan in memory succeeds, and agrees with the model" (seed: u32, directio
   for name, spans in named { layers[try LayerName.of(name)] = Contents.new(spans) }
 
   query = model.random_query(edit rng, depth: 3)
-  expected = model.answer(query, named)
-  expect scan(query, layers, Tuning {}, direction, none)
+  margin = Margin { width: each(0, 3), text_size: model.text_size }
+  expected = model.widened(model.answer(query, named), margin.width)
+  expect scan(query, layers, Tuning {}, direction, none, margin)
     == if direction is :forward { expected } else { expected.reversed() }
 }
