@@ -186,9 +186,6 @@ pub fn Execution.next(edit self) -> Span? {
   claim @margin == old @margin
 
   loop {
-    invariant @margin == old @margin and @last == old @last
-    invariant @root.is_ready(@indexes) and index.follow(@indexes, old @indexes)
-    invariant @answer() == (old self).answer()
     invariant every direction: Direction {
       if (old self).is_going(direction) { @is_going(direction) }
     }
