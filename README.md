@@ -38,9 +38,9 @@ as its start, its end and its text, with tabs between them, and then how it was 
 | `labels CORPUS LAYER` | Lists a layer's labels in code-point order, each with a tab and how many spans have it |
 | `query CORPUS QUERY` | Prints the passages, in text order |
 
-A query takes `--from POSITION`, `--backward`, `--limit N` and `--count`. `--explain` shows how many
-of each operator's searches each operand drove, and `--trace` names the driver of every single one.
-Both write to standard error.
+A query takes `--from POSITION`, `--backward`, `--limit N`, `--count` and `--widen N`. `--explain`
+shows how many of each operator's searches each operand drove, and `--trace` names the driver of
+every single one. Both write to standard error.
 
 SPANS has a line `START END` for each span. Positions count characters from 0, and END is just past
 the span. A line may go on with a tab and a note, which is ignored without `--labels`, so a query's
@@ -104,6 +104,21 @@ To narrow a layer without losing its labels, give `--labels` to both commands:
     tmp/main query tmp/saga 'speech within page' --labels speech > tmp/found.txt &&
       tmp/main add tmp/saga speech tmp/found.txt --labels --replace
 
+## A concordance
+
+With `--widen N`, each passage starts N characters earlier and ends N characters later, stopping at
+the ends of the text. This shows how each form of a verb is used, and on which pages:
+
+    tmp/main add tmp/saga verb example/verb.txt --labels
+    tmp/main query tmp/saga 'verb[ride]' --widen 12 --cite page
+    0	23	1r	Gunnar rode home, and N
+    287	315	1v	lds,\nI will ride home and no
+
+The query is answered on the spans as they're stored, but `--from`, `--backward`, `--limit`,
+`--count` and `--cite` go by the widened passages. Those may overlap, and aren't joined. Where an end
+of the text makes several of them the very same, that passage comes once. `--widen` can't be given
+with `--labels`, since those belong to the span as it's stored.
+
 ## How it works
 
 Each layer is a B-tree in a file of its own (src/index.stet). Every index and operator answers one
@@ -116,9 +131,13 @@ bounds at once. A layer that nests gets a second tree, sorted by end, in place o
 long span can hold a search's bounds open, so a search that keeps missing among nested spans *leaps*:
 it seeks on each side of the miss separately (src/leaps.stet).
 
+Widening keeps spans in order, except that those near the start of the text all come to start at 0.
+If they may nest, they're sought by their ends, so nothing has to be held and sorted
+(src/execution.stet).
+
 With a text of 60 million characters and a layer of 10 million words, finding the words inside 20
-rare spans took 2 ms, and counting all of the words took 2 s. A change rewrites its whole layer in
-memory: loading those words took under a second and 270 MB.
+rare spans took 2 ms, as did five words widened by 40, and counting all of the words took 2 s. A
+change rewrites its whole layer in memory: loading those words took under a second and 270 MB.
 
 Labels are in their layer's file, so they change with it (src/layer.stet). Each label has an index of
 its own there. One tree leads from a label to that index, and another from a span to its labels. With
@@ -133,6 +152,9 @@ Proved, for every query and all layers:
   and none twice. That holds from any position, and whichever operand drives. It covers building the
   indexes down to their bytes, the walks through them, the page cache, every skip and leap, unions,
   and reused and saved answers. src/proofs/whole_query.stet states it in a few lines.
+- **A widened query yields exactly the passages that those spans widen to,** in their own text order
+  or its exact reverse, and none twice, for any width and from any position. None reaches outside the
+  text, given the text's size. It's the same theorem, of which a plain query is the width 0.
 - **Spans that nest are never given a shortcut.** An index is marked flat exactly when none of its
   spans contains another, and a union or a filter is marked flat only if none of its spans does.
 - **Spans that touch never overlap or cross.** Two spans overlap exactly when they share a
@@ -156,12 +178,15 @@ Where those proofs stop:
   bytes that were written. Nothing is supposed of an index in memory.
 - Nothing ties a layer's file to its text. One that's copied from another corpus is refused only if
   it goes past the end of this text.
-- They begin at a parsed query and lists of spans and labels, and end at the spans that are yielded.
+- They begin at a parsed query and lists of spans and labels, and end at the passages that are
+  yielded.
 
 Only tested:
 - Reading queries and span lists, opening the right file for each layer and reading the right part
   of it, what `add` and `remove` leave in a layer, `--limit`, `--count`, and quoting and printing
   passages. Random changes and queries are run through the whole command, and compared with a model.
+- That `--widen` is given the text's own size, and that a widened passage's text and citations are
+  those of its START and END, against a model. Also that a few such passages take only a few seeks.
 - Writing labels to a layer's file and reading them back, including the labelled spans when it's
   changed. So what `labels`, `--cite` and `--labels` print is only tested, against a model, and so is
   that finding a label or citing a passage reads only a few pages.
@@ -181,5 +206,5 @@ Only tested:
   of a layer with labels and of a text of several blocks, swap and zero pages, and change layers that
   have a damaged page.
 
-Checked at run time: every block's checksum as it's read, and that each result of a query comes
-after the one before it.
+Checked at run time: every block's checksum as it's read, that each span that a query's search finds
+comes after the one before it, and that it lies inside the text.
