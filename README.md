@@ -147,39 +147,38 @@ and citing it still took under 30 ms.
 
 ## What's proved, and what's tested
 
-Proved, for every query and all layers:
-- **A query yields exactly the spans that a direct check finds,** in text order or its exact reverse,
-  and none twice. That holds from any position, and whichever operand drives. It covers building the
-  indexes down to their bytes, the walks through them, the page cache, every skip and leap, unions,
-  and reused and saved answers. src/proofs/whole_query.stet states it in a few lines.
-- **A widened query yields exactly the passages that those spans widen to,** in their own text order
-  or its exact reverse, and none twice, for any width and from any position. None reaches outside the
-  text, given the text's size. It's the same theorem, of which a plain query is the width 0.
-- **Spans that nest are never given a shortcut.** An index is marked flat exactly when none of its
-  spans contains another, and a union or a filter is marked flat only if none of its spans does.
+Proved of queries, for every query and all layers:
+- **A query finds exactly the spans that checking every span would,** in text order or its exact
+  reverse, and none twice. That holds from any position, and however the search skips through the
+  indexes. src/proofs/whole_query.stet states it in a few lines.
+- **A widened query finds exactly the passages that those spans widen to,** for any width. They too
+  are in text order or its exact reverse, and none comes twice or reaches outside the text.
+- **Spans that nest are never given a shortcut.** A layer is marked flat exactly when none of its
+  spans contains another. Part of a query is treated as flat only if the same is true of its spans.
 - **Spans that touch never overlap or cross.** Two spans overlap exactly when they share a
-  character. Every other relation has a claim in terms of characters too.
-- An index has all of the spans that it was given and no others, and the pages of both of its trees
-  are sorted. Listing an index in order to change its layer gives back just those spans.
-- **A change gives each span exactly the labels that it should have.** Adding labels, taking them off
-  and removing spans each do just that to the layer in memory, and no label outlives its span.
-- **A label picks exactly the spans that have it,** and `[]` those that have none. The theorem about
-  queries covers such operands, given their indexes. Finding the index in the file is only tested.
+  character. What each other relation means is proved in terms of characters too.
+- An index holds all of the spans that it was given and no others, and gives back just those when its
+  layer is changed.
+
+Proved of labels while they're in memory. Storing them, and finding them again, is only tested:
+- **Adding labels, taking them off and removing spans each do just that,** and no label outlives its
+  span. That `add` and `remove` take the right ones of these steps is only tested.
+- **A label picks exactly the spans that have it,** and `[]` those that have none.
 - A label that's read from a list is never empty, and has no tab, line break or control character.
+
+Proved of files:
 - The program changes a file only by saving or removing it whole, and only after it has taken an
   exclusive lock. It saves nothing once it has found damage, and a query changes no file.
 - `add --replace` never saves a layer from a list with no spans, and never deletes one. A command
   that refuses a list, for that or for a bad line, has saved nothing.
 
 Where those proofs stop:
-- They're about calls that return an answer. They don't show that a query ends, or how soon, or that
-  it never fails or panics.
-- For an index in a file, they suppose that `build` wrote it, and that the program gets back the
-  bytes that were written. Nothing is supposed of an index in memory.
+- They don't show that a query ends, or how soon, or that it never fails or crashes.
+- They suppose that an index's file was written by this program, and reads back as it was written.
 - Nothing ties a layer's file to its text. One that's copied from another corpus is refused only if
   it goes past the end of this text.
-- They begin at a parsed query and lists of spans and labels, and end at the passages that are
-  yielded.
+- They begin once the query and the lists have been read, and end with each passage's START and END,
+  before anything is printed.
 
 Only tested:
 - Reading queries and span lists, opening the right file for each layer and reading the right part
@@ -194,8 +193,9 @@ Only tested:
 - That queries do end with an answer: on every pair of very small layers, and on random ones.
 - That searches skip, by counting seeks and pages. That includes both directions under a span that
   covers the whole text.
-- That a query's work stays in proportion to its layers: in long chains of operators, and where
-  words and very long spans share a layer.
+- That each operator's work stays in proportion to its operands: in long chains of operators, and
+  where words and very long spans share a layer. A whole query can still be slow: a list of hundreds
+  of `or`s over millions of words takes minutes, and can take gigabytes (REVIEWS.md).
 - The drivers that `--explain` and `--trace` report.
 - That a change to spans and labels is all or nothing through kills, power cuts, disk failures and
   other commands. So it's only tested that the lock is the corpus's own, and is held for long enough.
@@ -206,5 +206,5 @@ Only tested:
   of a layer with labels and of a text of several blocks, swap and zero pages, and change layers that
   have a damaged page.
 
-Checked at run time: every block's checksum as it's read, that each span that a query's search finds
-comes after the one before it, and that it lies inside the text.
+Checked as the program runs: each part of a file matches its checksum when it's read, and each span
+that a query finds comes after the one before it and lies inside the text.
