@@ -1117,3 +1117,27 @@ test "with any options, widened passages are printed as the model says" (
     }
   })
 }
+
+// Runs `change` on the machine's files, as the user's shell would.
+fn in_shell(change: fn() fails io.Error) {
+  main_host().run_function(() => change() catch e { panic("the shell failed: {e}") })
+}
+
+test "an add that's waiting for its list leaves alone a corpus that has taken its place"
+    with scenarios {
+  scenarios.run(main, autostart: false, () => {
+    expect run_command("init saga -", input: "Þá kvað hann vísu. Njáll hló.") == prints("")
+    slow = scenarios.start_command("add saga word -")
+    expect slow.wait_for_exit(1s) is none
+
+    in_shell(() => io.remove_tree("saga"))
+    expect run_command("init saga -", input: "Þá kvað hann vísu.") == prints("")
+    expect run_command("add saga word - --labels", input: "3 7\tkveða").exit_code == 0
+
+    slow.type_text("25 28\n")
+    slow.close_input()
+    expect slow.wait_for_exit(1s) == 1
+    expect slow.stderr() == "spans: \"saga\" was replaced or removed while it was in use\n"
+    expect run_command("query saga word --cite word") == prints("3\t7\tkveða\tkvað\n")
+  })
+}
