@@ -1,8 +1,7 @@
 # Notes
 
 ## Open questions
-- Near an end of the text, several spans can widen to the very same passage. Should it be printed for
-  each of them? For now rule 2 holds, so it's printed, counted and limited as one passage.
+None.
 
 ## Rules that must always hold
 1. A query gives me exactly the passages that I'd find by checking every span by hand.
@@ -23,6 +22,8 @@
     of one moment, and damage is reported.
 12. A widened passage never reaches outside the text, and its text is exactly what lies between its
     START and END.
+13. A command never mixes two corpora: all that it prints comes from one, and it never changes a
+    corpus that took that one's place.
 
 ## Other rules that a user would notice
 - A position counts Unicode code points from 0, so `þ` is one and not two.
@@ -34,7 +35,13 @@
 - A span is before one that it touches, at a distance of 0.
 - Of spans that start together, the one that ends first comes first in text order.
 - A corpus's text never changes, and is kept as given: a byte-order mark or a CR is a character too.
-- `init` refuses a folder that already has a text or any layer.
+- `init` refuses a folder that already has a text or any layer. It waits for a change that's running
+  in that folder. If I empty the folder at the very instant of a save, that layer may be left behind.
+- A corpus counts as replaced once its folder's `corpus.text` is another file, or has been written to
+  or touched. Files that I copy or move into a corpus myself take no lock, so one that arrives at the
+  very instant of a save or a `drop` can still be lost.
+- A corpus's file may be a link to another file in its folder. Such a layer can be read or dropped, but
+  not changed.
 - A layer's name has only lower-case letters of any script, digits, `_` and `-`, and isn't an operator.
   It has no combining marks, which rules out `ǫ́`, and most words in Devanagari or Thai.
 - A layer's file isn't tied to its text. One that's copied from another corpus, or left beside a
@@ -72,6 +79,7 @@
 - `--explain` describes `speech[Gunnar]` as it would a layer of those spans. It doesn't count labels,
   or the pages that were read to find or to print them.
 - `--explain` and `--trace` write an operand as it's written in a query, with its backslashes.
+- Spans that widen to the very same passage are printed, counted and limited as one.
 - Widened passages are in text order by their own START and END. So those that reach the start of the
   text come shortest first, whichever of their spans starts first.
 - `--widen` takes the numbers that `--limit` does, up to 2^56. Even `--widen 0` can't go with `--labels`.

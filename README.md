@@ -55,6 +55,11 @@ safer to save a query's output to a file, and replace the layer only if the quer
     tmp/main query tmp/saga 'speech within page' > tmp/found.txt &&
       tmp/main add tmp/saga speech tmp/found.txt --replace
 
+To correct a text, make a new corpus and put it in the old one's place, even while that's in use. If
+you switch a link or move the folders, a command that's running finishes on the old corpus. If you
+delete or empty the folder, it fails and changes nothing, unless it has already opened all that it
+needs to read.
+
 ## Queries
 
 A query's operands are layers' names, with or without a label, or queries in parentheses.
@@ -171,6 +176,7 @@ Proved of files:
   exclusive lock. It saves nothing once it has found damage, and a query changes no file.
 - `add --replace` never saves a layer from a list with no spans, and never deletes one. A command
   that refuses a list, for that or for a bad line, has saved nothing.
+- A command that says that its corpus was replaced has changed nothing. Noticing it is only tested.
 
 Where those proofs stop:
 - They don't show that a query ends, or how soon, or that it never fails or crashes.
@@ -201,6 +207,8 @@ Only tested:
   other commands. So it's only tested that the lock is the corpus's own, and is held for long enough.
 - That a query, or `layers`, sees all of its layers and labels at one moment. The tests pause it
   before each of its file operations, and change several layers meanwhile.
+- That a command keeps to one corpus. The tests pause each one but `init` before each of its file
+  operations, and switch a link, move the folder, or delete or empty it and make another corpus there.
 - That a query that has begun printing doesn't hold up a change, even if nobody reads its output.
 - That damage is reported, and never changes an answer. The tests damage each byte of a deep tree,
   of a layer with labels and of a text of several blocks, swap and zero pages, and change layers that

@@ -90,8 +90,7 @@ pub spec fn Reader.follows(self, earlier: Reader) -> Bool {
 fn nothing_known() -> ProofOnly<List<u8>> { proof_only([]) }
 
 // The reader keeps seeing these contents, even if the file is replaced or removed.
-pub fn Reader.open(path: Path, expected: ProofOnly<List<u8>> = nothing_known()) -> Reader {
-  file = io.open(path)
+pub fn Reader.new(take file: io.File, expected: ProofOnly<List<u8>> = nothing_known()) -> Reader {
   size = file.size()
   Reader {
     source: :file(file, start: 0),

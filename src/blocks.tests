@@ -16,7 +16,7 @@ fn chapters(take reader: Reader) -> List<Text> {
 
 test "blocks read back from a file, even after it's replaced" {
   io.save("saga", sample_file())
-  reader = Reader.open("saga")
+  reader = Reader.new(io.open("saga"))
   io.save("saga", "something else")
   expect chapters(reader) == ["Mörðr hét maðr", "er kallaðr var gígja"]
 }
@@ -35,7 +35,7 @@ test "any flipped bit is reported" {
 test "a file that's cut short is reported by its name" {
   file = sample_file()
   io.save("saga", file[..each(0..file.size)])
-  expect chapters(Reader.open("saga")) fails Damaged { file: "saga" }
+  expect chapters(Reader.new(io.open("saga"))) fails Damaged { file: "saga" }
 }
 
 fn file_of(chapter: Str) -> List<u8> {
@@ -52,9 +52,9 @@ fn holding(files: [List<u8>]) -> List<u8> {
 
 fn inner_chapters(file: [u8], is_on_disk: Bool) -> List<Text> {
   io.save("saga", file)
-  var outer = Reader.open("saga")
+  var outer = Reader.new(io.open("saga"))
   outer.header<Contents>().chapters.flat_map(address => {
-    reader = if is_on_disk { Reader.open("saga") } else { Reader.in_memory(copy file) }
+    reader = if is_on_disk { Reader.new(io.open("saga")) } else { Reader.in_memory(copy file) }
     chapters(reader.into_inner(address))
   })
 }

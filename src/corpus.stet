@@ -6,6 +6,7 @@ import system
 import ./blocks
 import ./contents { Contents }
 import ./execution { Execution }
+import ./folder { Access, Folder, text_file }
 import ./index { Index }
 import ./label { Label }
 import ./layer { Layer }
@@ -14,12 +15,10 @@ import ./query { LayerName, Operand, Query }
 import ./span { Span }
 import ./tuning { Tuning }
 
-const text_file = "corpus.text"
 const layer_suffix = ".layer"
 
 pub type Refusal =
   | already_a_corpus(Text)
-  | not_a_corpus(Text)
   | no_such_layer(LayerName)
   | no_such_label(LayerName, Label)
   | past_the_text(LayerName)
@@ -28,8 +27,7 @@ pub type Refusal =
 pub Refusal is Shown {
   fn text(self) -> LogLine {
     match self {
-      :already_a_corpus(folder) => "{folder} already holds a corpus"
-      :not_a_corpus(folder) => "{folder} isn't a corpus"
+      :already_a_corpus(path) => "{path} already holds a corpus"
       :no_such_layer(name) => "there's no layer named {name}"
       :no_such_label(name, wanted) =>
         system.unquoted_line("the layer {name} has no label \"{wanted}\"")
@@ -39,40 +37,36 @@ pub Refusal is Shown {
   }
 }
 
-pub fn create(folder: Path, text: Str) {
-  io.make_folders(folder)
-  _lock = io.lock("{folder}/")
+pub fn create(path: Path, text: Str) {
+  opened = io.Folder.open_or_create(path)
+  _lock = opened.lock()
 
   // Layers that were left behind would point into the wrong text.
-  if io.list_names(folder).any(name => name == text_file or name.ends_with(layer_suffix)) {
-    fail Refusal.already_a_corpus("{folder}")
+  if opened.list_names().any(name => name == text_file or name.ends_with(layer_suffix)) {
+    fail Refusal.already_a_corpus("{path}")
   }
 
-  io.save("{folder}/{text_file}", passages.build(text))
+  opened.save(text_file, passages.build(text))
 }
 
-pub type Corpus { folder: Path, pub text: Passages }
+pub type Corpus { folder: Folder, pub text: Passages }
 
-pub fn Corpus.open(folder: Path) -> Corpus {
-  reader = blocks.Reader.open("{folder}/{text_file}") catch io.Error { reason: :missing, .. } {
-    fail Refusal.not_a_corpus("{folder}")
-  }
-
-  Corpus { folder, text: Passages.new(reader) }
+pub fn Corpus.open(path: Path, access: Access) -> Corpus {
+  opened = Folder.open(path, access)
+  Corpus { text: Passages.new(blocks.Reader.new(opened.text())), folder: opened }
 }
 
 // Returns a summary of every layer, by name.
 pub fn Corpus.layers(self) -> List<(LayerName, Text)> {
-  _lock = io.lock("{@folder}/", shared: true)
-  names =
-    io.list_names(@folder).filter_map(file => LayerName.of(try file.strip_suffix(layer_suffix)))
+  _lock = @folder.lock(shared: true)
+  names = @folder.names().filter_map(file => LayerName.of(try file.strip_suffix(layer_suffix)))
   names.sorted().map(name => (name, @layer(name).into_summary()))
 }
 
 // Opens all of the query's layers, and those whose labels are `shown`, at one moment. Later changes
 // don't affect them, and they don't hold those up.
 pub fn Corpus.start(self, query: Query, shown: [LayerName]) -> (Execution, List<Layer>) {
-  _lock = io.lock("{@folder}/", shared: true)
+  _lock = @folder.lock(shared: true)
   execution = Execution.new(query, Tuning {}, operand => @index(operand))
   (execution, shown.map(name => @layer(name)))
 }
@@ -89,14 +83,14 @@ pub fn Corpus.add(self, name: LayerName, take listed: Contents, is_replacing: Bo
   // A command that fails leaves an empty list in its pipe, and the old spans can't be got back.
   if is_replacing and listed.spans.is_empty() { fail Refusal.no_spans }
 
-  _lock = io.lock("{@folder}/")
-  if not is_replacing and io.exists(@path_of(name)) { listed.add(@layer(name).into_contents()) }
+  _lock = @folder.lock()
+  if not is_replacing and @folder.has(file_of(name)) { listed.add(@layer(name).into_contents()) }
   @save(name, listed)
 }
 
 // Spans that the layer doesn't have are ignored.
 pub fn Corpus.remove(self, name: LayerName, spans: [Span]) -> Text {
-  _lock = io.lock("{@folder}/")
+  _lock = @folder.lock()
   var kept = @layer(name).into_contents()
   kept.remove_spans(spans)
   @save(name, kept)
@@ -104,7 +98,7 @@ pub fn Corpus.remove(self, name: LayerName, spans: [Span]) -> Text {
 
 // Labels that a span doesn't have are ignored, and every span stays.
 pub fn Corpus.remove_labels(self, name: LayerName, listed: Contents) -> Text {
-  _lock = io.lock("{@folder}/")
+  _lock = @folder.lock()
   var kept = @layer(name).into_contents()
   kept.remove_labels(listed)
   @save(name, kept)
@@ -112,29 +106,27 @@ pub fn Corpus.remove_labels(self, name: LayerName, listed: Contents) -> Text {
 
 // This doesn't read the layer, so it works on a damaged one.
 pub fn Corpus.drop_layer(self, name: LayerName) {
-  _lock = io.lock("{@folder}/")
-  if not io.exists(@path_of(name)) { fail Refusal.no_such_layer(name) }
+  _lock = @folder.lock()
+  if not @folder.has(file_of(name)) { fail Refusal.no_such_layer(name) }
 
-  io.remove(@path_of(name))
+  @folder.remove(file_of(name))
 }
 
 fn Corpus.save(self, name: LayerName, take contents: Contents) -> Text {
   file = layer.build(contents)
-  io.save(@path_of(name), file)
+  @folder.save(file_of(name), file)
   Layer.new(blocks.Reader.in_memory(file)).into_summary()
 }
 
 // The layer stays as it is now, even if it's changed while it's being read.
 pub fn Corpus.layer(self, name: LayerName) -> Layer {
-  reader = blocks.Reader.open(@path_of(name)) catch io.Error { reason: :missing, .. } {
-    fail Refusal.no_such_layer(name)
-  }
+  file = @folder.file(file_of(name)) else fail Refusal.no_such_layer(name)
 
   // This catches a file that was copied from the corpus of a longer text.
-  opened = Layer.new(reader)
+  opened = Layer.new(blocks.Reader.new(file))
   if opened.reach() > @text.size() { fail Refusal.past_the_text(name) }
 
   opened
 }
 
-fn Corpus.path_of(self, name: LayerName) -> Path { "{@folder}/{name}{layer_suffix}" }
+fn file_of(name: LayerName) -> Text { "{name}{layer_suffix}" }

@@ -1,9 +1,11 @@
 import cli
+import file_changes
 import io
 import system
 import ./blocks
 import ./contents { Contents }
 import ./corpus { Corpus }
+import ./folder { Folder }
 import ./layer { Layer }
 import ./margin { Margin }
 import ./passages { Passages }
@@ -79,13 +81,25 @@ BadQuery is Shown {
   fn text(self) -> LogLine { "can't read the query: {system.unquoted_line(@problem)}" }
 }
 
-// A file is only ever replaced or removed whole, and only after taking the writers' lock.
-claim never uses files except [files.read, io.make_folders, io.lock, io.save, io.remove]
-claim before io.save(_, _) { io.lock(shared: false) returned _ }
-claim before io.remove(_) { io.lock(shared: false) returned _ }
+// A file is only ever replaced or removed whole, in an open folder, and only after taking the
+// writers' lock.
+claim never uses files except [
+  files.read,
+  io.Folder.open_or_create,
+  io.Folder.open_to_edit,
+  io.Folder.lock,
+  io.Folder.save,
+  Folder.save,
+  io.Folder.remove,
+]
+
+claim before io.Folder.save() { io.Folder.lock(shared: false) returned _ }
+claim before Folder.save() { io.Folder.lock(shared: false) returned _ }
+claim before io.Folder.remove() { io.Folder.lock(shared: false) returned _ }
 
 // Nothing is saved once damage has been found.
-claim before io.save(_, _) { blocks.Reader.damaged never called }
+claim before io.Folder.save() { blocks.Reader.damaged never called }
+claim before Folder.save() { blocks.Reader.damaged never called }
 
 fn main() -> u8 {
   command = cli.read<Command>("spans") catch e { return cli.report(e) }
@@ -102,19 +116,29 @@ fn run(command: Command) {
     not (command.is_replacement() and saved.spans.is_empty())
   }
 
-  claim if command.is_replacement() { io.remove never called }
-  claim never uses io.save except [corpus.create, Corpus.save]
-  claim if (fails corpus.Refusal) or (fails span_list.Mistake) { io.save never called }
+  claim if command.is_replacement() { io.Folder.remove never called }
+  claim never uses io.Folder.save except [corpus.create]
+  claim never uses Folder.save except [Corpus.save]
+  claim if (fails corpus.Refusal) or (fails span_list.Mistake) {
+    io.Folder.save never called and Folder.save never called
+  }
+
+  // A command that finds no corpus, or finds that its own has gone, has changed nothing.
+  claim if fails folder.Refusal(_) {
+    io.Folder.save never called
+      and file_changes.PendingFile.commit never called
+      and io.Folder.remove never called
+  }
 
   match command {
-    :init(folder, text) => corpus.create(folder.path(), read_text(text))
-    :add(folder, name, list, options) => {
-      opened = Corpus.open(folder.path())
+    :init(place, text) => corpus.create(place.path(), read_text(text))
+    :add(place, name, list, options) => {
+      opened = Corpus.open(place.path(), :editing)
       listed = read_list(list, opened.text.size(), has_labels: options.labels)
       print_layer(name, opened.add(name, listed, is_replacing: options.replace))
     }
-    :remove(folder, name, list, options) => {
-      opened = Corpus.open(folder.path())
+    :remove(place, name, list, options) => {
+      opened = Corpus.open(place.path(), :editing)
       listed = read_list(list, opened.text.size(), has_labels: options.labels)
       summary = if options.labels {
         opened.remove_labels(name, listed)
@@ -124,13 +148,13 @@ fn run(command: Command) {
 
       print_layer(name, summary)
     }
-    :drop(folder, name) => Corpus.open(folder.path()).drop_layer(name)
-    :layers(folder) => for (name, summary) in Corpus.open(folder.path()).layers() {
+    :drop(place, name) => Corpus.open(place.path(), :editing).drop_layer(name)
+    :layers(place) => for (name, summary) in Corpus.open(place.path(), :reading).layers() {
       print_layer(name, summary)
     }
-    :labels(folder, name) => print_labels(Corpus.open(folder.path()), name)
-    :query(folder, text, options) => with Trace = trace.ErrorStream { is_on: options.trace } {
-      run_query(Corpus.open(folder.path()), text, options)
+    :labels(place, name) => print_labels(Corpus.open(place.path(), :reading), name)
+    :query(place, text, options) => with Trace = trace.ErrorStream { is_on: options.trace } {
+      run_query(Corpus.open(place.path(), :reading), text, options)
     }
   }
 }
@@ -146,7 +170,7 @@ fn print_labels(opened: Corpus, name: LayerName) {
 }
 
 fn run_query(take opened: Corpus, text: Str, options: QueryOptions) {
-  claim never uses files except [files.read, io.lock]
+  claim never uses files except [files.read, io.Folder.lock]
 
   parsed = query.parse(text) catch e { fail BadQuery { problem: e.text() } }
   var (execution, shown) = opened.start(parsed, options.shown()), count = 0
