@@ -74,7 +74,10 @@ pub fn Folder.file(self, name: Str) -> io.File? {
 // After a crash, the file is the old one or the new one.
 pub fn Folder.save(self, name: Str, contents: [u8]) {
   claim never uses files except [
-    files.read, file_changes.with_uncommitted_file_in, Disk.write_at, Disk.sync,
+    files.read,
+    file_changes.with_uncommitted_file_in,
+    Disk.write_at,
+    Disk.sync,
     file_changes.PendingFile.commit,
   ]
 

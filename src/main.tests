@@ -127,6 +127,17 @@ test "a list whose lines end with CR alone is refused, and isn't read as one lin
   })
 }
 
+test "a row that lacks its start or its end is a bad line, and changes nothing" with scenarios {
+  command = "{each("add", "add --replace", "remove")} saga page - {each("", "--labels")}"
+  row = each("10\t\t25", "10\t \t25", "\t0\t23")
+  with_saga(() => {
+    before = all_files()
+    expect run_command(command, input: "23\t51\t1\n\n{row}\n")
+      == refuses("line 3: a tab leaves the start or the end empty")
+    expect all_files() == before
+  })
+}
+
 const no_spans = "the list has no spans, so nothing was replaced (to delete a layer, use drop)"
 
 test "a mistyped query that's piped into a replacement leaves the layer" with scenarios {
