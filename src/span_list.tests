@@ -23,3 +23,39 @@ test "a character that passages escape by its number is refused anywhere in a la
     "3 7\t" + each(c, "{c}a", "a{c}", "a{c}b", "a\t{c} ")
   ) fails :unprintable_label
 }
+
+type Reading = skipped | found(Span) | bad
+
+// Reads a row as a spreadsheet shows it. START is in its first cell, and END is there or in the
+// next.
+fn reading_by_cells(row: Str) -> Reading {
+  if row.words().first() is not some(word) or word.starts_with("#") { return :skipped }
+
+  cells = row.split('\t').map(cell => cell.words().list())
+  (first, second) = match cells[..] {
+    [[start, end], ..] | [[start], [end], ..] => (start, end)
+    else => return :bad
+  }
+
+  (some(start), some(end)) = (first.parse_digits(10), second.parse_digits(10)) else return :bad
+  if start < end <= 100 { :found(span(start, end)) } else { :bad }
+}
+
+test "every short row is read as its cells say" {
+  ending = each("", "\r")
+  var rows: List<Text> = [""]
+  for _ in 0..7 {
+    rows = rows.flat_map(row => ["\t", " ", "1", "7", "#"].map(next => row + next))
+    for row in rows {
+      reading: Reading = (if parse_line(row + ending, 100) is some(it) {
+        :found(it)
+      } else {
+        :skipped
+      }) catch _ {
+        :bad
+      }
+
+      expect (row, reading) == (row, reading_by_cells(row))
+    }
+  }
+}
