@@ -24,6 +24,8 @@ None.
     START and END.
 13. A command never mixes two corpora: all that it prints comes from one, and it never changes a
     corpus that took that one's place.
+14. A row with an empty START or END cell is never kept or removed as a span, and its list changes
+    nothing.
 
 ## Other rules that a user would notice
 - A position counts Unicode code points from 0, so `þ` is one and not two.

@@ -44,9 +44,10 @@ every single one. Both write to standard error.
 
 SPANS has a line `START END` for each span. Positions count characters from 0, and END is just past
 the span. A line may go on with a tab and a note, which is ignored without `--labels`, so a query's
-output can be added as a layer. A file named `-` is standard input. The exit code is 1 for a failure,
-and 2 for a wrong command line. It's 101 if `add`, `remove` or `layers` did its work but couldn't
-print.
+output can be added as a layer. A tab before START, or more than one between START and END, is an
+empty cell of a spreadsheet, and makes a bad line. A file named `-` is standard input. The exit code
+is 1 for a failure, and 2 for a wrong command line. It's 101 if `add`, `remove` or `layers` did its
+work but couldn't print.
 
 `add --replace` refuses a list with no spans, which is what a query that fails at once leaves in a
 pipe. To delete a layer, use `drop`. But a list that's cut off partway is still accepted, so it's
@@ -195,6 +196,7 @@ Only tested:
 - Writing labels to a layer's file and reading them back, including the labelled spans when it's
   changed. So what `labels`, `--cite` and `--labels` print is only tested, against a model, and so is
   that finding a label or citing a passage reads only a few pages.
+- That a row with an empty START or END is a bad line, on every short row.
 - That `add --replace` accepts every good list that has a span, and what it says of the others.
 - That queries do end with an answer: on every pair of very small layers, and on random ones.
 - That searches skip, by counting seeks and pages. That includes both directions under a span that

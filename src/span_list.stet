@@ -7,6 +7,7 @@ pub data Mistake { line_number: Int, problem: Problem }
 
 pub type Problem =
   | lone_cr
+  | empty_cell
   | not_two_numbers
   | empty
   | past_the_end(Size)
@@ -17,6 +18,7 @@ pub Mistake is Shown {
   fn text(self) -> LogLine {
     match @problem {
       :lone_cr => "line {@line_number}: a line has to end with LF or CR LF, and not with CR alone"
+      :empty_cell => "line {@line_number}: a tab leaves the start or the end empty"
       :not_two_numbers => "line {@line_number}: expected a start and an end"
       :empty => "line {@line_number}: a span has to end after it starts"
       :past_the_end(size) => "line {@line_number}: the text ends at {size}"
@@ -38,6 +40,12 @@ pub fn parse_line(line: [u8], text_size: Size) -> Span? {
   if content.is_empty() or content.starts_with("#") { return none }
 
   (first, some(rest)) = content.cut_in(blanks) else fail Problem.not_two_numbers
+
+  // A tab ends a spreadsheet's cell. If one is empty, a note could be taken for the end.
+  if indent_of(line).has('\t') or indent_of(content[first.size..]).count(it => it == '\t') > 1 {
+    fail Problem.empty_cell
+  }
+
   start = first.parse_digits(10) else fail Problem.not_two_numbers
   end = rest.trim_start().cut('\t').0.trim_end().parse_digits(10) else fail Problem.not_two_numbers
   if end <= start { fail Problem.empty }
@@ -45,6 +53,8 @@ pub fn parse_line(line: [u8], text_size: Size) -> Span? {
 
   Span { start, end }
 }
+
+fn indent_of(text: [u8]) -> [u8] { text[..text.size - text.trim_start().size] }
 
 // Returns the labels on a line in which `parse_line` has found a span.
 pub fn parse_labels(line: [u8]) -> List<Label> {

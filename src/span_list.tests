@@ -11,7 +11,7 @@ expect parse_line(each("7 7", "7 3"), 100) fails :empty
 expect parse_line("3 101", 100) fails :past_the_end(100)
 
 expect parse_labels("8 12\t Hǫ́skuldr \t\tGunnar\r") == ["Hǫ́skuldr", "Gunnar"]
-expect parse_labels("\t3\t \t7 \t9\t# a  b\\n") == ["9", "# a  b\\n"]
+expect parse_labels(" 3 \t 7 \t9\t# a  b\\n") == ["9", "# a  b\\n"]
 expect parse_labels("3 7\t\u{a0}Njáll\u{a0}") == ["\u{a0}Njáll\u{a0}"]
 expect parse_labels(each("3 7", "3\t7", "3\t7\t", "3 7\t \t \r")) == []
 
