@@ -454,3 +454,56 @@ test "putting the first passages in order doesn't wait for a later one that's sl
   expect execution.next() == span(0, 50) and execution.next() == span(0, 55)
   expect execution.root.total_seeks() < 40
 }
+
+// Each word has one of the forms w1 to w300, which are as uneven as a language's.
+fn worded_saga() -> Layers {
+  var rng = random.new(1), layers: Layers = Map.of_pairs([("word", tiles(10, to: 30_000))])
+  for form in 1..=300 { layers["w{form}"] = [] }
+  for word in tiles(10, to: 30_000) {
+    layers.get_or_insert("w{F64(300).pow(rng.float()).to_int_clamped(1, 300)}", []).push(word)
+  }
+
+  layers
+}
+
+fn forms(count: Size) -> List<Text> { List.filled_by(count, at => "w{at + 1}") }
+
+fn in_halves(operands: [Text]) -> Text {
+  if operands is [only] { return only }
+
+  half = operands.size / 2
+  "({in_halves(operands[..half])} or {in_halves(operands[half..])})"
+}
+
+fn saved_spans(operator: Operator) -> Int {
+  (operator.saved?.count() else 0) + match operator.kind {
+    :layer(_) => 0
+    :union(left, right) => saved_spans(left) + saved_spans(right)
+    :filter(filter) => saved_spans(filter.subjects) + saved_spans(filter.partners)
+  }
+}
+
+// The query has to find what `grouped` does, with about as much work as that takes when it's run
+// just as it's written, or less.
+fn expect_as_quick(text: Str, grouped: Str, layers: Layers, direction: Direction = :forward) {
+  written = query.parse(grouped)
+  Execution { names, indexes, .. } = take start(written, layers)
+  var by_hand = Execution {
+    root: operator.plan(written, names, indexes, Tuning {}),
+    names,
+    indexes,
+  }
+
+  var execution = start(query.parse(text), layers)
+  expect execution.scan(direction) == by_hand.scan(direction)
+
+  // Seeks stand for time, and saved spans for memory.
+  expect execution.root.total_seeks() <= by_hand.root.total_seeks() * 3 / 2 + 100
+  expect saved_spans(execution.root) <= saved_spans(by_hand.root) * 3 / 2 + 100
+}
+
+test "a long list of ors is as quick as one that's grouped in halves" {
+  (list, halves) = (forms(100).join(" or "), in_halves(forms(100)))
+  expect_as_quick(list, halves, worded_saga())
+  expect_as_quick("word except ({list})", "word except {halves}", worded_saga())
+}
