@@ -483,10 +483,10 @@ fn saved_spans(operator: Operator) -> Int {
   }
 }
 
-// The query has to find what `grouped` does, with about as much work as that takes when it's run
+// The query has to find what `baseline` does, with about as much work as that takes when it's run
 // just as it's written, or less.
-fn expect_as_quick(text: Str, grouped: Str, layers: Layers, direction: Direction = :forward) {
-  written = query.parse(grouped)
+fn expect_as_quick(text: Str, baseline: Str, layers: Layers, direction: Direction = :forward) {
+  written = query.parse(baseline)
   Execution { names, indexes, .. } = take start(written, layers)
   var by_hand = Execution {
     root: operator.plan(written, names, indexes, Tuning {}),
@@ -506,4 +506,47 @@ test "a long list of ors is as quick as one that's grouped in halves" {
   (list, halves) = (forms(100).join(" or "), in_halves(forms(100)))
   expect_as_quick(list, halves, worded_saga())
   expect_as_quick("word except ({list})", "word except {halves}", worded_saga())
+}
+
+type Grouping = to_the_left | to_the_right | from_both_ends | at_random
+
+fn grouped(operands: [Text], grouping: Grouping, edit rng: random.Rng) -> Text {
+  if operands is [only] { return only }
+
+  last = operands.size - 1
+  at = match grouping {
+    :to_the_left => last
+    :to_the_right => 1
+    :from_both_ends => if rng.below(2) == 0 { 1 } else { last }
+    :at_random => 1 + rng.below(last)
+  }
+
+  "({grouped(operands[..at], grouping, edit rng)} or {grouped(operands[at..], grouping, edit rng)})"
+}
+
+const odd_operands: List<Text> = ["w1", "(w2 before/30 w3)", "(word except w1)"]
+
+// Returns forms in any order, some of them repeated or filtered.
+fn random_operands(edit rng: random.Rng) -> List<Text> {
+  var operands = forms(2 + rng.below(150))
+  if rng.below(2) == 0 { rng.shuffle(edit operands) }
+  for _ in 0..rng.below(4) {
+    operands[rng.below(operands.size)] = odd_operands[rng.below(3)]
+  }
+
+  operands
+}
+
+test "so is any list of ors, however it's grouped and wherever it stands" (seed: u32) {
+  set_time_limit(120s)
+  var rng = random.new(seed)
+  operands = random_operands(edit rng)
+  condition = model.conditions(distance: 20)[rng.below(18)].source()
+  place = each("_", "word {condition} _", "_ {condition} w2", "w4 or (_ {condition} word)")
+  expect_as_quick(
+    place.replace("_", grouped(operands, Grouping.all[rng.below(4)], edit rng)),
+    place.replace("_", in_halves(operands)),
+    worded_saga(),
+    Direction.all[rng.below(2)],
+  )
 }
