@@ -68,6 +68,8 @@ None.
 - A search's driver is the operand that was driving when it ended. For `or`, that's the one whose
   span came first, or else the left. A negated operator's left operand always starts, and the right one
   takes over if one of its spans rules out a stretch of text, or if the search has to leap.
+- A list of `or`s is cut into halves with about as many spans in each, so the same query may be
+  explained differently on another corpus. That goes for a list of three too.
 - An answer that's reused isn't counted as a search. An operator that keeps repeating work finds all
   of its spans once, and its later searches have no driver.
 - Only the plain space, U+0020, is trimmed from a label. So `speech[ ]` is `speech[]`, and a no-break

@@ -4,6 +4,7 @@ import ./index { Index }
 import ./margin { Margin, no_margin }
 import ./operator { Operator }
 import ./query { Operand, Query }
+import ./regrouping
 import ./search { Search, is_admitted }
 import ./span { Direction, Edge, Order, Span }
 import ./tuning { Tuning }
@@ -91,12 +92,15 @@ pub fn Execution.new<E>(
   open: fn(Operand) -> Index fails E,
 ) -> Execution fails E {
   claim if succeeds {
-    result.answer() == query.answer(result.names, index.layers_of(result.indexes))
+    span.are_same_spans(
+      result.answer(),
+      query.answer(result.names, index.layers_of(result.indexes)),
+    )
   }
 
   names = query.layers()
   indexes = names.map(name => open(name))
-  root = operator.plan(query, names, indexes, tuning)
+  root = operator.plan(regrouping.regroup(query, names, indexes), names, indexes, tuning)
   Execution { root, names, indexes }
 }
 
@@ -230,6 +234,9 @@ proof fn none_turns_back(
     }
   }
 }
+
+// Returns the query as it's run, with its lists regrouped.
+pub fn Execution.source(self) -> Text { @root.query.source() }
 
 // Returns a table of the operators, and of which operand has driven their searches so far.
 pub fn Execution.explanation(self) -> Text { explain.tree(@root, @names, @indexes) }

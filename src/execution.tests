@@ -550,3 +550,17 @@ test "so is any list of ors, however it's grouped and wherever it stands" (seed:
     Direction.all[rng.below(2)],
   )
 }
+
+test "a list that's written with its one large operand at the top stays as quick" {
+  rare = forms(300)[200..].join(" or ")
+  text = each("{rare} or word", "word or ({rare})")
+  expect_as_quick(text, text, worded_saga())
+}
+
+test "the first few passages of a long list take a few seeks of each operand" {
+  list = forms(100).join(" or ")
+  var execution = start(query.parse(each(list, "word except ({list})")), worded_saga())
+  execution.seek(each(Direction.all))
+  for _ in 0..5 { expect execution.next() is not none }
+  expect execution.root.total_seeks() < 100 * 100
+}

@@ -193,7 +193,7 @@ fn run_query(take opened: Corpus, text: Str, options: QueryOptions) {
   })
 
   if options.explain {
-    io.print_error("{parsed.source()}\n{execution.explanation()}")
+    io.print_error("{execution.source()}\n{execution.explanation()}")
   }
 }
 

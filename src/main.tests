@@ -1275,3 +1275,27 @@ test "whenever and however its corpus is replaced, a command finishes on it or c
     operation += 1
   }
 }
+
+test "a list is explained and traced as it was regrouped" with scenarios {
+  asked = "word[þá] or word[hann] or word[vísa] or word[hlæja]"
+  with_worded_saga(() => {
+    result = run_command("query saga '{asked}' --from 10 --limit 1 --explain --trace")
+    expect result.stdout == "13\t17\tvísu\n"
+    expect result.stderr == """
+      word[þá] or word[hann]: driven by word[þá], found nothing
+      word[vísa] or word[hlæja]: driven by word[vísa], found 13 17
+      (word[þá] or word[hann]) or (word[vísa] or word[hlæja]): driven by (word[vísa] or word[hlæja]), found 13 17
+      (word[þá] or word[hann]) or (word[vísa] or word[hlæja])
+      operator           searches  left drove  right drove
+      or                        1           0            1
+      ├─ or                     1           1            0
+      │  ├─ word[þá]            1                           1 span, flat
+      │  └─ word[hann]          1                           1 span, flat
+      └─ or                     1           1            0
+         ├─ word[vísa]          1                           1 span, flat
+         └─ word[hlæja]         1                           1 span, flat
+      7 searches in all, and 2 index pages read
+
+      """
+  })
+}

@@ -10,7 +10,7 @@ import ./tuning { Side, Tuning }
 import ./window { everywhere }
 
 pub type Operator {
-  query: Query,
+  pub readonly query: Query,
   pub readonly kind: Kind,
   pub readonly spans: ProofOnly<List<Span>>,  // all that it could find
   pub readonly is_flat: Bool,

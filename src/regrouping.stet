@@ -1,0 +1,80 @@
+// A span is handled by every operator above its layer, so a list that leans to one side does work
+// in proportion to its length for each span. This gives each list a shallow tree before it's run.
+// The operands keep their order.
+import ./index { Index, layers_of }
+import ./query { Operand, Query }
+import ./span { Span, are_same_spans }
+
+// `indexes` has the index for each of the `names`.
+pub fn regroup(query: Query, names: [Operand], indexes: [Index]) -> Query {
+  spec layers = layers_of(indexes)
+  claim are_same_spans(result.answer(names, layers), query.answer(names, layers))
+
+  Layers { names, indexes }.regroup(query).query
+}
+
+type Layers { names: [Operand], indexes: [Index] }
+
+// A query that has been regrouped, and the most spans that it could have.
+data Part { query: Query, max_count: Int }
+
+spec fn Layers.finds(self, query: Query, span: Span) -> Bool {
+  query.answer(@names, layers_of(@indexes)).has(span)
+}
+
+spec fn Layers.any_finds(self, parts: [Part], span: Span) -> Bool {
+  any part in parts { @finds(part.query, span) }
+}
+
+fn Layers.regroup(self, query: Query) -> Part {
+  claim every span: Span { @finds(result.query, span) == @finds(query, span) }
+
+  match query {
+    :layer(name) => {
+      at = @names.find(name) else panic("every layer of the query is open")
+      Part { query, max_count: @indexes[at].count() }
+    }
+    :union(_, _) => {
+      parts = @alternatives(query)
+      max_count = parts.sum(part => part.max_count)
+      Part { query: @join(parts, least_weight: max_count / parts.size + 1), max_count }
+    }
+    :filter(left, condition, right) => {
+      Part { query: subjects, max_count } = @regroup(left)
+      Part { query: :filter(subjects, condition, @regroup(right).query), max_count }
+    }
+  }
+}
+
+// Returns the operands of a list of ors, however they're grouped.
+fn Layers.alternatives(self, query: Query) -> List<Part> {
+  claim every span: Span { @any_finds(result, span) == @finds(query, span) }
+
+  :union(left, right) = query else return [@regroup(query)]
+  @alternatives(left) + @alternatives(right)
+}
+
+// Joins the parts in halves of about equal weight, so that those with many spans are near the top.
+// A count is only a bound, so each part also has a `least_weight`, which keeps it from sinking far.
+fn Layers.join(self, parts: [Part], least_weight: Int) -> Query {
+  claim every span: Span { @finds(result, span) == @any_finds(parts, span) }
+
+  if parts is [only] { return only.query }
+
+  at = middle(parts.map(part => least_weight + part.max_count))
+  :union(@join(parts[..at], least_weight), @join(parts[at..], least_weight))
+}
+
+// Returns the cut that divides the weights most evenly. Of two such cuts, it's the later.
+fn middle(weights: [Int]) -> Size {
+  require weights.size >= 2
+
+  total = weights.sum()
+  var at = 1, before = weights[0]
+  while at < weights.size - 1 and 2 * before + weights[at] <= total {
+    before += weights[at]
+    at += 1
+  }
+
+  at
+}
