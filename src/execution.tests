@@ -564,3 +564,8 @@ test "the first few passages of a long list take a few seeks of each operand" {
   for _ in 0..5 { expect execution.next() is not none }
   expect execution.root.total_seeks() < 100 * 100
 }
+
+test "a long chain of excepts is as quick as one except of halves" {
+  chain = "word except {forms(100).join(" except ")}"
+  expect_as_quick(chain, "word except {in_halves(forms(100))}", worded_saga())
+}
