@@ -486,15 +486,12 @@ fn saved_spans(operator: Operator) -> Int {
 // The query has to find what `baseline` does, with about as much work as that takes when it's run
 // just as it's written, or less.
 fn expect_as_quick(text: Str, baseline: Str, layers: Layers, direction: Direction = :forward) {
+  tuning = Tuning { spare_seeks: 0 }  // On layers this small, those would be most of the work.
   written = query.parse(baseline)
   Execution { names, indexes, .. } = take start(written, layers)
-  var by_hand = Execution {
-    root: operator.plan(written, names, indexes, Tuning {}),
-    names,
-    indexes,
-  }
+  var by_hand = Execution { root: operator.plan(written, names, indexes, tuning), names, indexes }
 
-  var execution = start(query.parse(text), layers)
+  var execution = start(query.parse(text), layers, tuning)
   expect execution.scan(direction) == by_hand.scan(direction)
 
   // Seeks stand for time, and saved spans for memory.
@@ -568,4 +565,20 @@ test "the first few passages of a long list take a few seeks of each operand" {
 test "a long chain of excepts is as quick as one except of halves" {
   chain = "word except {forms(100).join(" except ")}"
   expect_as_quick(chain, "word except {in_halves(forms(100))}", worded_saga())
+}
+
+test "so is any chain of excepts, of layers or of lists, wherever it stands" (seed: u32) {
+  set_time_limit(120s)
+  var rng = random.new(seed)
+  operands = random_operands(edit rng)
+  subjects = ["word", "(word or w1)", "(word and word)", "word not after/0 w3"][rng.below(4)]
+  links = operands.chunks(1 + rng.below(4)).map(list => grouped(list, :at_random, edit rng))
+  condition = model.conditions(distance: 20)[rng.below(18)].source()
+  place = each("_", "word {condition} (_)", "(_) {condition} w2", "w4 or _")
+  expect_as_quick(
+    place.replace("_", "{subjects} except {links.join(" except ")}"),
+    place.replace("_", "{subjects} except {in_halves(operands)}"),
+    worded_saga(),
+    Direction.all[rng.below(2)],
+  )
 }
