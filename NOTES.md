@@ -69,7 +69,9 @@ None.
   span came first, or else the left. A negated operator's left operand always starts, and the right one
   takes over if one of its spans rules out a stretch of text, or if the search has to leap.
 - A list of `or`s is cut into halves with about as many spans in each, so the same query may be
-  explained differently on another corpus. That goes for a list of three too.
+  explained differently on another corpus. That goes for a list of three too, and for two `except`s.
+- When an `or` is asked for one particular span, as by `and` or `except`, it doesn't search its right
+  operand if the left one has that span.
 - An answer that's reused isn't counted as a search. An operator that keeps repeating work finds all
   of its spans once, and its later searches have no driver.
 - Only the plain space, U+0020, is trimmed from a label. So `speech[ ]` is `speech[]`, and a no-break

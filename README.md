@@ -80,7 +80,8 @@ A query's operands are layers' names, with or without a label, or queries in par
 Each groups to the left, so `verse within speech crossing page` means the verses that cross a page.
 
 A list of `or`s is regrouped before it's run, whatever parentheses it has, so a long one needs none.
-Its operands keep their order. `--explain` and `--trace` show it as it ran.
+A chain `A except B except C` is run as `A except (B or C)`. The operands keep their order.
+`--explain` and `--trace` show the query as it ran.
 
 ## Labels
 
@@ -205,8 +206,8 @@ Only tested:
 - That searches skip, by counting seeks and pages. That includes both directions under a span that
   covers the whole text.
 - That each operator's work stays in proportion to its operands: in long chains of operators, and
-  where words and very long spans share a layer. And that a list of `or`s, however it's grouped, takes
-  about the work of one that's grouped in halves, or less.
+  where words and very long spans share a layer. And that a list of `or`s, however it's grouped, or a
+  chain of `except`s, takes about the work of a list that's grouped in halves, or less.
 - The drivers that `--explain` and `--trace` report.
 - That a change to spans and labels is all or nothing through kills, power cuts, disk failures and
   other commands. So it's only tested that the lock is the corpus's own, and is held for long enough.

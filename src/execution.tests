@@ -494,9 +494,11 @@ fn expect_as_quick(text: Str, baseline: Str, layers: Layers, direction: Directio
   var execution = start(query.parse(text), layers, tuning)
   expect execution.scan(direction) == by_hand.scan(direction)
 
-  // Seeks stand for time, and saved spans for memory.
+  // Seeks stand for time, and saved spans for memory. An operator saves all of its spans or none,
+  // so two good trees may differ by one copy of their layers.
   expect execution.root.total_seeks() <= by_hand.root.total_seeks() * 3 / 2 + 100
-  expect saved_spans(execution.root) <= saved_spans(by_hand.root) * 3 / 2 + 100
+  expect saved_spans(execution.root)
+    <= saved_spans(by_hand.root) + by_hand.indexes.sum(it => it.count())
 }
 
 test "a long list of ors is as quick as one that's grouped in halves" {
@@ -556,7 +558,8 @@ test "a list that's written with its one large operand at the top stays as quick
 
 test "the first few passages of a long list take a few seeks of each operand" {
   list = forms(100).join(" or ")
-  var execution = start(query.parse(each(list, "word except ({list})")), worded_saga())
+  text = each(list, "word except ({list})", "word except {list.replace(" or ", " except ")}")
+  var execution = start(query.parse(text), worded_saga())
   execution.seek(each(Direction.all))
   for _ in 0..5 { expect execution.next() is not none }
   expect execution.root.total_seeks() < 100 * 100
@@ -581,4 +584,35 @@ test "so is any chain of excepts, of layers or of lists, wherever it stands" (se
     worded_saga(),
     Direction.all[rng.below(2)],
   )
+}
+
+test "a span that one except leaves out isn't sought in the rest of the chain" {
+  var layers = worded_saga()
+  layers["prologue"] = tiles(10, to: 20_000)
+  var execution =
+    start(query.parse("word except prologue except {forms(100).join(" except ")}"), layers)
+  execution.seek(:forward)
+  expect execution.next() is not none
+  expect execution.root.total_seeks() < 6 * 2000
+}
+
+// Returns a query that's nearly all lists and chains, with other conditions among their links.
+fn random_lists(edit rng: random.Rng, operands: Int) -> Text {
+  if operands == 1 { return ["a", "b", "c", "d"][rng.below(4)] }
+
+  on_right = if rng.below(2) == 0 { 1 } else { 1 + rng.below(operands - 1) }
+  word = ["or", "or", "or", "except", "except", "except", "and", "not within"][rng.below(8)]
+  "({random_lists(edit rng, operands - on_right)} {word} {random_lists(edit rng, on_right)})"
+}
+
+test "regrouping changes no answer" (seed: u32) {
+  var rng = random.new(seed)
+  layers = model.random_layers(edit rng)
+  for operands in 3..12 {
+    asked = query.parse(random_lists(edit rng, operands))
+    expected = model.answer(asked, layers)
+    var execution = start(asked, layers, random_tuning(edit rng))
+    expect execution.scan(:forward) == expected
+    expect execution.scan(:backward) == expected.reversed()
+  }
 }

@@ -187,8 +187,14 @@ fn Operator.ask_operands(edit self, search: Search, edit indexes: [Index]) -> Sp
   (found, driver) = match edit @kind {
     :layer(at) => return index.seek_in(edit indexes, at, search)
     :filter(filter) => filter.seek(search, edit indexes)
-    :union(left, right) =>
-      earlier(left.seek(search, edit indexes), right.seek(search, edit indexes), search.order)
+    :union(left, right) => {
+      from_left = left.seek(search, edit indexes)
+
+      // `and` and `except` ask for one particular span, so the first operand that has it is enough.
+      is_settled = from_left is some(only) and search.window == window.exactly(only)
+      from_right = if is_settled { none } else { right.seek(search, edit indexes) }
+      earlier(from_left, from_right, search.order)
+    }
   }
 
   if driver is :left { @driven_by_left += 1 } else { @driven_by_right += 1 }

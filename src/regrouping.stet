@@ -2,8 +2,10 @@
 // in proportion to its length for each span. This gives each list a shallow tree before it's run.
 // The operands keep their order.
 import ./index { Index, layers_of }
-import ./query { Operand, Query }
+import ./query { Condition, Operand, Query }
 import ./span { Span, are_same_spans }
+
+const exclusion = Condition { relation: :equal, is_negated: true }
 
 // `indexes` has the index for each of the `names`.
 pub fn regroup(query: Query, names: [Operand], indexes: [Index]) -> Query {
@@ -34,10 +36,12 @@ fn Layers.regroup(self, query: Query) -> Part {
       at = @names.find(name) else panic("every layer of the query is open")
       Part { query, max_count: @indexes[at].count() }
     }
-    :union(_, _) => {
-      parts = @alternatives(query)
-      max_count = parts.sum(part => part.max_count)
-      Part { query: @join(parts, least_weight: max_count / parts.size + 1), max_count }
+    :union(_, _) => @any_of(@alternatives(query))
+
+    // `a except b except c` is `a except (b or c)`, so a chain becomes a list.
+    :filter(_, condition, _) if condition == exclusion => {
+      (Part { query: subjects, max_count }, excluded) = @chain(query)
+      Part { query: :filter(subjects, exclusion, @any_of(excluded).query), max_count }
     }
     :filter(left, condition, right) => {
       Part { query: subjects, max_count } = @regroup(left)
@@ -52,6 +56,27 @@ fn Layers.alternatives(self, query: Query) -> List<Part> {
 
   :union(left, right) = query else return [@regroup(query)]
   @alternatives(left) + @alternatives(right)
+}
+
+// Returns what a chain of excepts begins with, and all that it leaves out.
+fn Layers.chain(self, query: Query) -> (Part, List<Part>) {
+  claim every span: Span {
+    @finds(query, span) == (@finds(result.0.query, span) and not @any_finds(result.1, span))
+  }
+
+  if query is not :filter(left, condition, right) or condition != exclusion {
+    return (@regroup(query), [])
+  }
+
+  (subjects, excluded) = @chain(left)
+  (subjects, excluded + @alternatives(right))
+}
+
+fn Layers.any_of(self, parts: [Part]) -> Part {
+  claim every span: Span { @finds(result.query, span) == @any_finds(parts, span) }
+
+  max_count = parts.sum(part => part.max_count)
+  Part { query: @join(parts, least_weight: max_count / parts.size + 1), max_count }
 }
 
 // Joins the parts in halves of about equal weight, so that those with many spans are near the top.
