@@ -1,3 +1,5 @@
+import io
+import system { FakeDisk }
 import ./samples { SmallSpan, arranged }
 import ./span { text_order }
 
@@ -118,4 +120,26 @@ test "damage to any byte of a layer with labels is reported, and never changes a
     expect results.has(none)
     for step, result in results { expect result is none or result == right[step] }
   }
+}
+
+with Fs, Disk, FileInfo, FileControl = FakeDisk.new()
+
+// Returns the citation, and how many reads of the layer's file it takes when nothing is cached.
+fn citation_from_disk(contents: Contents, passage: Span) -> (List<Label>, Int) {
+  io.save("thread.layer", build(contents))
+  var layer = Layer.new(blocks.Reader.new(io.open("thread.layer")))
+  before = Disk.read_at.calls.size
+  (layer.cite(passage), Disk.read_at.calls.size - before)
+}
+
+test "citing 10,000 overlapping spans with three labels takes a few reads" {
+  var contents = Contents.new()
+  for at in 0..10_000 {
+    label: Label = if at == 9999 { "dream" } else if at % 2 == 0 { "voyage" } else { "feud" }
+    contents.add_span(samples.span(at, 20_000 + at), [label])
+  }
+
+  (cited, reads) = citation_from_disk(contents, samples.span(15_000, 15_005))
+  expect cited == ["voyage", "feud", "dream"]
+  expect reads < 30
 }
