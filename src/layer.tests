@@ -1,4 +1,5 @@
 import io
+import random
 import system { FakeDisk }
 import ./samples { SmallSpan, arranged }
 import ./span { text_order }
@@ -142,4 +143,28 @@ test "citing 10,000 overlapping spans with three labels takes a few reads" {
   (cited, reads) = citation_from_disk(contents, samples.span(15_000, 15_005))
   expect cited == ["voyage", "feud", "dream"]
   expect reads < 30
+}
+
+test "a citation takes a few reads for each label, or for each span if those are fewer" (
+  seed: u32,
+) {
+  set_time_limit(120s)
+  text_size = 100_000
+  var rng = random.new(seed), contents = Contents.new(), tags = List<(Span, Label)>()
+  (label_count, longest) = (each(1, 3, 8, 2000), each(10, 1000, text_size))
+  for _ in 0..5000 {
+    start = rng.below(text_size)
+    listed = samples.span(start, min(start + 1 + rng.below(longest), text_size))
+    labels = List.filled_by(rng.below(3), _ => "l{rng.below(1 + rng.below(label_count))}")
+    contents.add_span(listed, labels)
+    for label in labels { tags.push((listed, label)) }
+  }
+
+  start = rng.below(text_size)
+  passage = samples.span(start, start + 1 + rng.below(each(5, text_size)))
+  over = tags.filter(((it, _)) => it.start < passage.end and passage.start < it.end).sorted()
+
+  (cited, reads) = citation_from_disk(contents, passage)
+  expect cited == Set.of(over.map(it => copy it.1)).keys()
+  expect reads <= 10 + min(10 * label_count, over.size)
 }
