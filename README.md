@@ -155,6 +155,10 @@ its own there. One tree leads from a label to that index, and another from a spa
 times as large. With a different label on every word, it took 20 s and 4.3 GB. Finding one of those
 and citing it still took under 30 ms.
 
+A citation goes through the spans over its passage. Where those far outnumber the layer's labels, it
+seeks each label's first span in that label's index instead. Citing 10,000 long, overlapping spans
+with 3 labels, for each of a million words, took under 2 s.
+
 ## What's proved, and what's tested
 
 Proved of queries, for every query and all layers:
@@ -199,7 +203,8 @@ Only tested:
   those of its START and END, against a model. Also that a few such passages take only a few seeks.
 - Writing labels to a layer's file and reading them back, including the labelled spans when it's
   changed. So what `labels`, `--cite` and `--labels` print is only tested, against a model, and so is
-  that finding a label or citing a passage reads only a few pages.
+  that finding a label reads only a few pages, and that a citation reads only a few for each label or
+  for each span over its passage.
 - That a row with an empty START or END is a bad line, on every short row.
 - That `add --replace` accepts every good list that has a span, and what it says of the others.
 - That queries do end with an answer: on every pair of very small layers, and on random ones.

@@ -4,6 +4,7 @@
 import bytes { Anywhere, Bytes }
 import crc
 import io
+import system { FileId }
 
 const magic = "spans\n"
 const footer_size = 12
@@ -69,6 +70,7 @@ pub fn Writer.finish<T: Bytes<Anywhere>>(take self, header: T) -> List<u8> {
 // so what they show about an intact reader is true of any file that reads back as it was written.
 pub type Reader {
   source: Source,
+  owned: io.File? = none,  // This keeps the source open, unless another reader does.
   size: Size,
   pub readonly expected: ProofOnly<List<u8>>,
   pub readonly is_intact: ProofOnly<Bool>,
@@ -77,7 +79,7 @@ pub type Reader {
   claim if @source is :memory(contents) { @is_intact and contents == @expected }
   claim every method { @follows(old self) }
 
-type Source = file(io.File, start: Size) | memory(List<u8>)
+type Source = file(FileId, name: Text, start: Size) | memory(List<u8>)
 
 pub spec fn Reader.is_in_memory(self) -> Bool { @source is :memory(_) }
 
@@ -93,7 +95,8 @@ fn nothing_known() -> ProofOnly<List<u8>> { proof_only([]) }
 pub fn Reader.new(take file: io.File, expected: ProofOnly<List<u8>> = nothing_known()) -> Reader {
   size = file.size()
   Reader {
-    source: :file(file, start: 0),
+    source: :file(file.handle.id(), file.name, start: 0),
+    owned: file,
     size,
     expected,
     is_intact: proof_only(size == expected.size),
@@ -145,8 +148,21 @@ fn Reader.block(edit self, address: Address) -> List<u8> {
   block
 }
 
-// Returns a reader of the file that `add_file` put at this address.
+// Like `inner`, but the new reader takes over the open file.
 pub fn Reader.into_inner(take self, address: Address) -> Reader {
+  claim if succeeds and result.is_intact {
+    appears_at(old @expected, result.expected, address.offset)
+      and result.expected.size == address.size
+  }
+
+  var inner = @inner(address)
+  inner.owned = @owned.take()
+  inner
+}
+
+// Returns a reader of the file that `add_file` put at this address. It shares this reader's open
+// file, so its reads fail once this one has been dropped.
+pub fn Reader.inner(edit self, address: Address) -> Reader {
   claim if succeeds and result.is_intact {
     appears_at(old @expected, result.expected, address.offset)
       and result.expected.size == address.size
@@ -161,9 +177,9 @@ pub fn Reader.into_inner(take self, address: Address) -> Reader {
   expected: ProofOnly<List<u8>> =
     proof_only(if @is_intact { @expected[offset..offset + size] } else { [] })
   is_intact = @is_intact
-  match take @source {
-    :file(file, start) => Reader {
-      source: :file(file, start: start + offset),
+  match @source {
+    :file(id, name, start) => Reader {
+      source: :file(id, name, start: start + offset),
       size,
       expected,
       is_intact,
@@ -173,7 +189,7 @@ pub fn Reader.into_inner(take self, address: Address) -> Reader {
 }
 
 pub fn Reader.damaged(self) -> Damaged {
-  Damaged { file: if @source is :file(file, _) { file.name } else { "an index in memory" } }
+  Damaged { file: if @source is :file(_, name, _) { name } else { "an index in memory" } }
 }
 
 fn Reader.bytes_at(edit self, offset: Int, size: Size) -> List<u8> {
@@ -184,7 +200,13 @@ fn Reader.bytes_at(edit self, offset: Int, size: Size) -> List<u8> {
   if not 0 <= offset <= @size - size { fail @damaged() }
 
   found = match @source {
-    :file(file, start) => file.read_exact(start + offset, size) else fail @damaged()
+    :file(id, name, start) => {
+      block = id.read_exact(start + offset, size) catch reason {
+        fail io.Error { path: name, reason }
+      }
+
+      block else fail @damaged()
+    }
     :memory(contents) => copy contents[offset..offset + size]
   }
 

@@ -78,3 +78,15 @@ test "so is a sound file that's in another's place" {
     ..,
   }
 }
+
+test "several files inside one can be read at once, for as long as it's open" {
+  io.save("saga", holding([file_of("Njáll"), file_of("Gunnar")]))
+  var outer = Reader.new(io.open("saga"))
+  addresses = outer.header<Contents>().chapters
+  (first, second, late) =
+    (outer.inner(addresses[0]), outer.inner(addresses[1]), outer.inner(addresses[0]))
+  expect chapters(second) == ["Gunnar"] and chapters(first) == ["Njáll"]
+
+  _ = take outer
+  expect chapters(late) fails io.Error { reason: :closed, .. }
+}

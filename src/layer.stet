@@ -9,9 +9,17 @@ import ./explain
 import ./index { Index, PageSize }
 import ./label { Label, Selection }
 import ./relation { Relation }
-import ./span { Span }
+import ./search { Search }
+import ./span { Span, text_order }
 import ./tree { Bounds, Tree }
 import ./window { Window }
+
+// Seeking in a label's index takes about as long as going through this many pages of spans.
+const pages_per_label = 2
+
+// Each index that's open has a cache, so a layer with more labels than this is always cited by
+// span.
+const max_open_labels = 1000
 
 data Header {
   reach: Size,
@@ -105,6 +113,7 @@ type Labelled {
   header: Header,
   by_label: Tree<LabelRow, LabelRange>,
   by_span: Tree<SpanRow, Region>,
+  label_indexes: List<(Label, Index)> = [],  // all of them, once a citation has needed them
 }
 
 pub fn Layer.new(take reader: blocks.Reader) -> Layer {
@@ -195,18 +204,43 @@ fn overlapping(passage: Span) -> Window {
     else panic("a passage overlaps itself")
 }
 
-// Each label comes only the first time that it's met.
+// Each label comes only the first time that it's met. This goes through the spans, unless there are
+// so many that it's quicker to go through the labels.
 fn Layer.labels_in(edit self, places: Window) -> List<Label> {
+  :labelled(file) = edit @form else return []
+  count = file.header.label_count
+  max_pages = if count <= max_open_labels { count * pages_per_label } else { Int.max_value() }
+  file.labels_by_span(places, max_pages) else file.labels_by_label(places)
+}
+
+fn Labelled.labels_by_span(edit self, places: Window, max_pages: Int) -> List<Label>? {
   var labels = Set<Label>()
-  if edit @form is :labelled(file) {
-    file.by_span.search(
-      edit file.reader,
-      region => region.window.intersection(places) is not none,
-      row => if places.has(row.span) { labels.extend(row.labels) },
-    )
+  is_done = @by_span.try_search(
+    edit @reader,
+    max_pages,
+    region => region.window.intersection(places) is not none,
+    row => if places.has(row.span) { labels.extend(row.labels) },
+  )
+
+  if is_done { labels.keys() } else { none }
+}
+
+// Seeks each label's first span in these places.
+fn Labelled.labels_by_label(edit self, places: Window) -> List<Label> {
+  if @label_indexes.is_empty() {
+    var rows = List<LabelRow>()
+    @by_label.search(edit @reader, _ => true, row => rows.push(row))
+    @label_indexes = rows.map(row => (row.label, Index.new(@reader.inner(row.index))))
   }
 
-  labels.keys()
+  var firsts = List<(Span, Label)>()
+  for edit labelled in @label_indexes {
+    first = labelled.1.seek(Search { window: places, order: text_order }) else continue
+    firsts.push((first, labelled.0))
+  }
+
+  firsts.sort()
+  firsts.map(first => copy first.1)
 }
 
 // Reads every span and label, in order to change them.

@@ -54,6 +54,12 @@ test "it finds a span's own labels, and those of the spans that overlap it" (lin
     }
 
     expect layer.labels_of(passage) == own[at] and layer.cite(passage) == cited
+
+    // It's the same whichever way is taken.
+    if edit layer.form is :labelled(file) {
+      expect file.labels_by_span(overlapping(passage), max_pages: 100) == cited
+      expect file.labels_by_label(overlapping(passage)) == cited
+    }
   }
 }
 
@@ -83,7 +89,7 @@ test "without labels, its file is just an index, as it always was" (spans: List<
   expect build(Contents.new(spans)) == index.build(spans).contents
 }
 
-type Reading = counts | citation | spans(Selection)
+type Reading = counts | citation | citation_by_label | spans(Selection)
 
 // Returns none if it finds damage.
 fn reading_of(file: [u8], reading: Reading) -> Text? {
@@ -92,6 +98,10 @@ fn reading_of(file: [u8], reading: Reading) -> Text? {
     match reading {
       :counts => "{layer.label_counts()}"
       :citation => "{layer.cite(samples.span(0, 8))}"
+      :citation_by_label => {
+        :labelled(labelled) = edit layer.form else panic("it has labels")
+        "{labelled.labels_by_label(overlapping(samples.span(0, 8)))}"
+      }
       :spans(selection) => {
         var found = layer.into_index(selection) else return "no such label"
         "{found.spans()}"
@@ -108,7 +118,7 @@ test "damage to any byte of a layer with labels is reported, and never changes a
   var lines: Lines = [(samples.span(6, 7), [])]
   for at, name in Name.all { lines.push((samples.span(at, at + 1), [name, :a])) }
 
-  readings = [Reading.counts, :citation, :spans(:all), :spans(:unlabelled)][..]
+  readings = [Reading.counts, :citation, :citation_by_label, :spans(:all), :spans(:unlabelled)][..]
     + Name.all.map(name => Reading.spans(:labelled("{name}")))
   sound = file_of(lines)
   right = readings.map(reading => reading_of(sound, reading))

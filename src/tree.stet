@@ -84,15 +84,34 @@ pub fn Tree.search<R: Owned + Bytes<Anywhere>, B: Bounds, E>(
 ) {
   claim if succeeds { blocks.Reader.damaged never called }
 
-  var pending: List<Address> = [@top]
-  while pending.pop() is some(address) {
+  _ = @try_search(edit reader, max_pages: Int.max_value(), is_wanted, visit)
+}
+
+// The same, unless it would have more than `max_pages` to go through at once. Then it visits no
+// row, and returns false.
+pub fn Tree.try_search<R: Owned + Bytes<Anywhere>, B: Bounds, E>(
+  edit self,
+  edit reader: blocks.Reader,
+  max_pages: Int,
+  is_wanted: fn(B) -> Bool,
+  visit: fn(R) fails E,
+) -> Bool {
+  claim if succeeds { blocks.Reader.damaged never called }
+
+  // This goes a level at a time. All leaves are equally deep, so they come last, and in order.
+  var pending = Deque<Address>()
+  pending.push_back(@top)
+  while pending.size <= max_pages {
+    address = pending.pop_front() else return true
     match @page(edit reader, address).value {
       :leaf(rows) => for row in rows { visit(row) }
-      :branch(children) => for child in reverse children {
-        if is_wanted(child.bounds) { pending.push(child.page) }
+      :branch(children) => for child in children {
+        if is_wanted(child.bounds) { pending.push_back(child.page) }
       }
     }
   }
+
+  false
 }
 
 fn Tree.page<R: Owned + Bytes<Anywhere>, B: Bounds>(

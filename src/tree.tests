@@ -43,3 +43,16 @@ test "every row is found, however full the last pages are" {
 }
 
 expect find(List.filled_by(10_000, at => at), 5000, 5000, page_size: 32) == ([5000], 3)
+
+test "a search with too many pages to go through gives up before it visits a row" {
+  var writer = blocks.Writer.new(), builder = Builder.new<Row, Range>(page_size: 2)
+  for number in 0..20 {
+    builder.add(Row { number }, Range { low: number, high: number }, edit writer)
+  }
+
+  var tree = Tree.new<Row, Range>(builder.finish(edit writer))
+  var reader = blocks.Reader.in_memory(writer.contents), visits = 0
+  max_pages = each(0..=12)
+  is_done = tree.try_search(edit reader, max_pages, _ => true, _ => { visits += 1 })
+  expect (is_done, visits) == if max_pages >= 10 { (true, 20) } else { (false, 0) }
+}
