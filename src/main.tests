@@ -1299,3 +1299,37 @@ test "a list is explained and traced as it was regrouped" with scenarios {
       """
   })
 }
+
+test "a spreadsheet's rows are kept or refused, and lists and chains find and cite them"
+    with scenarios {
+  pages = "  0 \t 8\t9\n\t\t\n\t# the next leaf\n8\t19\t\t10\r\n19   29\t11\t\n"
+  words = "0 2\tþá\n3 7\tkveða\tverb\n3 17\tverb\tphrase\n8 12\thann\n13 17\tvísa\n19 24\tNjáll\n"
+    + "19 28\tphrase\n25 28\thlæja\tverb\n"
+  list = "word[verb] or word[þá] or word[phrase] or word[kveða] or word[hann] within page[9]"
+    + " or word[verb]"
+  chain = "word except word[þá] except word[kveða] except (word[verb] except word[phrase])"
+    + " except word[Njáll] except word[hann] or word[þá]"
+  scenarios.run(main, autostart: false, () => {
+    expect run_command("init saga -", input: "Þá kvað hann vísu. Njáll hló.") == prints("")
+    expect run_command("add saga page - --labels", input: pages)
+      == prints("page: 3 spans, flat, 3 labels\n")
+    expect run_command("add saga page - --labels", input: "0\t3\t1\n10\t \t25\n")
+      == refuses("line 2: a tab leaves the start or the end empty")
+    expect run_command("remove saga page -", input: "0\t8\n\n\t8\t19\n")
+      == refuses("line 3: a tab leaves the start or the end empty")
+    expect run_command("add saga word - --labels", input: words)
+      == prints("word: 8 spans, nested, 8 labels\n")
+
+    expect run_command("query saga '{list}' --backward --cite page") == prints(
+      "25\t28\t11\thló\n19\t28\t11\tNjáll hló\n3\t17\t9; 10\tkvað hann vísu\n3\t7\t9\tkvað\n"
+        + "0\t2\t9\tÞá\n"
+    )
+
+    expect run_command("query saga '{chain}'")
+      == prints("0\t2\tÞá\n3\t17\tkvað hann vísu\n13\t17\tvísu\n19\t28\tNjáll hló\n")
+    expect run_command("query saga page --cite word") == prints(
+      "0\t8\tþá; kveða; verb; phrase\tÞá kvað \n8\t19\tphrase; verb; hann; vísa\thann vísu. \n"
+        + "19\t29\tNjáll; phrase; hlæja; verb\tNjáll hló.\n"
+    )
+  })
+}

@@ -90,6 +90,8 @@ for options in [], ["--backward"]:
 
 # The deepest queries that are allowed fit on the stack.
 assert len(found("name" + " or name" * 999)) == 10
+assert len(found("name" + " except rare" * 999)) == 10
+assert len(found("name except (" * 999 + "name" + ")" * 999)) == 0
 assert len(found("name overlapping (" * 999 + "word" + ")" * 999)) == 10
 
 # Millions of words keep their dictionary forms, which are as uneven as a language's.
