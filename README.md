@@ -159,12 +159,25 @@ A citation goes through the spans over its passage. Where those far outnumber th
 seeks each label's first span in that label's index instead. Citing 10,000 long, overlapping spans
 with 3 labels, for each of a million words, took under 2 s.
 
+## What's still slow
+
+On those 10 million words, counting a list of the 1,000 commonest forms takes about 10 s. Leaving out
+the 100 commonest with `except` takes about 25 s and 0.7 GB, and leaving out 999 takes about 45 s and
+1.4 GB. These can still take minutes:
+- **A long chain of `and`s or relations,** if millions of spans get through each link. Only `or`s and
+  unbroken runs of `except`s are regrouped. So write `word not overlapping A not overlapping B …` as
+  `word not overlapping (A or B or …)`. With 100 forms, that took 30 s in place of over 4 minutes.
+- **A long list whose operands each go through millions of spans,** as in
+  `(word except A) or (word except B) or …`. It takes at least as long as all of them together.
+- **Citing thousands of overlapping spans that have many labels,** for a million passages. With 50
+  labels, the citations above took 20 s, and with hundreds they take over a minute.
+
 ## What's proved, and what's tested
 
 Proved of queries, for every query and all layers:
 - **A query finds exactly the spans that checking every span would,** in text order or its exact
-  reverse, and none twice. That holds from any position, and however the search skips through the
-  indexes. src/proofs/whole_query.stet states it in a few lines.
+  reverse, and none twice. That holds from any position, however its lists are regrouped, and however
+  the search skips through the indexes. src/proofs/whole_query.stet states it in a few lines.
 - **A widened query finds exactly the passages that those spans widen to,** for any width. They too
   are in text order or its exact reverse, and none comes twice or reaches outside the text.
 - **Spans that nest are never given a shortcut.** A layer is marked flat exactly when none of its
