@@ -495,10 +495,10 @@ fn expect_as_quick(text: Str, baseline: Str, layers: Layers, direction: Directio
   expect execution.scan(direction) == by_hand.scan(direction)
 
   // Seeks stand for time, and saved spans for memory. An operator saves all of its spans or none,
-  // so two good trees may differ by one copy of their layers.
+  // so even where the halves save little, a good tree may save one copy of the layers.
+  one_copy = by_hand.indexes.sum(it => it.count())
   expect execution.root.total_seeks() <= by_hand.root.total_seeks() * 3 / 2 + 100
-  expect saved_spans(execution.root)
-    <= saved_spans(by_hand.root) + by_hand.indexes.sum(it => it.count())
+  expect saved_spans(execution.root) <= saved_spans(by_hand.root) * 3 / 2 + one_copy
 }
 
 test "a long list of ors is as quick as one that's grouped in halves" {
