@@ -40,12 +40,15 @@ as its start, its end and its text, with tabs between them, and then how it was 
 
 A query takes `--from POSITION`, `--backward`, `--limit N`, `--count` and `--widen N`. `--explain`
 shows how many of each operator's searches each operand drove, and `--trace` names the driver of
-every single one. Both write to standard error.
+every single one. Both write to standard error. `--from P` gives the passages that start at or after
+P, or with `--backward` all the others. A passage is printed on one line, with `\\`, `\n`, `\r`, `\t`
+and `\u{…}` for control characters.
 
 SPANS has a line `START END` for each span. Positions count characters from 0, and END is just past
 the span. A line may go on with a tab and a note, which is ignored without `--labels`, so a query's
 output can be added as a layer. A tab before START, or more than one between START and END, is an
-empty cell of a spreadsheet, and makes a bad line. A file named `-` is standard input. The exit code
+empty cell of a spreadsheet, and makes a bad line. One bad line refuses the whole list.
+A file named `-` is standard input. The exit code
 is 1 for a failure, and 2 for a wrong command line. It's 101 if `add`, `remove` or `layers` did its
 work but couldn't print.
 
@@ -63,7 +66,8 @@ needs to read.
 
 ## Queries
 
-A query's operands are layers' names, with or without a label, or queries in parentheses.
+A query's operands are layers' names, with or without a label, or queries in parentheses. It can
+have up to 1,000 of them.
 
 | Query | The spans of A that |
 |-|-|
