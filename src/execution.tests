@@ -540,7 +540,7 @@ test "so is any list of ors, however it's grouped and wherever it stands" (seed:
   set_time_limit(120s)
   var rng = random.new(seed)
   operands = random_operands(edit rng)
-  condition = model.conditions(distance: 20)[rng.below(18)].source()
+  condition = model.random_condition(edit rng, distance: 20).source()
   place = each("_", "word {condition} _", "_ {condition} w2", "w4 or (_ {condition} word)")
   expect_as_quick(
     place.replace("_", grouped(operands, Grouping.all[rng.below(4)], edit rng)),
@@ -576,7 +576,7 @@ test "so is any chain of excepts, of layers or of lists, wherever it stands" (se
   operands = random_operands(edit rng)
   subjects = ["word", "(word or w1)", "(word and word)", "word not after/0 w3"][rng.below(4)]
   links = operands.chunks(1 + rng.below(4)).map(list => grouped(list, :at_random, edit rng))
-  condition = model.conditions(distance: 20)[rng.below(18)].source()
+  condition = model.random_condition(edit rng, distance: 20).source()
   place = each("_", "word {condition} (_)", "(_) {condition} w2", "w4 or _")
   expect_as_quick(
     place.replace("_", "{subjects} except {links.join(" except ")}"),

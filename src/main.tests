@@ -37,6 +37,18 @@ fn refuses(message: Str) -> CommandResult {
   CommandResult { exit_code: 1, stderr: "spans: {message}\n" }
 }
 
+// The ways to change a layer with a list of spans.
+table Change     | arguments: Str {
+  add            | "add"
+  add_labels     | "add --labels"
+  replace        | "add --replace"
+  replace_labels | "add --labels --replace"
+  remove         | "remove"
+  remove_labels  | "remove --labels"
+}
+
+fn Change.command(self, layer: Str, list: Str = "-") -> Text { "{@arguments} saga {layer} {list}" }
+
 const all_layers = "page: 2 spans, flat\nspeech: 1 span, flat\nverse: 3 spans, flat\n"
 
 test "layers are kept between runs, without repeats" with scenarios {
@@ -128,7 +140,7 @@ test "a list whose lines end with CR alone is refused, and isn't read as one lin
 }
 
 test "a row that lacks its start or its end is a bad line, and changes nothing" with scenarios {
-  command = "{each("add", "add --replace", "remove")} saga page - {each("", "--labels")}"
+  command = each(Change.all).command("page")
   row = each("10\t\t25", "10\t \t25", "\t0\t23")
   with_saga(() => {
     before = all_files()
@@ -275,49 +287,63 @@ test "a query that can't be run says why" with scenarios {
   })
 }
 
+// A line of a span list.
+data Row { span: Span, labels: List<Text> = [] }
+
+fn listing(rows: [Row]) -> Text {
+  rows
+    .map(row => "{row.span.start} {row.span.end}{row.labels.map(it => "\t{it} ").join("")}\n")
+    .join("")
+}
+
+// Makes a change both to the corpus and to the model of one of its layers.
+fn change_both(change: Change, name: Str, rows: [Row], edit layer: model.Labelled) {
+  result = run_command(change.command(name), input: listing(rows))
+  if change is :replace | :replace_labels {
+    if rows.is_empty() {
+      expect result == refuses(no_spans)
+      return
+    }
+
+    layer.clear()
+  }
+
+  for row in rows {
+    match change {
+      :add_labels | :replace_labels => layer.get_or_insert(row.span, Set()).extend(row.labels)
+      :add | :replace => _ = layer.get_or_insert(row.span, Set())
+      :remove_labels => if edit layer.get(row.span) is some(own) {
+        own.retain(it => not row.labels.has(it))
+      }
+      :remove => layer.swap_remove(row.span)
+    }
+  }
+
+  expect result == prints("{name}: {model.summary(layer)}\n")
+}
+
+// This is as long as a SmallSpan can be, and has letters of one, two and four bytes.
+const short_text = "Þá kvað𐌰"
+
 type Name = a | b
+type PlainChange = Change where it is :add | :replace | :remove
+type Steps = List<(PlainChange, Name, List<SmallSpan>)> where it.size <= 6
 
-type Step =
-  | add(Name, List<SmallSpan>)
-  | replace(Name, List<SmallSpan>)
-  | remove(Name, List<SmallSpan>)
-
-type Steps = List<Step> where it.size <= 6
-
-fn listing(spans: [Span]) -> Text { spans.map(it => "{it.start} {it.end}\n").join("") }
-
-// The proofs stop at the parser, the files and the printing, so this goes through all three.
 test "after any changes, a query prints what the model finds" (steps: Steps, seed: u32)
     with scenarios {
   set_time_limit(120s)
-  letters: List<Text> = ["Þ", "á", " ", "k", "v", "a", "ð", "𐌰"]
-  var rng = random.new(seed), layers = model.Layers()
+  var rng = random.new(seed), a = model.Labelled(), b = model.Labelled()
   scenarios.run(main, autostart: false, () => {
-    expect run_command("init saga -", input: letters.join("")) == CommandResult {}
-    for step in [Step.add(:a, []), :add(:b, [])] + steps {
-      (:add(name, given) | :replace(name, given) | :remove(name, given)) = step
-      edit layer = layers.get_or_insert(name.name, [])
-      command = match step {
-        :add(_, _) => "add saga {name} -"
-        :replace(_, _) => "add saga {name} - --replace"
-        :remove(_, _) => "remove saga {name} -"
-      }
-
-      if step is :replace(_, _) and given.is_empty() {
-        expect run_command(command) == refuses(no_spans)
-        continue
-      }
-
-      if step is :replace(_, _) { layer.clear() }
-      layer.retain(it => not given.any(other => other == it))
-      if step is not :remove(_, _) { layer.extend(Set.of(given).keys().map(it => it)) }
-
-      nests = layer.any(x => layer.any(y => x != y and x.start <= y.start and y.end <= x.end))
-      summary = "{layer.size.with_noun("span", "spans")}, {if nests { "nested" } else { "flat" }}"
-      expect run_command(command, input: listing(given)) == prints("{name}: {summary}\n")
+    expect run_command("init saga -", input: short_text) == CommandResult {}
+    change_both(:add, "a", [], edit a)
+    change_both(:add, "b", [], edit b)
+    for (change, name, given) in steps {
+      edit layer = if name is :a { a } else { b }
+      change_both(change, name.name, given.map(it => Row { span: it }), edit layer)
     }
 
-    conditions = model.conditions(distance: rng.below(3))
+    layers: model.Layers = Map.of_pairs([("a", a.keys()), ("b", b.keys())])
+    distance = rng.below(3)
     for _ in 0..4 {
       subjects: query.Query = if rng.below(2) == 0 {
         model.layer("a")
@@ -325,12 +351,12 @@ test "after any changes, a query prints what the model finds" (steps: Steps, see
         :union(model.layer("a"), model.layer("b"))
       }
 
-      asked = query.Query.filter(subjects, conditions[rng.below(conditions.size)], model.layer("b"))
-      lines = model.answer(asked, layers)
-        .map(it => "{it.start}\t{it.end}\t{letters[it.start..it.end].join("")}\n")
-      expect run_command("query saga '{asked.source()}'") == prints(lines.join(""))
+      condition = model.random_condition(edit rng, distance)
+      asked = query.Query.filter(subjects, condition, model.layer("b"))
+      found = model.answer(asked, layers)
+      expect run_command("query saga '{asked.source()}'") == prints(model.lines(found, short_text))
       expect run_command("query saga '{asked.source()}' --backward")
-        == prints(lines.reversed().join(""))
+        == prints(model.lines(found.reversed(), short_text))
     }
   })
 }
@@ -360,13 +386,13 @@ test "a list is kept whole or refused whole, however its lines look" (lines: Lin
     if line is :bare(it) | :noted(it) { listed.push(it) }
   }
 
-  quoted = samples.arranged(listed, span.text_order)
-    .map(it => "{it.start}\t{it.end}\t{"x".repeat(it.end - it.start)}\n")
+  text = "x".repeat(10)
   scenarios.run(main, autostart: false, () => {
-    expect run_command("init saga -", input: "x".repeat(10)) == CommandResult {}
+    expect run_command("init saga -", input: text) == CommandResult {}
     added = run_command("add saga a -", input: list)
     if added.exit_code == 0 {
-      expect run_command("query saga a") == prints(quoted.join(""))
+      expect run_command("query saga a")
+        == prints(model.lines(samples.arranged(listed, span.text_order), text))
     } else {
       expect added.exit_code == 1 and lines.any(line => line.1 is :cr)
       expect run_command("layers saga") == prints("")
@@ -421,20 +447,23 @@ test "whatever the layer and the list, a replacement has a span or changes no fi
   })
 }
 
-table Change | arguments: Str {
-  add        | "add saga verse speech.txt"
-  add_new    | "add saga hand page.txt"
-  replace    | "add saga verse page.txt --replace"
-  remove     | "remove saga verse verse.txt"
-  drop       | "drop saga verse"
+// These add to a layer, make one, replace one, empty one and drop one.
+fn plain_changes() -> List<Text> {
+  [
+    Change.add.command("verse", "speech.txt"),
+    Change.add.command("hand", "page.txt"),
+    Change.replace.command("verse", "page.txt"),
+    Change.remove.command("verse", "verse.txt"),
+    "drop saga verse",
+  ]
 }
 
 const reads: List<Text> = ["layers saga", "query saga verse"]
 
 test "whatever fails, a layer is the old one or the new one" with scenarios {
   set_time_limit(120s)
-  change = each(Change.all)
-  with_saga(() => check_all_or_nothing(change.arguments, reads: reads))
+  command = each(plain_changes())
+  with_saga(() => check_all_or_nothing(command, reads: reads))
 }
 
 test "whatever fails, a corpus is made whole or not at all" with scenarios {
@@ -443,8 +472,7 @@ test "whatever fails, a corpus is made whole or not at all" with scenarios {
 
 test "two commands at once act as if one ran after the other" with scenarios {
   set_time_limit(120s)
-  commands =
-    Change.all.map(change => change.arguments) + ["layers saga", "query saga 'verse or page'"]
+  commands = plain_changes() + ["layers saga", "query saga 'verse or page'"]
   (first, second) = (each(commands), each(commands))
   with_saga(() => check_concurrent(first, second, reads: reads))
 }
@@ -702,7 +730,7 @@ test "a span's labels go with it, whether it's removed or replaced" with scenari
 }
 
 test "one bad label refuses the whole list" with scenarios {
-  command = "{each("add", "add --replace", "remove")} saga speech - --labels"
+  command = each(Change.add_labels, :replace_labels, :remove_labels).command("speech")
   with_labelled_saga(() => {
     before = all_files()
     expect run_command(command, input: concat(["3 8\tGunnar\n0 18\tNj", [0xe1], "ll"]))
@@ -815,46 +843,25 @@ table Sample | label: Str | in_query: Str {
   gothic     | "𐌰"        | "𐌰"
 }
 
-table Edit       | arguments: Str {
-  add_labels     | "add --labels"
-  add            | "add"
-  replace_labels | "add --labels --replace"
-  replace        | "add --replace"
-  remove_labels  | "remove --labels"
-  remove         | "remove"
-}
-
-// Makes a change both to the corpus and to the model. The text is so short that spans often recur.
+// The spans are so few that they often recur.
 fn change_at_random(name: Str, edit layer: model.Labelled, edit rng: random.Rng) {
-  edits = Edit.all[..] + [Edit.add_labels, :add_labels, :remove_labels]
-  change = edits[rng.below(edits.size)]
-  if change is :replace | :replace_labels { layer.clear() }
+  changes = Change.all[..] + [Change.add_labels, :add_labels, :remove_labels]
+  spans = samples.all_spans(4)
+  rows = List.filled_by(1 + rng.below(8), _ => Row {
+    span: spans[rng.below(spans.size)],
+    labels: List.filled_by(rng.below(4), _ => "{Sample.all[rng.below(Sample.all.size)].label}"),
+  })
 
-  var list = ""
-  for _ in 0..=rng.below(8) {
-    listed = samples.all_spans(4)[rng.below(10)]
-    labels = List.filled_by(rng.below(4), _ => "{Sample.all[rng.below(Sample.all.size)].label}")
-    list.add("{listed.start} {listed.end}{labels.map(it => "\t{it} ").join("")}\n")
-    match change {
-      :add_labels | :replace_labels => layer.get_or_insert(listed, Set()).extend(labels)
-      :add | :replace => _ = layer.get_or_insert(listed, Set())
-      :remove_labels => if edit layer.get(listed) is some(own) {
-        own.retain(it => not labels.has(it))
-      }
-      :remove => layer.swap_remove(listed)
-    }
-  }
-
-  expect run_command("{change.arguments} saga {name} -", input: list)
-    == prints("{name}: {model.summary(layer)}\n")
+  change_both(changes[rng.below(changes.size)], name, rows, edit layer)
 }
 
 test "after any changes, labels are listed, asked by and shown as the model says" (seed: u32)
     with scenarios {
   set_time_limit(120s)
   var rng = random.new(seed), a = model.Labelled(), b = model.Labelled()
+  text = "Þá k"
   scenarios.run(main, autostart: false, () => {
-    expect run_command("init saga -", input: "xxxx") == prints("")
+    expect run_command("init saga -", input: text) == prints("")
     for name in ["a", "b"] { expect run_command("add saga {name} -").exit_code == 0 }
     for _ in 0..=rng.below(4) {
       change_at_random("a", edit a, edit rng)
@@ -872,7 +879,7 @@ test "after any changes, labels are listed, asked by and shown as the model says
       ("q", model.spans_with("", b)),
       ("b", b.keys()),
     ])
-    condition = model.conditions(distance: 1)[rng.below(18)].source()
+    condition = model.random_condition(edit rng, distance: 1).source()
     found = model.answer(query.parse("p {condition} b or q"), own)
     command = "query saga 'a[{sample.in_query}] {condition} b or b[]'"
     if own["p"].is_empty() {
@@ -880,11 +887,9 @@ test "after any changes, labels are listed, asked by and shown as the model says
       return
     }
 
-    cited = found.map(
-      it => "{it.start}\t{it.end}\t{model.citation(it, b)}\t{model.citation(it, a)}\t{"x".repeat(it.end - it.start)}\n"
-    )
-    expect run_command("{command} --cite b,a") == prints(cited.join(""))
-    expect run_command("{command} --cite b,a --backward") == prints(cited.reversed().join(""))
+    expect run_command("{command} --cite b,a") == prints(model.lines(found, text, cited: [b, a]))
+    expect run_command("{command} --cite b,a --backward")
+      == prints(model.lines(found.reversed(), text, cited: [b, a]))
 
     labelled =
       found.map(it => (["{it.start}", "{it.end}"] + model.labels_of(it, a)).join("\t") + "\n")
@@ -892,15 +897,7 @@ test "after any changes, labels are listed, asked by and shown as the model says
   })
 }
 
-table Relabelling | arguments: Str {
-  add             | "add saga speech new.txt --labels"
-  add_plain       | "add saga speech new.txt"
-  replace         | "add saga speech new.txt --labels --replace"
-  remove          | "remove saga speech new.txt --labels"
-  remove_plain    | "remove saga speech new.txt"
-}
-
-// Each of those changes does something different with this list.
+// Each Change does something different with this list.
 const new_labels = "0 2\tFlosi\n3 8\tGunnar\tFlosi\n"
 
 const label_reads: List<Text> = [
@@ -911,17 +908,17 @@ const label_reads: List<Text> = [
 
 test "whatever fails, spans and their labels change together or not at all" with scenarios {
   set_time_limit(120s)
-  change = each(Relabelling.all)
+  command = each(Change.all).command("speech", "new.txt")
   with_labelled_saga(() => {
     write_file("new.txt", new_labels)
-    check_all_or_nothing(change.arguments, reads: label_reads)
+    check_all_or_nothing(command, reads: label_reads)
   })
 }
 
 test "two changes to labels at once act as if one ran after the other" with scenarios {
   set_time_limit(120s)
-  first = "{each("add", "remove")} saga speech other.txt --labels"
-  second = each(Relabelling.all).arguments
+  first = each(Change.add_labels, :remove_labels).command("speech", "other.txt")
+  second = each(Change.all).command("speech", "new.txt")
   with_labelled_saga(() => {
     write_file("new.txt", new_labels)
     write_file("other.txt", "3 8\tKári\tFlosi\n8 12\tGunnar\n")
@@ -1098,33 +1095,29 @@ test "with any options, widened passages are printed as the model says" (
   seed: u32,
 ) with scenarios {
   set_time_limit(120s)
-  letters: List<Text> = ["Þ", "á", " ", "k", "v", "a", "ð", "𐌰"]
   pages: model.Labelled = Map.of_pairs([
     (samples.span(0, 3), Set.of<Text>(["1r"])),
     (samples.span(3, 7), Set.of<Text>(["1v"])),
   ])
   var rng = random.new(seed)
   scenarios.run(main, autostart: false, () => {
-    expect run_command("init saga -", input: letters.join("")) == prints("")
-    expect run_command("add saga a -", input: listing(stored)).exit_code == 0
+    expect run_command("init saga -", input: short_text) == prints("")
+    expect run_command("add saga a -", input: listing(stored.map(it => Row { span: it }))).exit_code
+      == 0
     expect run_command("add saga page - --labels", input: "0 3\t1r\n3 7\t1v").exit_code == 0
 
     for direction in span.Direction.all {
       (width, from, limit) =
         (rng.below(1 + rng.below(10)), rng.below(1 + rng.below(10)), rng.below(8))
-      all = model.widened(stored, width, size: letters.size)
+      all = model.widened(stored, width, size: short_text.char_count())
       (option, found) = match direction {
         :forward => ("", all.filter(it => it.start >= from))
         :backward => ("--backward", all.filter(it => it.start < from).reversed())
       }
 
       command = "query saga a --widen {width} --from {from} {option}"
-      lines = found.first_items(limit).map(it => {
-        quoted = letters[it.start..it.end].join("")
-        "{it.start}\t{it.end}\t{model.citation(it, pages)}\t{quoted}\n"
-      })
-
-      expect run_command("{command} --limit {limit} --cite page") == prints(lines.join(""))
+      expect run_command("{command} --limit {limit} --cite page")
+        == prints(model.lines(found.first_items(limit), short_text, cited: [pages]))
       expect run_command("{command} --count") == prints("{found.size}\n")
     }
   })

@@ -76,13 +76,24 @@ pub fn labels_of(span: Span, layer: Labelled) -> List<Text> {
   labels.keys().sorted_by(label => label.char_list().map(c => Int(c)))
 }
 
-pub fn citation(passage: Span, layer: Labelled) -> Text {
+fn citation(passage: Span, layer: Labelled) -> Text {
   var cited = List<Text>()
   for span in in_text_order(layer).filter(it => is_related(it, :overlapping, passage)) {
     for label in labels_of(span, layer) { cited.push_unique(label) }
   }
 
   cited.join("; ")
+}
+
+// Returns what a query prints for these passages of the text, with a column for each cited layer.
+pub fn lines(passages: [Span], text: Str, cited: [Labelled] = []) -> Text {
+  letters = text.char_list().map(c => "{c}")
+  passages
+    .map(it => {
+      citations = cited.map(layer => "\t{citation(it, layer)}").join("")
+      "{it.start}\t{it.end}{citations}\t{letters[it.start..it.end].join("")}\n"
+    })
+    .join("")
 }
 
 pub fn summary(layer: Labelled) -> Text {
@@ -124,8 +135,13 @@ pub fn random_query(edit rng: random.Rng, depth: Int) -> Query {
   right = random_query(edit rng, depth - 1)
   if rng.below(5) == 0 { return :union(left, right) }
 
-  all = conditions(distance: rng.below(8))
-  :filter(left, all[rng.below(all.size)], right)
+  distance = rng.below(8)
+  :filter(left, random_condition(edit rng, distance), right)
+}
+
+pub fn random_condition(edit rng: random.Rng, distance: Size) -> Condition {
+  all = conditions(distance)
+  all[rng.below(all.size)]
 }
 
 pub fn conditions(distance: Size) -> List<Condition> {
