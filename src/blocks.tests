@@ -71,7 +71,7 @@ test "files inside a file read back, and damage to any of their bytes is reporte
   }
 }
 
-test "so is a sound file that's in another's place" {
+test "a sound file that's in another's place is reported as damage" {
   (right, wrong) = (file_of("Njáll"), file_of("Gunnar"))
   expect right.size == wrong.size
   expect inner_chapters(holding([right]).replace(right, wrong), each(false, true)) fails Damaged {

@@ -177,13 +177,13 @@ test "a span over the whole text doesn't stop a rare operand from skipping" {
   }
 }
 
-test "nor a negated filter from skipping what one partner rules out" {
+test "a span over the whole text doesn't stop a negated filter from skipping" {
   dense = each("wide", "(word or division)")
   relation = each("within", "overlapping")
   expect cost("{dense} not {relation} quire", long_saga(), each(Direction.all)) < 300
 }
 
-test "nor an operator that its parent searches by end" {
+test "a span over the whole text doesn't stop an operator that's searched by end from skipping" {
   layers = long_saga()
   relation = each("containing", "overlapping", "crossing", "after")
   expect cost("speech {relation} (wide overlapping name)", layers, each(Direction.all)) < 1000
@@ -243,7 +243,9 @@ type Growth = rising | level | falling
 
 // Work that multiplies at each level only shows in a deep query. How the layers' sizes change along
 // the chain decides which operand drives.
-test "nor does a long chain of one or two conditions, whichever way it leans" (seed: u32) {
+test "a long chain of conditions takes a few scans of each operand, whichever way it leans" (
+  seed: u32,
+) {
   set_time_limit(120s)
   links = 20
   var rng = random.new(seed), layers = Layers()
@@ -409,7 +411,7 @@ test "every small layer is widened as the model says, by every width and from ev
   }
 }
 
-test "so is the answer to any query" (seed: u32) {
+test "any query's answer is widened as the model says" (seed: u32) {
   var rng = random.new(seed)
   layers = model.random_layers(edit rng)
   for _ in 0..10 {
@@ -536,7 +538,9 @@ fn random_operands(edit rng: random.Rng) -> List<Text> {
   operands
 }
 
-test "so is any list of ors, however it's grouped and wherever it stands" (seed: u32) {
+test "any list of ors is as quick as its halves, however it's grouped and wherever it stands" (
+  seed: u32,
+) {
   set_time_limit(120s)
   var rng = random.new(seed)
   operands = random_operands(edit rng)
@@ -570,7 +574,7 @@ test "a long chain of excepts is as quick as one except of halves" {
   expect_as_quick(chain, "word except {in_halves(forms(100))}", worded_saga())
 }
 
-test "so is any chain of excepts, of layers or of lists, wherever it stands" (seed: u32) {
+test "any chain of excepts is as quick as one except of halves, wherever it stands" (seed: u32) {
   set_time_limit(120s)
   var rng = random.new(seed)
   operands = random_operands(edit rng)

@@ -17,7 +17,9 @@ test "a seek finds what a look at every span does" (
   }
 }
 
-test "so does every seek in a deep tree, flat or nested" (small: SmallSearch) {
+test "a seek in a deep tree, flat or nested, finds what a look at every span does" (
+  small: SmallSearch,
+) {
   longest = each(1, 3, 8)
   shortest = each(1, longest)
   spans = all_spans(8).filter(it => shortest <= it.end - it.start <= longest)
@@ -122,7 +124,7 @@ fn Index.addresses(edit self, tree: Subtree) -> List<Address> {
   [tree.page] + children.flat_map(child => @addresses(child))
 }
 
-test "so is a sound page that's in another's place, or one that's all zeros" {
+test "a sound page that's in another's place, or one that's all zeros, is reported as damage" {
   set_time_limit(120s)
   sound = build(nested_layer, page_size: 2).contents
   var index = Index.new(blocks.Reader.in_memory(sound))

@@ -40,7 +40,7 @@ test "each label has an index of just its spans" (lines: Lines, name: Name) {
   expect index.count() > 0 and index.spans() == spans_with(name, lines)
 }
 
-test "it finds a span's own labels, and those of the spans that overlap it" (lines: Lines) {
+test "a layer finds a span's own labels, and those of the spans that overlap it" (lines: Lines) {
   var layer = open(file_of(lines))
   everywhere = samples.all_spans(samples.text_size)
   own = everywhere.map(
@@ -77,7 +77,7 @@ test "a label or a citation takes one page at each level, and a few more under a
   expect file.by_span.pages_read == 5 and file.by_label.pages_read == 3
 }
 
-test "it counts the spans that have each label" (lines: Lines) {
+test "a layer counts the spans that have each label" (lines: Lines) {
   var layer = open(file_of(lines))
   counts: List<(Label, Size)> =
     Name.all.map(name => ("{name}", Size(spans_with(name, lines).size))).filter(it => it.1 > 0)
@@ -85,7 +85,7 @@ test "it counts the spans that have each label" (lines: Lines) {
   expect layer.reach() == (lines.map(line => line.0.end).max() else 0)
 }
 
-test "without labels, its file is just an index, as it always was" (spans: List<Span>) {
+test "without labels, a layer's file is just an index" (spans: List<Span>) {
   expect build(Contents.new(spans)) == index.build(spans).contents
 }
 

@@ -17,6 +17,17 @@ const files: [(Str, [u8])] = [
   ("verse.txt", "31 51\n0 7\n14 30\n31 51\n"),
 ]
 
+// Runs a test on a machine that has the program, and no files.
+fn with_machine(scene: fn()) { scenarios.run(main, autostart: false, scene) }
+
+// Runs a test on a corpus named saga, which has this text and no layers.
+fn with_text(text: Str, scene: fn()) {
+  with_machine(() => {
+    expect run_command("init saga -", input: text) == prints("")
+    scene()
+  })
+}
+
 // Runs a test on a corpus named saga, which has the layers page, speech and verse.
 fn with_saga(scene: fn()) {
   scenarios.run(main, autostart: false, files: files, () => {
@@ -63,7 +74,7 @@ test "a corpus that an earlier version wrote can still be read" with scenarios {
     + "70842b7bc0905e97f8bb8387ab02c7fcfa1ba8bba993060f82241ff461020084a64d9662bfb931d202000c03"
     + "82241ff4610703842b7bc0905e97f8bb8387ab02c7fcfa1bd1094257150f82241ff461020084a64d9662bfb9"
     + "31d202000c0382241ff4610c0024000000000000008c5c22e6"
-  scenarios.run(main, autostart: false, () => {
+  with_machine(() => {
     write_file("saga/corpus.text", codec.from_hex(text) else panic("it's hex"))
     write_file("saga/word.layer", codec.from_hex(layer) else panic("it's hex"))
     expect run_command("query saga word") == prints("0\t2\tÞá\n0\t12\tÞá kvað hann\n3\t7\tkvað\n")
@@ -71,7 +82,7 @@ test "a corpus that an earlier version wrote can still be read" with scenarios {
   })
 }
 
-test "so can a layer with labels" with scenarios {
+test "a layer with labels that an earlier version wrote can still be read" with scenarios {
   layer = "7370616e730a7370616e730ac11deba202241ff461020007038245e471f902c1700d842b7bc0905e97f8bb"
     + "8387ab02c7fcfa1b7793761a060d82241ff461020084a64d9662bfb931d20200070382241ff46107031300"
     + "000000000000d290126d7370616e730ac11deba102241ff46107038245e471f901c1700d842b7bc0905e97"
@@ -82,8 +93,7 @@ test "so can a layer with labels" with scenarios {
     + "bec3a101c11deba10250a9c0ab6144c3bec3a182241ff461020086851c8e25ad45e1589c76b4eb078387ab"
     + "02c7fcfa1ba3736570193101168387ab02c7fcfa1ba3f0f9b8186018588387ab02c7fcfa1bd290126d0618"
     + "5a018387ab02c7fcfa1bb76cfa34191001182147010000000000009b8b263c"
-  scenarios.run(main, autostart: false, () => {
-    expect run_command("init saga -", input: "Þá kvað hann") == prints("")
+  with_text("Þá kvað hann", () => {
     write_file("saga/word.layer", codec.from_hex(layer) else panic("it's hex"))
     expect run_command("layers saga") == prints("word: 2 spans, flat, 1 label\n")
     expect run_command("query saga 'word[þá] or word[]' --labels word")
@@ -175,7 +185,7 @@ test "remove accepts a list with no spans, and can take a layer's last span" wit
 }
 
 test "a list with no spans can be added, but can't replace a layer or make one" with scenarios {
-  scenarios.run(main, autostart: false, () => {
+  with_machine(() => {
     write_file("saga.txt", "Þá kvað hann vísu.")
     write_file("verse.txt", "# none found yet\r\n\r\n  \n# 8 12\n")
     expect run_command("init saga saga.txt") == prints("")
@@ -333,8 +343,7 @@ test "after any changes, a query prints what the model finds" (steps: Steps, see
     with scenarios {
   set_time_limit(120s)
   var rng = random.new(seed), a = model.Labelled(), b = model.Labelled()
-  scenarios.run(main, autostart: false, () => {
-    expect run_command("init saga -", input: short_text) == CommandResult {}
+  with_text(short_text, () => {
     change_both(:add, "a", [], edit a)
     change_both(:add, "b", [], edit b)
     for (change, name, given) in steps {
@@ -387,8 +396,7 @@ test "a list is kept whole or refused whole, however its lines look" (lines: Lin
   }
 
   text = "x".repeat(10)
-  scenarios.run(main, autostart: false, () => {
-    expect run_command("init saga -", input: text) == CommandResult {}
+  with_text(text, () => {
     added = run_command("add saga a -", input: list)
     if added.exit_code == 0 {
       expect run_command("query saga a")
@@ -508,8 +516,7 @@ fn restore(saved: Map<Text, List<u8>>) {
 test "a passage that's moved to another layer during a query is counted once" with scenarios {
   set_time_limit(120s)
   reader = "query saga '{each("speech or verse", "verse or speech")}' --count"
-  scenarios.run(main, autostart: false, () => {
-    expect run_command("init saga -", input: "x".repeat(322)) == prints("")
+  with_text("x".repeat(322), () => {
     expect run_command("add saga speech -", input: "61 144\n164 320\n188 226").exit_code == 0
     expect run_command("add saga verse -", input: "90 144\n252 320").exit_code == 0
     write_file("moved.txt", "90 144")
@@ -591,7 +598,7 @@ const word_count = 300
 fn with_long_saga(scene: fn()) {
   text = List.filled_by(word_count, at => "orð{at}".pad_end(30)).join("")
   words = List.filled_by(word_count, at => "{at * 30} {at * 30 + 8}\n").join("") + "0 38\n"
-  scenarios.run(main, autostart: false, () => {
+  with_machine(() => {
     expect run_command("init long -", input: text) == CommandResult {}
     expect run_command("add long word -", input: words) == prints("word: 301 spans, nested\n")
     scene()
@@ -681,8 +688,7 @@ const speakers = "0 18\tNjáll\n8 12\t Hǫ́skuldr \t\tGunnar\r\n# the speaker o
 
 // Runs a test on a corpus named saga, whose layers speech and page have labels.
 fn with_labelled_saga(scene: fn()) {
-  scenarios.run(main, autostart: false, () => {
-    expect run_command("init saga -", input: "Þá kvað hann vísu. Njáll hló.") == prints("")
+  with_text("Þá kvað hann vísu. Njáll hló.", () => {
     expect run_command("add saga speech - --labels", input: speakers)
       == prints("speech: 5 spans, nested, 5 labels\n")
     expect run_command("add saga page - --labels", input: "19\t24\t10v\n0\t8\t9v\n8\t19\t10r\n")
@@ -860,8 +866,7 @@ test "after any changes, labels are listed, asked by and shown as the model says
   set_time_limit(120s)
   var rng = random.new(seed), a = model.Labelled(), b = model.Labelled()
   text = "Þá k"
-  scenarios.run(main, autostart: false, () => {
-    expect run_command("init saga -", input: text) == prints("")
+  with_text(text, () => {
     for name in ["a", "b"] { expect run_command("add saga {name} -").exit_code == 0 }
     for _ in 0..=rng.below(4) {
       change_at_random("a", edit a, edit rng)
@@ -980,8 +985,7 @@ test "a damaged byte among labels is reported, and never printed or saved" with 
 // Runs a test on a corpus named saga, whose layers word and page have labels.
 fn with_worded_saga(scene: fn()) {
   words = "0 2\tþá\n3 7\tkveða\n8 12\thann\n13 17\tvísa\n19 24\tNjáll\n25 28\thlæja\n"
-  scenarios.run(main, autostart: false, () => {
-    expect run_command("init saga -", input: "Þá kvað hann vísu.\nNjáll hló.") == prints("")
+  with_text("Þá kvað hann vísu.\nNjáll hló.", () => {
     expect run_command("add saga word - --labels", input: words)
       == prints("word: 6 spans, flat, 6 labels\n")
     expect run_command("add saga page - --labels", input: "0 8\t9v\n8 19\t10r\n19 29\t10v\n")
@@ -1100,8 +1104,7 @@ test "with any options, widened passages are printed as the model says" (
     (samples.span(3, 7), Set.of<Text>(["1v"])),
   ])
   var rng = random.new(seed)
-  scenarios.run(main, autostart: false, () => {
-    expect run_command("init saga -", input: short_text) == prints("")
+  with_text(short_text, () => {
     expect run_command("add saga a -", input: listing(stored.map(it => Row { span: it }))).exit_code
       == 0
     expect run_command("add saga page - --labels", input: "0 3\t1r\n3 7\t1v").exit_code == 0
@@ -1130,8 +1133,7 @@ fn in_shell(change: fn() fails io.Error) {
 
 test "an add that's waiting for its list leaves alone a corpus that has taken its place"
     with scenarios {
-  scenarios.run(main, autostart: false, () => {
-    expect run_command("init saga -", input: "Þá kvað hann vísu. Njáll hló.") == prints("")
+  with_text("Þá kvað hann vísu. Njáll hló.", () => {
     slow = scenarios.start_command("add saga word -")
     expect slow.wait_for_exit(1s) is none
 
@@ -1176,7 +1178,7 @@ fn Edition.make(self) {
 }
 
 fn with_edition(edition: Edition, is_linked: Bool, scene: fn()) {
-  scenarios.run(main, autostart: false, () => {
+  with_machine(() => {
     write_file("list.txt", "0 6\ta\n5 9\ta\n1 2\td")
     if is_linked {
       in_shell(() => {
@@ -1269,7 +1271,7 @@ test "whenever and however its corpus is replaced, a command finishes on it or c
   }
 }
 
-test "a list is explained and traced as it was regrouped" with scenarios {
+test "a list of ors is explained and traced as it was regrouped" with scenarios {
   asked = "word[þá] or word[hann] or word[vísa] or word[hlæja]"
   with_worded_saga(() => {
     result = run_command("query saga '{asked}' --from 10 --limit 1 --explain --trace")
@@ -1293,33 +1295,55 @@ test "a list is explained and traced as it was regrouped" with scenarios {
   })
 }
 
-test "a spreadsheet's rows are kept or refused, and lists and chains find and cite them"
-    with scenarios {
+test "a spreadsheet's rows are kept, unless a tab leaves a start or an end empty" with scenarios {
   pages = "  0 \t 8\t9\n\t\t\n\t# the next leaf\n8\t19\t\t10\r\n19   29\t11\t\n"
-  words = "0 2\tþá\n3 7\tkveða\tverb\n3 17\tverb\tphrase\n8 12\thann\n13 17\tvísa\n19 24\tNjáll\n"
-    + "19 28\tphrase\n25 28\thlæja\tverb\n"
-  list = "word[verb] or word[þá] or word[phrase] or word[kveða] or word[hann] within page[9]"
-    + " or word[verb]"
-  chain = "word except word[þá] except word[kveða] except (word[verb] except word[phrase])"
-    + " except word[Njáll] except word[hann] or word[þá]"
-  scenarios.run(main, autostart: false, () => {
-    expect run_command("init saga -", input: "Þá kvað hann vísu. Njáll hló.") == prints("")
+  with_text("Þá kvað hann vísu. Njáll hló.", () => {
     expect run_command("add saga page - --labels", input: pages)
       == prints("page: 3 spans, flat, 3 labels\n")
     expect run_command("add saga page - --labels", input: "0\t3\t1\n10\t \t25\n")
       == refuses("line 2: a tab leaves the start or the end empty")
     expect run_command("remove saga page -", input: "0\t8\n\n\t8\t19\n")
       == refuses("line 3: a tab leaves the start or the end empty")
+    expect run_command("query saga page --labels page")
+      == prints("0\t8\t9\n8\t19\t10\n19\t29\t11\n")
+  })
+}
+
+// Runs a test on a corpus named saga, whose layer word has phrases too, so that it nests.
+fn with_phrased_saga(scene: fn()) {
+  words = "0 2\tþá\n3 7\tkveða\tverb\n3 17\tverb\tphrase\n8 12\thann\n13 17\tvísa\n19 24\tNjáll\n"
+    + "19 28\tphrase\n25 28\thlæja\tverb\n"
+  with_text("Þá kvað hann vísu. Njáll hló.", () => {
     expect run_command("add saga word - --labels", input: words)
       == prints("word: 8 spans, nested, 8 labels\n")
+    expect run_command("add saga page - --labels", input: "0 8\t9\n8 19\t10\n19 29\t11\n")
+      == prints("page: 3 spans, flat, 3 labels\n")
+    scene()
+  })
+}
 
+test "a list of ors finds each of its operands' spans once" with scenarios {
+  list = "word[verb] or word[þá] or word[phrase] or word[kveða] or word[hann] within page[9]"
+    + " or word[verb]"
+  with_phrased_saga(() => {
     expect run_command("query saga '{list}' --backward --cite page") == prints(
       "25\t28\t11\thló\n19\t28\t11\tNjáll hló\n3\t17\t9; 10\tkvað hann vísu\n3\t7\t9\tkvað\n"
         + "0\t2\t9\tÞá\n"
     )
+  })
+}
 
+test "a chain of excepts leaves out the spans of each of its links" with scenarios {
+  chain = "word except word[þá] except word[kveða] except (word[verb] except word[phrase])"
+    + " except word[Njáll] except word[hann] or word[þá]"
+  with_phrased_saga(() => {
     expect run_command("query saga '{chain}'")
       == prints("0\t2\tÞá\n3\t17\tkvað hann vísu\n13\t17\tvísu\n19\t28\tNjáll hló\n")
+  })
+}
+
+test "a citation has each label once, in the text order of its spans" with scenarios {
+  with_phrased_saga(() => {
     expect run_command("query saga page --cite word") == prints(
       "0\t8\tþá; kveða; verb; phrase\tÞá kvað \n8\t19\tphrase; verb; hann; vísa\thann vísu. \n"
         + "19\t29\tNjáll; phrase; hlæja; verb\tNjáll hló.\n"
