@@ -4,10 +4,7 @@ import file_details
 import io
 import random
 import sim
-import server/scenarios {
-  CommandResult, check_all_or_nothing, check_concurrent, main_host, read_file_bytes, run_command,
-  write_file,
-}
+import server/scenarios { CommandResult, main_host, read_file_bytes, run_command, write_file }
 import ./model
 import ./samples { SmallSpan }
 
@@ -22,7 +19,7 @@ const files: [(Str, [u8])] = [
 pub fn with_machine(scene: fn()) { scenarios.run(main, autostart: false, scene) }
 
 // Runs a test on a corpus named saga, which has this text and no layers.
-fn with_text(text: Str, scene: fn()) {
+pub fn with_text(text: Str, scene: fn()) {
   with_machine(() => {
     expect run_command("init saga -", input: text) == prints("")
     scene()
@@ -50,7 +47,7 @@ pub fn refuses(message: Str) -> CommandResult {
 }
 
 // The ways to change a layer with a list of spans.
-table Change     | arguments: Str {
+pub table Change | arguments: Str {
   add            | "add"
   add_labels     | "add --labels"
   replace        | "add --replace"
@@ -59,7 +56,9 @@ table Change     | arguments: Str {
   remove_labels  | "remove --labels"
 }
 
-fn Change.command(self, layer: Str, list: Str = "-") -> Text { "{@arguments} saga {layer} {list}" }
+pub fn Change.command(self, layer: Str, list: Str = "-") -> Text {
+  "{@arguments} saga {layer} {list}"
+}
 
 const all_layers = "page: 2 spans, flat\nspeech: 1 span, flat\nverse: 3 spans, flat\n"
 
@@ -410,7 +409,7 @@ test "a list is kept whole or refused whole, however its lines look" (lines: Lin
 }
 
 // The fake disk also lists files that have lost their names, under keys that begin with NUL.
-fn all_files() -> Map<Text, List<u8>> {
+pub fn all_files() -> Map<Text, List<u8>> {
   var named = main_host().edit_disk(disk => copy disk.files)
   named.retain((path, _) => not path.starts_with("\u{0}"))
   named
@@ -454,116 +453,6 @@ test "whatever the layer and the list, a replacement has a span or changes no fi
       expect run_command("query saga {name}") == prints(said)
     }
   })
-}
-
-// These add to a layer, make one, replace one, empty one and drop one.
-fn plain_changes() -> List<Text> {
-  [
-    Change.add.command("verse", "speech.txt"),
-    Change.add.command("hand", "page.txt"),
-    Change.replace.command("verse", "page.txt"),
-    Change.remove.command("verse", "verse.txt"),
-    "drop saga verse",
-  ]
-}
-
-const reads: List<Text> = ["layers saga", "query saga verse"]
-
-test "whatever fails, a layer is the old one or the new one" with scenarios {
-  set_time_limit(120s)
-  command = each(plain_changes())
-  with_saga(() => check_all_or_nothing(command, reads: reads))
-}
-
-test "whatever fails, a corpus is made whole or not at all" with scenarios {
-  with_saga(() => check_all_or_nothing("init new saga.txt", reads: ["layers new"]))
-}
-
-test "two commands at once act as if one ran after the other" with scenarios {
-  set_time_limit(120s)
-  commands = plain_changes() + ["layers saga", "query saga 'verse or page'"]
-  (first, second) = (each(commands), each(commands))
-  with_saga(() => check_concurrent(first, second, reads: reads))
-}
-
-// Pauses `reader` before each of its file operations in turn, and runs the changes in the pause,
-// one after another. Each round begins with the same files. Returns the reader's different results.
-fn results_during(reader: Str, changes: [Str]) -> Set<CommandResult> {
-  start = all_files()
-  var results = Set<CommandResult>(), operation = 1
-  loop {
-    // Time is simulated, and the changes need far less, so only a lock can make the pause run out.
-    (result, have_changed) = sim.pause_at_file_operation(
-      operation,
-      1s,
-      () => run_command(reader),
-      _ => changes.all(change => run_command(change).exit_code == 0),
-    )
-
-    if have_changed is none { return results }  // The reader has no more operations.
-
-    expect have_changed == true
-    results.add(result)
-    restore(start)
-    operation += 1
-  }
-}
-
-fn restore(saved: Map<Text, List<u8>>) {
-  for path, bytes in saved { write_file(path, bytes) }
-  expect all_files() == saved
-}
-
-test "a passage that's moved to another layer during a query is counted once" with scenarios {
-  set_time_limit(120s)
-  reader = "query saga '{each("speech or verse", "verse or speech")}' --count"
-  with_text("x".repeat(322), () => {
-    expect run_command("add saga speech -", input: "61 144\n164 320\n188 226").exit_code == 0
-    expect run_command("add saga verse -", input: "90 144\n252 320").exit_code == 0
-    write_file("moved.txt", "90 144")
-
-    changes: List<Str> = ["add saga speech moved.txt", "remove saga verse moved.txt"]
-    expect results_during(reader, changes).keys() == [prints("5\n")]
-  })
-}
-
-// The reader has to give what it would before the changes, between two of them, or after them.
-fn expect_one_moment(reader: Str, changes: [Str]) {
-  start = all_files()
-  var moments: List<CommandResult> = [run_command(reader)]
-  for change in changes {
-    expect run_command(change).exit_code == 0
-    moments.push(run_command(reader))
-  }
-
-  restore(start)
-  results = results_during(reader, changes)
-  expect Set.of(moments).has_all(results)
-  expect results.has(moments[0]) and results.has(moments[changes.size])
-}
-
-test "whenever several layers change, a reader sees them all at one moment" with scenarios {
-  set_time_limit(120s)
-  reader = each(
-    "query saga 'page or speech or verse'",
-    "query saga 'verse or speech or page'",
-    "layers saga",
-  )
-  changes: List<Str> = [
-    "add saga page new.txt",
-    "add saga speech new.txt --replace",
-    "remove saga verse verse.txt",
-    "drop saga page",
-  ]
-
-  with_saga(() => {
-    write_file("new.txt", "1 2")
-    expect_one_moment(reader, changes)
-  })
-}
-
-test "of two texts for one corpus, only one is kept" with scenarios {
-  with_saga(() => check_concurrent("init new saga.txt", "init new page.txt"))
 }
 
 test "a new text is never put under old layers" with scenarios {
@@ -794,50 +683,6 @@ test "after any changes, labels are listed, asked by and shown as the model says
 
 // Each Change does something different with this list.
 pub const new_labels = "0 2\tFlosi\n3 8\tGunnar\tFlosi\n"
-
-const label_reads: List<Text> = [
-  "layers saga",
-  "labels saga speech",
-  "query saga speech --labels speech",
-]
-
-test "whatever fails, spans and their labels change together or not at all" with scenarios {
-  set_time_limit(120s)
-  command = each(Change.all).command("speech", "new.txt")
-  with_labelled_saga(() => {
-    write_file("new.txt", new_labels)
-    check_all_or_nothing(command, reads: label_reads)
-  })
-}
-
-test "two changes to labels at once act as if one ran after the other" with scenarios {
-  set_time_limit(120s)
-  first = each(Change.add_labels, :remove_labels).command("speech", "other.txt")
-  second = each(Change.all).command("speech", "new.txt")
-  with_labelled_saga(() => {
-    write_file("new.txt", new_labels)
-    write_file("other.txt", "3 8\tKári\tFlosi\n8 12\tGunnar\n")
-    check_concurrent(first, second, reads: label_reads)
-  })
-}
-
-test "whenever labels change, a reader sees them and the spans at one moment" with scenarios {
-  set_time_limit(120s)
-  reader = each(
-    "query saga 'speech[Gunnar] or speech[]' --cite page,speech",
-    "query saga speech --labels speech",
-    "labels saga speech",
-  )
-
-  with_labelled_saga(() => {
-    write_file("new.txt", new_labels)
-    expect_one_moment(reader, [
-      "add saga speech new.txt --labels",
-      "add saga page new.txt --labels --replace",
-      "remove saga speech new.txt --labels",
-    ])
-  })
-}
 
 // Runs a test on a corpus named saga, whose layers word and page have labels.
 fn with_worded_saga(scene: fn()) {
