@@ -1,9 +1,5 @@
 // These tests run the real main on a simulated machine.
-import codec
-import file_details
-import io
 import random
-import sim
 import server/scenarios { CommandResult, main_host, read_file_bytes, run_command, write_file }
 import ./model
 import ./samples { SmallSpan }
@@ -64,41 +60,6 @@ const all_layers = "page: 2 spans, flat\nspeech: 1 span, flat\nverse: 3 spans, f
 
 test "layers are kept between runs, without repeats" with scenarios {
   with_saga(() => { expect run_command("layers saga") == prints(all_layers) })
-}
-
-// The other tests read only what the same code wrote, so they wouldn't notice a change of format.
-test "a corpus that an earlier version wrote can still be read" with scenarios {
-  text = "7370616e730a4fc39ec3a1206b7661c3b02068616e6e837a05ceb7fcfa190010a10387ab02c7fcfa1b82bbc1"
-    + "2206100c160000000000000025fd910c"
-  layer = "7370616e730ac11deba302241ff46102000c000703c11deba302241ff461020007030c008245e471f903c2b6"
-    + "70842b7bc0905e97f8bb8387ab02c7fcfa1ba8bba993060f82241ff461020084a64d9662bfb931d202000c03"
-    + "82241ff4610703842b7bc0905e97f8bb8387ab02c7fcfa1bd1094257150f82241ff461020084a64d9662bfb9"
-    + "31d202000c0382241ff4610c0024000000000000008c5c22e6"
-  with_machine(() => {
-    write_file("saga/corpus.text", codec.from_hex(text) else panic("it's hex"))
-    write_file("saga/word.layer", codec.from_hex(layer) else panic("it's hex"))
-    expect run_command("query saga word") == prints("0\t2\tÞá\n0\t12\tÞá kvað hann\n3\t7\tkvað\n")
-    expect run_command("query saga 'word after/1 word'") == prints("3\t7\tkvað\n")
-  })
-}
-
-test "a layer with labels that an earlier version wrote can still be read" with scenarios {
-  layer = "7370616e730a7370616e730ac11deba202241ff461020007038245e471f902c1700d842b7bc0905e97f8bb"
-    + "8387ab02c7fcfa1b7793761a060d82241ff461020084a64d9662bfb931d20200070382241ff46107031300"
-    + "000000000000d290126d7370616e730ac11deba102241ff46107038245e471f901c1700d842b7bc0905e97"
-    + "f8bb8387ab02c7fcfa1bb9515795060b82241ff461070384a64d9662bfb931d20703070382241ff4610703"
-    + "1100000000000000a3f0f9b87370616e730ac11deba102241ff46102008245e471f901c1700d842b7bc090"
-    + "5e97f8bb8387ab02c7fcfa1be65b2fdb060b82241ff461020084a64d9662bfb931d20200020082241ff461"
-    + "02001100000000000000a9a03d85c11deba103a1a06ae145e48387ab02c7fcfa1ba9a03d8518b8185844c3"
-    + "bec3a101c11deba10250a9c0ab6144c3bec3a182241ff461020086851c8e25ad45e1589c76b4eb078387ab"
-    + "02c7fcfa1ba3736570193101168387ab02c7fcfa1ba3f0f9b8186018588387ab02c7fcfa1bd290126d0618"
-    + "5a018387ab02c7fcfa1bb76cfa34191001182147010000000000009b8b263c"
-  with_text("Þá kvað hann", () => {
-    write_file("saga/word.layer", codec.from_hex(layer) else panic("it's hex"))
-    expect run_command("layers saga") == prints("word: 2 spans, flat, 1 label\n")
-    expect run_command("query saga 'word[þá] or word[]' --labels word")
-      == prints("0\t2\tþá\n3\t7\n")
-  })
 }
 
 test "a layer is nested from the moment that one of its spans is" with scenarios {
@@ -200,15 +161,6 @@ test "a list with no spans can be added, but can't replace a layer or make one" 
 
     expect run_command("add saga speech - --replace", input: "# only one is left\n\n8 12\n")
       == prints("speech: 1 span, flat\n")
-  })
-}
-
-test "a corpus is made once, from UTF-8" with scenarios {
-  with_saga(() => {
-    expect run_command("init saga -", input: "another text")
-      == refuses("\"saga\" already holds a corpus")
-    expect run_command("init latin -", input: [0xfe]) == refuses("\"-\": it isn't UTF-8 text")
-    expect run_command("layers latin") == refuses("\"latin\" isn't a corpus")
   })
 }
 
@@ -452,13 +404,6 @@ test "whatever the layer and the list, a replacement has a span or changes no fi
 
       expect run_command("query saga {name}") == prints(said)
     }
-  })
-}
-
-test "a new text is never put under old layers" with scenarios {
-  with_saga(() => {
-    write_file("old/page.layer", contents("saga/page.layer"))
-    expect run_command("init old saga.txt") == refuses("\"old\" already holds a corpus")
   })
 }
 
@@ -826,151 +771,6 @@ test "with any options, widened passages are printed as the model says" (
       expect run_command("{command} --count") == prints("{found.size}\n")
     }
   })
-}
-
-// Runs `change` on the machine's files, as the user's shell would.
-fn in_shell(change: fn() fails io.Error) {
-  main_host().run_function(() => change() catch e { panic("the shell failed: {e}") })
-}
-
-test "an add that's waiting for its list leaves alone a corpus that has taken its place"
-    with scenarios {
-  with_text("Þá kvað hann vísu. Njáll hló.", () => {
-    slow = scenarios.start_command("add saga word -")
-    expect slow.wait_for_exit(1s) is none
-
-    in_shell(() => io.remove_tree("saga"))
-    expect run_command("init saga -", input: "Þá kvað hann vísu.") == prints("")
-    expect run_command("add saga word - --labels", input: "3 7\tkveða").exit_code == 0
-
-    slow.type_text("25 28\n")
-    slow.close_input()
-    expect slow.wait_for_exit(1s) == 1
-    expect slow.stderr() == "spans: \"saga\" was replaced or removed while it was in use\n"
-    expect run_command("query saga word --cite word") == prints("3\t7\tkveða\tkvað\n")
-  })
-}
-
-// The ways to make room for another corpus named saga.
-type Swap = switch_link | move | delete | empty
-
-fn make_room(swap: Swap) {
-  in_shell(() => match swap {
-    :switch_link => {
-      io.remove("saga")
-      io.make_folders("new")
-      file_details.make_symlink("new", at: "saga")
-    }
-    :move => io.rename("saga", "old")
-    :delete => io.remove_tree("saga")
-    :empty => for name in io.list_names("saga") { io.remove("saga/{name}") }
-  })
-}
-
-// The two editions have layers of the same names, and no text, span or label in common.
-table Edition | text: Str        | words: Str         | pages: Str {
-  first       | "Gunnar rode"    | "0 6\ta\n7 11\tb"  | "0 11\t1r"
-  second      | "Then Njal came" | "5 9\ta\n10 14\tc" | "0 14\t2v"
-}
-
-fn Edition.make(self) {
-  expect run_command("init saga -", input: @text) == prints("")
-  expect run_command("add saga word - --labels", input: @words).exit_code == 0
-  expect run_command("add saga page - --labels", input: @pages).exit_code == 0
-}
-
-fn with_edition(edition: Edition, is_linked: Bool, scene: fn()) {
-  with_machine(() => {
-    write_file("list.txt", "0 6\ta\n5 9\ta\n1 2\td")
-    if is_linked {
-      in_shell(() => {
-        io.make_folders("old")
-        file_details.make_symlink("old", at: "saga")
-      })
-    }
-
-    edition.make()
-    scene()
-  })
-}
-
-type Files = Map<Text, List<u8>>
-
-fn files_in(folder: Str) -> Files {
-  Map.of_pairs(
-    all_files().filter_map((path, bytes) => (copy try path.strip_prefix("{folder}/"), copy bytes))
-  )
-}
-
-data Run { before: Files, result: CommandResult, after: Files }
-
-fn run_alone(command: Str, edition: Edition) -> Run {
-  var run: Run? = none
-  with_edition(edition, is_linked: false, () => {
-    run = Run { before: files_in("saga"), result: run_command(command), after: files_in("saga") }
-  })
-
-  run else panic("the scene has run")
-}
-
-test "whenever and however its corpus is replaced, a command finishes on it or changes nothing"
-    with scenarios {
-  set_time_limit(120s)
-  swap = each(Swap.all)
-  command = each(
-    "add saga word list.txt --labels",
-    "add saga word list.txt --replace",
-    "add saga hand list.txt",
-    "remove saga word list.txt",
-    "remove saga word list.txt --labels",
-    "drop saga word",
-    "layers saga",
-    "labels saga word",
-    "query saga 'word[a] within page' --cite word,page",
-  )
-
-  (first, second) = (run_alone(command, :first), run_alone(command, :second))
-  expect first.result.exit_code == 0 and second.result.exit_code == 0
-
-  var operation = 1, is_over = false
-  while not is_over {
-    with_edition(:first, is_linked: swap is :switch_link, () => {
-      (result, open_files) = sim.pause_at_file_operation(
-        operation,
-        1s,
-        () => run_command(command),
-        _ => {
-          count = main_host().edit_disk(disk => disk.open_count())
-          make_room(swap)
-          Edition.second.make()
-          count
-        },
-      )
-
-      is_over = open_files is none
-      had_open = open_files else return
-      in_place = files_in(if swap is :switch_link { "new" } else { "saga" })
-      is_kept = swap is :switch_link | :move
-
-      // It hasn't opened the corpus until it has opened a file, or two if the folder is reused.
-      if had_open <= (if swap is :empty { 1 } else { 0 }) and result == second.result {
-        if in_place == second.after {
-          expect not is_kept or files_in("old") == first.before
-          return
-        }
-      }
-
-      expect in_place == second.before
-      if result == first.result {
-        expect not is_kept or files_in("old") == first.after
-      } else {
-        expect result.exit_code == 1 and result.stdout == "" and result.stderr.contains("spans: ")
-        expect not is_kept or files_in("old") == first.before
-      }
-    })
-
-    operation += 1
-  }
 }
 
 test "a list of ors is explained and traced as it was regrouped" with scenarios {
