@@ -56,121 +56,11 @@ pub fn Change.command(self, layer: Str, list: Str = "-") -> Text {
   "{@arguments} saga {layer} {list}"
 }
 
-const all_layers = "page: 2 spans, flat\nspeech: 1 span, flat\nverse: 3 spans, flat\n"
+pub const all_layers = "page: 2 spans, flat\nspeech: 1 span, flat\nverse: 3 spans, flat\n"
 
-test "layers are kept between runs, without repeats" with scenarios {
-  with_saga(() => { expect run_command("layers saga") == prints(all_layers) })
-}
+pub const no_spans = "the list has no spans, so nothing was replaced (to delete a layer, use drop)"
 
-test "a layer is nested from the moment that one of its spans is" with scenarios {
-  with_saga(() => {
-    expect run_command("add saga speech -", input: "23 29") == prints("speech: 2 spans, nested\n")
-    expect run_command("add saga speech - --replace", input: "23 29")
-      == prints("speech: 1 span, flat\n")
-    expect run_command("add saga vísa -") == prints("vísa: 0 spans, flat\n")
-  })
-}
-
-test "removing a span removes just that one, and can make a layer flat again" with scenarios {
-  with_saga(() => {
-    expect run_command("add saga page -", input: "0 7") == prints("page: 3 spans, nested\n")
-    expect run_command("remove saga page -", input: "0 23\n30 40")
-      == prints("page: 2 spans, flat\n")
-    expect run_command("query saga 'page and verse'") == prints(said)
-    expect run_command("remove saga hand page.txt") == refuses("there's no layer named hand")
-  })
-}
-
-test "dropping a layer leaves the others" with scenarios {
-  with_saga(() => {
-    expect run_command("drop saga speech") == prints("")
-    expect run_command("layers saga") == prints("page: 2 spans, flat\nverse: 3 spans, flat\n")
-    expect run_command("drop saga speech") == refuses("there's no layer named speech")
-  })
-}
-
-test "one bad line refuses the whole list" with scenarios {
-  with_saga(() => {
-    expect run_command("add saga page -", input: "1 2\n\n50 52")
-      == refuses("line 3: the text ends at 51")
-    expect run_command("add saga page -", input: "1 2\n5 5")
-      == refuses("line 2: a span has to end after it starts")
-    expect run_command("add saga new -", input: "one two")
-      == refuses("line 1: expected a start and an end")
-    expect run_command("layers saga") == prints(all_layers)
-  })
-}
-
-test "a list whose lines end with CR alone is refused, and isn't read as one line" with scenarios {
-  list = each("0\t7\tÞá kvað\r14\t30\tFögur\r", "# pages\r0 7\r14 30\r")
-  with_saga(() => {
-    expect run_command("add saga page - --replace", input: list)
-      == refuses("line 1: a line has to end with LF or CR LF, and not with CR alone")
-    expect run_command("layers saga") == prints(all_layers)
-  })
-}
-
-test "a row that lacks its start or its end is a bad line, and changes nothing" with scenarios {
-  command = each(Change.all).command("page")
-  row = each("10\t\t25", "10\t \t25", "\t0\t23")
-  with_saga(() => {
-    before = all_files()
-    expect run_command(command, input: "23\t51\t1\n\n{row}\n")
-      == refuses("line 3: a tab leaves the start or the end empty")
-    expect all_files() == before
-  })
-}
-
-const no_spans = "the list has no spans, so nothing was replaced (to delete a layer, use drop)"
-
-test "a mistyped query that's piped into a replacement leaves the layer" with scenarios {
-  with_saga(() => {
-    mistyped = run_command("query saga 'speech within pgae'")
-    expect mistyped == refuses("there's no layer named pgae")
-    expect run_command("add saga speech - --replace", input: mistyped.stdout) == refuses(no_spans)
-    expect run_command("layers saga") == prints(all_layers)
-  })
-}
-
-test "a folder that isn't a corpus is reported before a list with no spans is" with scenarios {
-  with_saga(() => {
-    expect run_command("add sgaa speech - --replace") == refuses("\"sgaa\" isn't a corpus")
-  })
-}
-
-test "remove accepts a list with no spans, and can take a layer's last span" with scenarios {
-  with_saga(() => {
-    expect run_command("remove saga speech -") == prints("speech: 1 span, flat\n")
-    expect run_command("remove saga speech speech.txt") == prints("speech: 0 spans, flat\n")
-  })
-}
-
-test "a list with no spans can be added, but can't replace a layer or make one" with scenarios {
-  with_machine(() => {
-    write_file("saga.txt", "Þá kvað hann vísu.")
-    write_file("verse.txt", "# none found yet\r\n\r\n  \n# 8 12\n")
-    expect run_command("init saga saga.txt") == prints("")
-    expect run_command("add saga speech -", input: "0 18\n3 7\n")
-      == prints("speech: 2 spans, nested\n")
-
-    expect run_command("add saga speech - --replace") == refuses(no_spans)
-    expect run_command("add saga verse verse.txt --replace") == refuses(no_spans)
-    expect run_command("add saga hand -") == prints("hand: 0 spans, flat\n")
-    expect run_command("layers saga") == prints("hand: 0 spans, flat\nspeech: 2 spans, nested\n")
-    expect run_command("query saga speech") == prints("0\t18\tÞá kvað hann vísu.\n3\t7\tkvað\n")
-
-    expect run_command("add saga speech - --replace", input: "# only one is left\n\n8 12\n")
-      == prints("speech: 1 span, flat\n")
-  })
-}
-
-test "a layer's name can't be a path or an operator" with scenarios {
-  with_saga(() => {
-    expect run_command("add saga {each("../page", "within", "Page", "''")} page.txt").exit_code == 2
-  })
-}
-
-const said = "0\t7\tÞá kvað\n"
+pub const said = "0\t7\tÞá kvað\n"
 const first_line = "14\t30\tFögur er hlíðin,\n"
 const second_line = "31\t51\tog mun eg ríða heim.\n"
 
@@ -322,89 +212,11 @@ test "after any changes, a query prints what the model finds" (steps: Steps, see
   })
 }
 
-table Ending | characters: Str {
-  lf         | "\n"
-  cr_lf      | "\r\n"
-  cr         | "\r"
-}
-
-// A line of a span list, as a person or a spreadsheet might write it.
-type Line = blank | comment | bare(SmallSpan) | noted(SmallSpan)
-type Lines = List<(Line, Ending)> where it.size <= 8
-
-test "a list is kept whole or refused whole, however its lines look" (lines: Lines) with scenarios {
-  set_time_limit(120s)
-  var list = "", listed = List<Span>()
-  for (line, ending) in lines {
-    list.add(match line {
-      :blank => " "
-      :comment => "# 9 10"
-      :bare(it) => "{it.start} {it.end}"
-      :noted(it) => "{it.start}\t{it.end}\t9 10"
-    })
-
-    list.add(ending.characters)
-    if line is :bare(it) | :noted(it) { listed.push(it) }
-  }
-
-  text = "x".repeat(10)
-  with_text(text, () => {
-    added = run_command("add saga a -", input: list)
-    if added.exit_code == 0 {
-      expect run_command("query saga a")
-        == prints(model.lines(samples.arranged(listed, span.text_order), text))
-    } else {
-      expect added.exit_code == 1 and lines.any(line => line.1 is :cr)
-      expect run_command("layers saga") == prints("")
-    }
-  })
-}
-
 // The fake disk also lists files that have lost their names, under keys that begin with NUL.
 pub fn all_files() -> Map<Text, List<u8>> {
   var named = main_host().edit_disk(disk => copy disk.files)
   named.retain((path, _) => not path.starts_with("\u{0}"))
   named
-}
-
-table Filler | line: Str {
-  nothing    | "\n"
-  blanks     | " \t\r\n"
-  comment    | "# 8 12\n"
-  indented   | "  #\r\n"
-}
-
-type Fillers = List<Filler> where it.size <= 4
-
-test "whatever the layer and the list, a replacement has a span or changes no file" (
-  fillers: Fillers,
-  has_mark: Bool,
-  is_piped: Bool,
-) with scenarios {
-  set_time_limit(120s)
-  padding = (if has_mark { "\u{feff}" } else { "" }) + fillers.map(it => it.line).join("")
-  with_saga(() => {
-    expect run_command("add saga empty -") == prints("empty: 0 spans, flat\n")
-    write_file("saga/damaged.layer", "spans\n")
-
-    for name in ["speech", "empty", "damaged", "missing"] {
-      command = "add saga {name} {if is_piped { "-" } else { "list.txt" }} --replace"
-      for (last_line, expected) in [
-        ("", refuses(no_spans)),
-        ("# 0 7", refuses(no_spans)),
-        ("0", refuses("line {fillers.size + 1}: expected a start and an end")),
-        ("0 7", prints("{name}: 1 span, flat\n")),
-      ] {
-        list = padding + last_line
-        write_file("list.txt", list)
-        before = all_files()
-        expect run_command(command, input: list) == expected
-        expect (all_files() == before) == (expected.exit_code != 0)
-      }
-
-      expect run_command("query saga {name}") == prints(said)
-    }
-  })
 }
 
 const speakers = "0 18\tNjáll\n8 12\t Hǫ́skuldr \t\tGunnar\r\n# the speaker of the last is unknown\n"
@@ -456,18 +268,6 @@ test "a span's labels go with it, whether it's removed or replaced" with scenari
     expect run_command("add saga speech - --replace", input: "3 8\tGunnar")
       == prints("speech: 1 span, flat\n")
     expect run_command("labels saga speech") == prints("")
-  })
-}
-
-test "one bad label refuses the whole list" with scenarios {
-  command = each(Change.add_labels, :replace_labels, :remove_labels).command("speech")
-  with_labelled_saga(() => {
-    before = all_files()
-    expect run_command(command, input: concat(["3 8\tGunnar\n0 18\tNj", [0xe1], "ll"]))
-      == refuses("line 2: a label has to be UTF-8")
-    expect run_command(command, input: "3 8\tGunnar\n0 18\tNjáll\u{c}\r\n")
-      == refuses("line 2: a label can't have a control character")
-    expect all_files() == before
   })
 }
 
@@ -794,20 +594,6 @@ test "a list of ors is explained and traced as it was regrouped" with scenarios 
       7 searches in all, and 2 index pages read
 
       """
-  })
-}
-
-test "a spreadsheet's rows are kept, unless a tab leaves a start or an end empty" with scenarios {
-  pages = "  0 \t 8\t9\n\t\t\n\t# the next leaf\n8\t19\t\t10\r\n19   29\t11\t\n"
-  with_text("Þá kvað hann vísu. Njáll hló.", () => {
-    expect run_command("add saga page - --labels", input: pages)
-      == prints("page: 3 spans, flat, 3 labels\n")
-    expect run_command("add saga page - --labels", input: "0\t3\t1\n10\t \t25\n")
-      == refuses("line 2: a tab leaves the start or the end empty")
-    expect run_command("remove saga page -", input: "0\t8\n\n\t8\t19\n")
-      == refuses("line 3: a tab leaves the start or the end empty")
-    expect run_command("query saga page --labels page")
-      == prints("0\t8\t9\n8\t19\t10\n19\t29\t11\n")
   })
 }
 
