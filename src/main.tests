@@ -58,7 +58,7 @@ pub const all_layers = "page: 2 spans, flat\nspeech: 1 span, flat\nverse: 3 span
 pub const no_spans = "the list has no spans, so nothing was replaced (to delete a layer, use drop)"
 
 pub const said = "0\t7\tÞá kvað\n"
-const first_line = "14\t30\tFögur er hlíðin,\n"
+pub const first_line = "14\t30\tFögur er hlíðin,\n"
 const second_line = "31\t51\tog mun eg ríða heim.\n"
 
 test "a query prints its passages" with scenarios {
@@ -90,36 +90,6 @@ test "a query's output can be added as a layer" with scenarios {
     found = run_command("query saga 'verse or speech'")
     expect run_command("add saga both -", input: found.stdout) == prints("both: 4 spans, nested\n")
     expect run_command("query saga both") == found
-  })
-}
-
-test "an explanation goes to standard error" with scenarios {
-  with_saga(() => {
-    result = run_command("query saga 'verse within speech crossing page' --explain")
-    expect result.stdout == first_line
-    expect result.stderr == """
-      (verse within speech) crossing page
-      operator      searches  left drove  right drove
-      crossing             2           0            2
-      ├─ within            3           0            3
-      │  ├─ verse          2                           3 spans, flat
-      │  └─ speech         2                           1 span, flat
-      └─ page              6                           2 spans, flat
-      15 searches in all, and 3 index pages read
-
-      """
-  })
-}
-
-test "a trace names the driver of each search" with scenarios {
-  with_saga(() => {
-    expect run_command("query saga 'verse within (speech crossing page)' --trace").stderr == """
-      speech crossing page: driven by speech, found 14 51
-      verse within (speech crossing page): driven by (speech crossing page), found 14 30
-      verse within (speech crossing page): driven by (speech crossing page), found 31 51
-      verse within (speech crossing page): driven by (speech crossing page), found nothing
-
-      """
   })
 }
 
@@ -223,20 +193,6 @@ test "a label that the layer lacks fails the query" with scenarios {
   })
 }
 
-test "a label's spans are searched and explained just as a layer of their own is" with scenarios {
-  with_labelled_saga(() => {
-    // Their names are as wide as the operands that they stand for.
-    expect run_command("add saga gunnar--------  -", input: "3 8\n8 12").exit_code == 0
-    expect run_command("add saga unknown- -", input: "13 17\n19 29").exit_code == 0
-    own = run_command("query saga 'page containing (gunnar-------- or unknown-)' --explain --trace")
-    stderr = own.stderr.replace("gunnar--------", "speech[Gunnar]").replace("unknown-", "speech[]")
-    expect run_command(
-      "query saga 'page containing (speech[Gunnar] or speech[])' --explain --trace"
-    ) == CommandResult { stdout: own.stdout, stderr }
-    expect stderr.contains("2 spans, flat") and not stderr.contains("label")
-  })
-}
-
 test "a query cites the labels of the spans that overlap each passage" with scenarios {
   with_labelled_saga(() => {
     asked = `'speech[Gunnar] or speech[scribe [?\]] crossing page or speech[]'`
@@ -292,7 +248,7 @@ test "labels are shown in only one way, for names that layers could have" with s
 pub const new_labels = "0 2\tFlosi\n3 8\tGunnar\tFlosi\n"
 
 // Runs a test on a corpus named saga, whose layers word and page have labels.
-fn with_worded_saga(scene: fn()) {
+pub fn with_worded_saga(scene: fn()) {
   words = "0 2\tþá\n3 7\tkveða\n8 12\thann\n13 17\tvísa\n19 24\tNjáll\n25 28\thlæja\n"
   with_text("Þá kvað hann vísu.\nNjáll hló.", () => {
     expect run_command("add saga word - --labels", input: words)
@@ -300,130 +256,6 @@ fn with_worded_saga(scene: fn()) {
     expect run_command("add saga page - --labels", input: "0 8\t9v\n8 19\t10r\n19 29\t10v\n")
       == prints("page: 3 spans, flat, 3 labels\n")
     scene()
-  })
-}
-
-test "widened passages overlap, stop at the ends of the text, and can be added as a layer"
-    with scenarios {
-  with_worded_saga(() => {
-    found = run_command("query saga word --widen 2")
-    expect found == prints(
-      "0\t4\tÞá k\n1\t9\tá kvað h\n6\t14\tð hann v\n11\t19\tn vísu.\\n\n"
-        + "17\t26\t.\\nNjáll h\n23\t29\tl hló.\n"
-    )
-
-    expect run_command("add saga context -", input: found.stdout)
-      == prints("context: 6 spans, flat\n")
-    expect run_command("query saga context") == found
-  })
-}
-
-test "a position, a limit and a citation go by the widened passages" with scenarios {
-  with_worded_saga(() => {
-    expect run_command("query saga 'word within page[10r]' --widen 3 --cite page")
-      == prints("5\t15\t9v; 10r\tað hann ví\n10\t20\t10r; 10v\tnn vísu.\\nN\n")
-    expect run_command("query saga word --widen 2 --from 7 --backward --limit 2")
-      == prints("6\t14\tð hann v\n1\t9\tá kvað h\n")
-    expect run_command("query saga word --widen 2 --from 7 --limit 1")
-      == prints("11\t19\tn vísu.\\n\n")
-    expect run_command("query saga word --widen 3 --from 0 --count") == prints("6\n")
-    expect run_command("query saga word --widen 3 --from 1 --count") == prints("4\n")
-  })
-}
-
-test "a margin that's longer than the text gives the whole text, once" with scenarios {
-  width = each(1000, 1 << 56)
-  with_worded_saga(() => {
-    for asked in ["word[kveða]", "word", "word or page"] {
-      command = "query saga '{asked}' --widen {width}"
-      expect run_command(command) == prints("0\t29\tÞá kvað hann vísu.\\nNjáll hló.\n")
-      expect run_command("{command} --count") == prints("1\n")
-      expect run_command("{command} --from {width} --count") == prints("0\n")
-      expect run_command("{command} --from {width} --backward --count") == prints("1\n")
-    }
-  })
-}
-
-test "widening by 0 changes nothing, not even the searches" with scenarios {
-  options = each("", "--backward", "--from 3 --limit 2", "--cite page")
-  command = "query saga '(word or page) within page' --explain --trace {options}"
-  with_worded_saga(() => {
-    expect run_command("{command} --widen 0") == run_command(command)
-  })
-}
-
-test "a widened query is explained and traced by its own operators and stored spans"
-    with scenarios {
-  with_worded_saga(() => {
-    flat = "query saga 'word within page' --explain --trace"
-    expect run_command("{flat} --widen 3").stderr == run_command(flat).stderr
-
-    expect run_command("query saga 'word[kveða] or page[9v]' --widen 3 --explain --trace")
-      == CommandResult {
-        stdout: "0\t10\tÞá kvað ha\n0\t11\tÞá kvað han\n",
-        stderr: """
-          word[kveða] or page[9v]: driven by word[kveða], found 3 7
-          word[kveða] or page[9v]: driven by page[9v], found 0 8
-          word[kveða] or page[9v]: driven by word[kveða], found nothing
-          word[kveða] or page[9v]: driven by word[kveða], found nothing
-          word[kveða] or page[9v]
-          operator        searches  left drove  right drove
-          or                     4           3            1
-          ├─ word[kveða]         3                           1 span, flat
-          └─ page[9v]            3                           1 span, flat
-          10 searches in all, and 2 index pages read
-
-          """,
-      }
-  })
-}
-
-test "an operand is explained and traced with its backslashes" with scenarios {
-  operand = `speech[scribe [?\]]`
-  with_labelled_saga(() => {
-    expect run_command("query saga '{operand}' --explain").stderr.count(operand) == 2
-    expect run_command("query saga '{operand} or page' --trace --limit 1 --backward").stderr
-      == "{operand} or page: driven by page, found 19 24\n"
-  })
-}
-
-test "a margin is a whole number, and doesn't go with a span's own labels" with scenarios {
-  with_worded_saga(() => {
-    for bad in ["", "''", "-1", "1.5", "two", "--count"] {
-      result = run_command("query saga word --widen {bad}")
-      expect result.exit_code == 2 and result.stdout == "" and result.stderr.contains("--widen")
-    }
-
-    for width in [0, 2] {
-      expect run_command("query saga word --widen {width} --labels word") == CommandResult {
-        exit_code: 2,
-        stderr: "spans: --widen and --labels can't be used together (see --help)\n",
-      }
-    }
-  })
-}
-
-test "a list of ors is explained and traced as it was regrouped" with scenarios {
-  asked = "word[þá] or word[hann] or word[vísa] or word[hlæja]"
-  with_worded_saga(() => {
-    result = run_command("query saga '{asked}' --from 10 --limit 1 --explain --trace")
-    expect result.stdout == "13\t17\tvísu\n"
-    expect result.stderr == """
-      word[þá] or word[hann]: driven by word[þá], found nothing
-      word[vísa] or word[hlæja]: driven by word[vísa], found 13 17
-      (word[þá] or word[hann]) or (word[vísa] or word[hlæja]): driven by (word[vísa] or word[hlæja]), found 13 17
-      (word[þá] or word[hann]) or (word[vísa] or word[hlæja])
-      operator           searches  left drove  right drove
-      or                        1           0            1
-      ├─ or                     1           1            0
-      │  ├─ word[þá]            1                           1 span, flat
-      │  └─ word[hann]          1                           1 span, flat
-      └─ or                     1           1            0
-         ├─ word[vísa]          1                           1 span, flat
-         └─ word[hlæja]         1                           1 span, flat
-      7 searches in all, and 2 index pages read
-
-      """
   })
 }
 
