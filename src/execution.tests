@@ -22,6 +22,19 @@ fn Execution.scan(
   found
 }
 
+// Scans each way from the position, or with none, from each end. `expected` is the whole answer.
+fn Execution.expect_scans(
+  edit self,
+  expected: [Span],
+  position: Size? = none,
+  margin: Margin = no_margin,
+) {
+  onward = expected.filter(it => position is not some(at) or it.start >= at)
+  earlier = expected.filter(it => position is not some(at) or it.start < at)
+  expect @scan(:forward, position, margin) == onward
+  expect @scan(:backward, position, margin) == earlier.reversed()
+}
+
 fn answer(text: Str, layers: [(Text, List<Span>)]) -> List<Span> {
   var execution = start(query.parse(text), Map.of_pairs(layers))
   execution.scan(:forward)
@@ -71,8 +84,7 @@ test "every condition matches the direct check on every pair of small layers" {
       layers: Layers = Map.of_pairs([("a", subjects), ("b", partners)])
       expected = model.answer(query, layers)
       var execution = start(query, layers, tuning)
-      expect execution.scan(:forward) == expected
-      expect execution.scan(:backward) == expected.reversed()
+      execution.expect_scans(expected)
     }
   }
 }
@@ -95,11 +107,8 @@ test "a scan from any position matches the direct check" (seed: u32) {
     position = rng.below(model.text_size + 2)
 
     var execution = start(query, layers, random_tuning(edit rng))
-    expect execution.scan(:forward, position) == expected.filter(it => it.start >= position)
-    expect execution.scan(:backward, position)
-      == expected.filter(it => it.start < position).reversed()
-    expect execution.scan(:forward) == expected
-    expect execution.scan(:backward) == expected.reversed()
+    execution.expect_scans(expected, position)
+    execution.expect_scans(expected)
   }
 }
 
@@ -304,12 +313,13 @@ fn size_of_operands(query: Query, layers: Layers) -> Sizes {
   }
 }
 
-// Returns the pages that the saved indexes of this operator, and of those below it, have visited.
-fn saved_visits(operator: Operator) -> Int {
-  (operator.saved?.pages_visited else 0) + match operator.kind {
+// Adds up a measure of the indexes that this operator, and those below it, have saved.
+fn sum_saved(operator: Operator, measure: fn(Index) -> Int) -> Int {
+  own = if operator.saved is some(index) { measure(index) } else { 0 }
+  own + match operator.kind {
     :layer(_) => 0
-    :union(left, right) => saved_visits(left) + saved_visits(right)
-    :filter(filter) => saved_visits(filter.subjects) + saved_visits(filter.partners)
+    :union(left, right) => sum_saved(left, measure) + sum_saved(right, measure)
+    :filter(filter) => sum_saved(filter.subjects, measure) + sum_saved(filter.partners, measure)
   }
 }
 
@@ -317,7 +327,8 @@ fn saved_visits(operator: Operator) -> Int {
 fn visits_per_span(query: Query, layers: Layers, direction: Direction) -> Int {
   var execution = start(query, layers)
   _ = execution.scan(direction)
-  visits = execution.indexes.sum(index => index.pages_visited) + saved_visits(execution.root)
+  visits = execution.indexes.sum(it => it.pages_visited)
+    + sum_saved(execution.root, it => it.pages_visited)
   visits / size_of_operands(query, layers).total
 }
 
@@ -392,8 +403,7 @@ test "widened passages are in their own order, and none comes twice" {
   expected = spans([(0, 5), (0, 10), (3, 10), (4, 9)])
   margin = Margin { width: 2, text_size: 10 }
   var execution = start(model.layer("a"), layers)
-  expect execution.scan(:forward, none, margin) == expected
-  expect execution.scan(:backward, none, margin) == expected.reversed()
+  execution.expect_scans(expected, none, margin)
 }
 
 test "every small layer is widened as the model says, by every width and from every position" {
@@ -402,12 +412,7 @@ test "every small layer is widened as the model says, by every width and from ev
   for layer in small_layers(5, most: 3) {
     expected = model.widened(layer, width, size: 5)
     var execution = start(model.layer("a"), Map.of_pairs([("a", layer)]))
-    for position in 0..=6 {
-      expect execution.scan(:forward, position, margin)
-        == expected.filter(it => it.start >= position)
-      expect execution.scan(:backward, position, margin)
-        == expected.filter(it => it.start < position).reversed()
-    }
+    for position in 0..=6 { execution.expect_scans(expected, position, margin) }
   }
 }
 
@@ -421,11 +426,8 @@ test "any query's answer is widened as the model says" (seed: u32) {
     position = rng.below(model.text_size + 2)
 
     var execution = start(query, layers, random_tuning(edit rng))
-    expect execution.scan(:forward, position, margin) == expected.filter(it => it.start >= position)
-    expect execution.scan(:backward, position, margin)
-      == expected.filter(it => it.start < position).reversed()
-    expect execution.scan(:forward, none, margin) == expected
-    expect execution.scan(:backward, none, margin) == expected.reversed()
+    execution.expect_scans(expected, position, margin)
+    execution.expect_scans(expected, none, margin)
   }
 }
 
@@ -477,14 +479,6 @@ fn in_halves(operands: [Text]) -> Text {
   "({in_halves(operands[..half])} or {in_halves(operands[half..])})"
 }
 
-fn saved_spans(operator: Operator) -> Int {
-  (operator.saved?.count() else 0) + match operator.kind {
-    :layer(_) => 0
-    :union(left, right) => saved_spans(left) + saved_spans(right)
-    :filter(filter) => saved_spans(filter.subjects) + saved_spans(filter.partners)
-  }
-}
-
 // The query has to find what `baseline` does, with about as much work as that takes when it's run
 // just as it's written, or less.
 fn expect_as_quick(text: Str, baseline: Str, layers: Layers, direction: Direction = :forward) {
@@ -500,7 +494,8 @@ fn expect_as_quick(text: Str, baseline: Str, layers: Layers, direction: Directio
   // so even where the halves save little, a good tree may save one copy of the layers.
   one_copy = by_hand.indexes.sum(it => it.count())
   expect execution.root.total_seeks() <= by_hand.root.total_seeks() * 3 / 2 + 100
-  expect saved_spans(execution.root) <= saved_spans(by_hand.root) * 3 / 2 + one_copy
+  expect sum_saved(execution.root, it => it.count())
+    <= sum_saved(by_hand.root, it => it.count()) * 3 / 2 + one_copy
 }
 
 test "a long list of ors is as quick as one that's grouped in halves" {
@@ -532,7 +527,7 @@ fn random_operands(edit rng: random.Rng) -> List<Text> {
   var operands = forms(2 + rng.below(150))
   if rng.below(2) == 0 { rng.shuffle(edit operands) }
   for _ in 0..rng.below(4) {
-    operands[rng.below(operands.size)] = odd_operands[rng.below(3)]
+    operands[rng.below(operands.size)] = odd_operands[rng.below(odd_operands.size)]
   }
 
   operands
@@ -547,7 +542,7 @@ test "any list of ors is as quick as its halves, however it's grouped and wherev
   condition = model.random_condition(edit rng, distance: 20).source()
   place = each("_", "word {condition} _", "_ {condition} w2", "w4 or (_ {condition} word)")
   expect_as_quick(
-    place.replace("_", grouped(operands, Grouping.all[rng.below(4)], edit rng)),
+    place.replace("_", grouped(operands, Grouping.all[rng.below(Grouping.all.size)], edit rng)),
     place.replace("_", in_halves(operands)),
     worded_saga(),
     Direction.all[rng.below(2)],
@@ -616,7 +611,6 @@ test "regrouping changes no answer" (seed: u32) {
     asked = query.parse(random_lists(edit rng, operands))
     expected = model.answer(asked, layers)
     var execution = start(asked, layers, random_tuning(edit rng))
-    expect execution.scan(:forward) == expected
-    expect execution.scan(:backward) == expected.reversed()
+    execution.expect_scans(expected)
   }
 }
