@@ -11,7 +11,7 @@ import ./tuning { Tuning }
 import ./window { bounded }
 
 pub type Execution {
-  root: Operator,
+  pub readonly root: Operator,
   pub readonly names: List<Operand>,
   pub readonly indexes: List<Index>,
   pub readonly margin: Margin = no_margin,
