@@ -1,31 +1,18 @@
 #!/usr/bin/env python3
 # Runs the built program, $PROGRAM, on layers that are too large for one page of an index.
 import collections
-import os
 import random
-import re
-import resource
 import subprocess
+
+from program import PROGRAM, add, query, run
 
 WORDS = 2_000_000
 WORD = "þáttr "
 SIZE = WORDS * len(WORD)
 
 
-def run(*arguments, input="", timeout=None):
-    return subprocess.run(
-        [os.environ["PROGRAM"], *arguments],
-        input=input, capture_output=True, encoding="utf-8", check=True, timeout=timeout,
-    )
-
-
-def add(name, spans):
-    run("add", "saga", name, "-", input="".join(f"{start} {end}\n" for start, end in spans))
-    return sorted(set(spans))
-
-
-def found(query, *options):
-    lines = run("query", "saga", query, *options).stdout.splitlines()
+def found(asked, *options):
+    lines = query(asked, *options).stdout.splitlines()
     return [tuple(map(int, line.split("\t")[:2])) for line in lines]
 
 
@@ -47,10 +34,12 @@ random.seed(1)
 run("init", "saga", "-", input=WORD * WORDS)
 
 # Every relation matches a direct check, in both directions.
-verses = add("verse", scattered(1500, 60, within=50_000))
-speeches = add("speech", scattered(400, 200, within=50_000))
+verses = scattered(1500, 60, within=50_000)
+speeches = scattered(400, 200, within=50_000)
+add("verse", verses)
+add("speech", speeches)
 for name, holds in RELATIONS.items():
-    expected = [a for a in verses if any(holds(a, b) for b in speeches)]
+    expected = sorted({a for a in verses if any(holds(a, b) for b in speeches)})
     assert found(f"verse {name} speech") == expected, name
     assert found(f"verse {name} speech", "--backward") == expected[::-1], name
     assert found(f"verse not {name} speech") == sorted(set(verses) - set(expected)), name
@@ -59,18 +48,18 @@ for name, holds in RELATIONS.items():
 add("word", [(at, at + 5) for at in range(0, SIZE, 6)])
 add("name", [(at, at + 11) for at in range(600_000, SIZE, 1_200_000)])
 for options in [], ["--backward"]:
-    result = run("query", "saga", "word within name", "--explain", *options)
+    result = query("word within name", "--explain", *options)
     assert [line.split("\t")[2] for line in result.stdout.splitlines()] == ["þáttr"] * 20
-    assert int(re.search(r"(\d+) index pages", result.stderr)[1]) < 40, result.stderr
+    assert result.pages_read() < 40, result.stderr
 
-assert run("query", "saga", "word", "--count").stdout == f"{WORDS}\n"
+assert query("word", "--count").stdout == f"{WORDS}\n"
 
 # A span over the whole text doesn't stop the skipping, in either direction.
 add("wide", [(at, at + 5) for at in range(0, SIZE, 6)] + [(0, SIZE)])
 add("division", [(at, at + SIZE // 10) for at in range(0, SIZE, SIZE // 10)] + [(0, SIZE)])
 add("rare", [(1000, 1040), (SIZE // 2, SIZE // 2 + 40)])
 add("hand", [(6, SIZE // 2), (SIZE // 2 + 30, SIZE - 6)])
-for query, count in [
+for asked, count in [
     ("wide overlapping rare", 16),
     ("wide containing rare", 1),
     ("wide crossing rare", 4),
@@ -78,15 +67,14 @@ for query, count in [
     ("wide not within hand", 8),
 ]:
     for options in [], ["--backward"]:
-        result = run("query", "saga", query, "--count", "--explain", *options)
-        searches = re.search(r"([\d,]+) searches in all", result.stderr)[1]
-        assert int(result.stdout) == count, (query, result.stdout)
-        assert int(searches.replace(",", "")) < 1000, result.stderr
+        result = query(asked, "--count", "--explain", *options)
+        assert int(result.stdout) == count, (asked, result.stdout)
+        assert result.searches() < 1000, result.stderr
 
 # Each of these spans contains all of the later ones.
 add("doll", [(at * 6, SIZE - at * 6) for at in range(200_000)])
 for options in [], ["--backward"]:
-    assert run("query", "saga", "doll crossing doll", "--count", *options).stdout == "199999\n"
+    assert query("doll crossing doll", "--count", *options).stdout == "199999\n"
 
 # The deepest queries that are allowed fit on the stack.
 assert len(found("name" + " or name" * 999)) == 10
@@ -99,7 +87,7 @@ forms = [f"orð{int(100_000 ** random.random())}" for _ in range(WORDS)]
 forms[WORDS // 2] = "fágæti"
 listed = "".join(f"{at * 6}\t{at * 6 + 5}\t{form}\n" for at, form in enumerate(forms))
 run("add", "saga", "form", "-", "--labels", input=listed)
-assert run("query", "saga", "form", "--labels", "form").stdout == listed
+assert query("form", "--labels", "form").stdout == listed
 
 counts = sorted(collections.Counter(forms).items())
 assert run("labels", "saga", "form").stdout == "".join(f"{form}\t{n}\n" for form, n in counts)
@@ -111,46 +99,38 @@ assert len(found(thousand)) == sum(n for _, n in counts[-1000:])
 summary = run("add", "saga", "form", "-", input=f"0 {SIZE}").stdout
 assert summary == f"form: 2,000,001 spans, nested, {len(counts):,} labels\n"
 
-
-def timed(*arguments):
-    before = resource.getrusage(resource.RUSAGE_CHILDREN)
-    output = run(*arguments).stdout
-    after = resource.getrusage(resource.RUSAGE_CHILDREN)
-    return output, after.ru_utime + after.ru_stime - before.ru_utime - before.ru_stime
-
-
 # Finding a rare label and citing it take a small part of the time that a pass over the layer does.
-_, whole_pass = timed("query", "saga", "form", "--count")
-output, rare = timed("query", "saga", "form[fágæti]", "--cite", "form")
-assert output == f"{SIZE // 2}\t{SIZE // 2 + 5}\tfágæti\tþáttr\n"
-assert rare < whole_pass / 5, (rare, whole_pass)
+whole_pass = query("form", "--count").seconds
+rare = query("form[fágæti]", "--cite", "form")
+assert rare.stdout == f"{SIZE // 2}\t{SIZE // 2 + 5}\tfágæti\tþáttr\n"
+assert rare.seconds < whole_pass / 5, (rare.seconds, whole_pass)
 
 # So do a few widened passages, at either end or in the middle, and whether or not the words nest.
 text = WORD * WORDS
 words = [(at, at + 5) for at in range(0, SIZE, 6)]
 nearby = words[:20] + words[WORDS // 2 - 20:WORDS // 2 + 20] + words[-20:]
-for query, spans in [("word", nearby), ("wide", nearby + [(0, SIZE)])]:
+for asked, spans in [("word", nearby), ("wide", nearby + [(0, SIZE)])]:
     passages = sorted({(max(start - 40, 0), min(end + 40, SIZE)) for start, end in spans})
     for options, expected in [
         ([], passages),
         (["--backward"], passages[::-1]),
         (["--from", f"{SIZE // 2}"], [it for it in passages if it[0] >= SIZE // 2]),
     ]:
-        output, few = timed("query", "saga", query, "--widen", "40", "--limit", "5", *options)
+        few = query(asked, "--widen", "40", "--limit", "5", *options)
         lines = [f"{start}\t{end}\t{text[start:end]}\n" for start, end in expected[:5]]
-        assert output == "".join(lines), (query, options)
-        assert few < whole_pass / 5, (query, options, few, whole_pass)
+        assert few.stdout == "".join(lines), (asked, options)
+        assert few.seconds < whole_pass / 5, (asked, options, few.seconds, whole_pass)
 
 # Millions of spans can widen to the start of the text, and even to one passage.
 for width in SIZE // 2, SIZE:
     count = len({(max(a - width, 0), min(b + width, SIZE)) for a, b in words + [(0, SIZE)]})
     for options in [], ["--backward"]:
-        result = run("query", "saga", "wide", "--widen", f"{width}", "--count", *options)
+        result = query("wide", "--widen", f"{width}", "--count", *options)
         assert int(result.stdout) == count, (width, result.stdout)
 
 # A query that has begun printing holds up no change, and sees none. It has far more to print than
 # its pipe holds, so it can't end until the rest is read.
-command = [os.environ["PROGRAM"], "query", "saga", "word or name"]
+command = [PROGRAM, "query", "saga", "word or name"]
 with subprocess.Popen(command, stdout=subprocess.PIPE, encoding="utf-8") as reader:
     assert reader.stdout.readline() == "0\t5\tþáttr\n"
     run("add", "saga", "word", "-", "--replace", input="0 1", timeout=60)
