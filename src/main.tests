@@ -115,3 +115,15 @@ pub fn with_phrased_saga(scene: fn()) {
     scene()
   })
 }
+
+// Runs a test on a corpus named saga, whose text has characters that are printed as escapes.
+pub fn with_escaped_saga(scene: fn()) {
+  words = "0 2\tþá\n3 7\tkveða\n8 12\thann\n13 17\tvísa\n20 25\tNjáll\n26 29\thlæja\n"
+  with_text("Þá kvað\thann\\vísu.\r\nNjáll\u{1b}hló.", () => {
+    expect run_command("add saga word - --labels", input: words)
+      == prints("word: 6 spans, flat, 6 labels\n")
+    expect run_command("add saga page -", input: "20 30\n0 8\t9v\n8 20\n0 8\n")
+      == prints("page: 3 spans, flat\n")
+    scene()
+  })
+}

@@ -1,6 +1,6 @@
 // What --explain and --trace report.
 import server/scenarios { CommandResult, run_command }
-import ../main { first_line, with_labelled_saga, with_saga, with_worded_saga }
+import ../main { first_line, with_escaped_saga, with_labelled_saga, with_saga, with_worded_saga }
 
 test "an explanation goes to standard error" with scenarios {
   with_saga(() => {
@@ -102,5 +102,12 @@ test "a widened query is explained and traced by its own operators and stored sp
 
           """,
       }
+  })
+}
+
+test "a count from a position is explained too" with scenarios {
+  with_escaped_saga(() => {
+    result = run_command("query saga 'word after/1 word' --from 4 --count --explain")
+    expect result.exit_code == 0 and result.stdout == "3\n" and result.stderr.contains("drove")
   })
 }

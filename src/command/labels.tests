@@ -1,6 +1,8 @@
 // Keeping labels, asking by them, and printing them.
 import server/scenarios { run_command }
-import ../main { prints, refuses, with_labelled_saga, with_phrased_saga, with_saga }
+import ../main {
+  prints, refuses, with_escaped_saga, with_labelled_saga, with_phrased_saga, with_saga,
+}
 
 const labelled_layers = "page: 3 spans, flat, 3 labels\nspeech: 5 spans, nested, 4 labels\n"
 const speech_labels = "Gunnar\t2\nHǫ́skuldr\t1\nNjáll\t1\nscribe [?]\t1\n"
@@ -121,5 +123,12 @@ test "labels are shown in only one way, for names that layers could have" with s
   )
   with_labelled_saga(() => {
     expect run_command("query saga speech {options}").exit_code == 2
+  })
+}
+
+test "without --labels, remove takes a span whatever its note says" with scenarios {
+  with_escaped_saga(() => {
+    expect run_command("remove saga word -", input: "3 7\tverb\n8 11\n")
+      == prints("word: 5 spans, flat, 5 labels\n")
   })
 }

@@ -1,6 +1,6 @@
 // Adding, removing and listing spans and layers.
 import server/scenarios { run_command }
-import ../main { all_layers, prints, refuses, said, with_saga }
+import ../main { all_layers, prints, refuses, said, with_escaped_saga, with_saga }
 
 test "layers are kept between runs, without repeats" with scenarios {
   with_saga(() => { expect run_command("layers saga") == prints(all_layers) })
@@ -36,5 +36,13 @@ test "dropping a layer leaves the others" with scenarios {
 test "a layer's name can't be a path or an operator" with scenarios {
   with_saga(() => {
     expect run_command("add saga {each("../page", "within", "Page", "''")} page.txt").exit_code == 2
+  })
+}
+
+test "a layer that has been dropped can't be cited, even for a count" with scenarios {
+  with_escaped_saga(() => {
+    expect run_command("drop saga page") == prints("")
+    expect run_command("query saga word --cite page --count")
+      == refuses("there's no layer named page")
   })
 }

@@ -1,7 +1,8 @@
 // Running a query, and printing its passages.
 import server/scenarios { CommandResult, run_command, write_file }
 import ../main {
-  contents, first_line, prints, refuses, said, second_line, with_phrased_saga, with_saga,
+  contents, first_line, prints, refuses, said, second_line, with_escaped_saga, with_phrased_saga,
+  with_saga,
 }
 
 test "a query prints its passages" with scenarios {
@@ -66,5 +67,13 @@ test "a query that can't be run says why" with scenarios {
     write_file("short/page.layer", contents("saga/page.layer"))
     expect run_command("query short page")
       == refuses("the layer page goes past the end of the text")
+  })
+}
+
+test "a passage is printed on one line, with its control characters escaped" with scenarios {
+  asked = "page containing word[Njáll] or page before/0 page and page not overlapping word[hann]"
+  with_escaped_saga(() => {
+    expect run_command("query saga '{asked}'")
+      == prints("0\t8\tÞá kvað\\t\n20\t30\tNjáll\\u\{1b}hló.\n")
   })
 }
