@@ -115,8 +115,8 @@ data Sizes { own: Int, total: Int }
 // `own` is the most spans that a query could have, and `total` adds that up over all of its parts.
 fn size_of_operands(query: Query, layers: Layers) -> Sizes {
   match query {
-    :layer(name) => {
-      own = (layers.get(name.layer) else panic("the test defines each layer")).size + 1
+    :operand(operand) => {
+      own = (layers.get(operand.layer) else panic("the test defines each layer")).size + 1
       Sizes { own, total: own }
     }
     :union(left, right) | :filter(left, _, right) => {
@@ -189,7 +189,7 @@ test "a long chain of conditions takes a few scans of each operand, whichever wa
 pub fn sum_saved(operator: Operator, measure: fn(Index) -> Int) -> Int {
   own = if operator.saved is some(index) { measure(index) } else { 0 }
   own + match operator.kind {
-    :layer(_) => 0
+    :operand(_) => 0
     :union(left, right) => sum_saved(left, measure) + sum_saved(right, measure)
     :filter(filter) => sum_saved(filter.subjects, measure) + sum_saved(filter.partners, measure)
   }

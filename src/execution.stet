@@ -12,12 +12,12 @@ import ./window { bounded }
 
 pub type Execution {
   pub readonly root: Operator,
-  pub readonly names: List<Operand>,
+  pub readonly operands: List<Operand>,
   pub readonly indexes: List<Index>,
   pub readonly margin: Margin = no_margin,
-  rest: Search? = none,
-  then: Search? = none,  // The scan goes on with this once `rest` has found everything.
-  last: Span? = none,    // the passage that was yielded last
+  current_search: Search? = none,  // for the spans that it has yet to find
+  next_search: Search? = none,     // The scan goes on with this once the current one is done.
+  last_passage: Span? = none,
 }
   claim @root.is_ready(@indexes)
   claim @is_going(:forward) or @is_going(:backward)
@@ -30,20 +30,23 @@ pub spec fn Execution.answer(self) -> [Span] { @root.spans }
 
 // The scan has yet to yield this passage.
 pub spec fn Execution.is_pending(self, passage: Span) -> Bool {
-  @last != passage and any span: Span {
+  @last_passage != passage and any span: Span {
     @answer().has(span) and @is_ahead(span) and @margin.widens(span, passage)
   }
 }
 
 spec fn Execution.is_ahead(self, span: Span) -> Bool {
-  is_admitted(@rest, span) or is_admitted(@then, span)
+  is_admitted(@current_search, span) or is_admitted(@next_search, span)
 }
 
 // From the last passage on, through both searches, the passages never turn back.
 pub spec fn Execution.is_going(self, direction: Direction) -> Bool {
-  are_in_order(@rest, @then, direction, @margin, @root.is_flat) and every span: Span {
-    if @last is some(last) and @is_ahead(span) { @margin.is_no_earlier(span, last, direction) }
-  }
+  are_in_order(@current_search, @next_search, direction, @margin, @root.is_flat)
+    and every span: Span {
+      if @last_passage is some(last) and @is_ahead(span) {
+        @margin.is_no_earlier(span, last, direction)
+      }
+    }
 }
 
 spec fn are_in_order(
@@ -77,15 +80,15 @@ spec fn is_in_order(search: Search?, direction: Direction, margin: Margin, is_fl
     })
 }
 
-pub spec fn is_in_range(span: Span, direction: Direction, position: Size?) -> Bool {
-  position is not some(at) or (span.start >= at) == (direction is :forward)
+pub spec fn is_in_range(passage: Span, direction: Direction, position: Size?) -> Bool {
+  position is not some(at) or (passage.start >= at) == (direction is :forward)
 }
 
 pub spec fn comes_before(a: Span, b: Span, direction: Direction) -> Bool {
   if direction is :forward { a < b } else { b < a }
 }
 
-// Opens each layer once, however often the query names it.
+// Opens each operand once, however often the query mentions it.
 pub fn Execution.new<E>(
   query: Query,
   tuning: Tuning = Tuning {},
@@ -94,14 +97,14 @@ pub fn Execution.new<E>(
   claim if succeeds {
     span.are_same_spans(
       result.answer(),
-      query.answer(result.names, index.layers_of(result.indexes)),
+      query.answer(result.operands, index.layers_of(result.indexes)),
     )
   }
 
-  names = query.layers()
-  indexes = names.map(name => open(name))
-  root = operator.plan(regrouping.regroup(query, names, indexes), names, indexes, tuning)
-  Execution { root, names, indexes }
+  operands = query.operands()
+  indexes = operands.map(operand => open(operand))
+  root = operator.plan(regrouping.regroup(query, operands, indexes), operands, indexes, tuning)
+  Execution { root, operands, indexes }
 }
 
 // Begins a scan of the query's passages, which are its spans with `margin` around them. Going
@@ -121,8 +124,8 @@ pub fn Execution.seek(
   }
 
   @margin = margin
-  (@rest, @then) = searches(direction, position, margin, @root.is_flat)
-  @last = none
+  (@current_search, @next_search) = searches(direction, position, margin, @root.is_flat)
+  @last_passage = none
 }
 
 // Returns the two searches that, one after the other, find the spans in the order of their
@@ -169,17 +172,17 @@ fn starting(first: Int, last: Int, edge: Edge, direction: Direction) -> Search? 
 pub fn Execution.next(edit self) -> Span? {
   // It yields a passage that was pending, and all of the others still are.
   claim if succeeds and index.are_intact(@indexes) {
-    every span: Span {
-      (old self).is_pending(span) == (@is_pending(span) or result == span)
+    every passage: Span {
+      (old self).is_pending(passage) == (@is_pending(passage) or result == passage)
     }
   }
 
   // It ends only when none is left, and the others all come later, so none is yielded twice.
   claim every direction: Direction {
     if succeeds and (old self).is_going(direction) {
-      @is_going(direction) and every span: Span {
-        if @is_pending(span) {
-          result is some(found) and comes_before(found, span, direction)
+      @is_going(direction) and every passage: Span {
+        if @is_pending(passage) {
+          result is some(yielded) and comes_before(yielded, passage, direction)
         }
       }
     }
@@ -198,15 +201,15 @@ pub fn Execution.next(edit self) -> Span? {
       every passage: Span { @is_pending(passage) == (old self).is_pending(passage) }
     }
 
-    search = @rest.take() else try @then.take()
+    search = @current_search.take() else try @next_search.take()
     found = @root.seek(search, edit @indexes) else continue
-    @rest = search.after(found, @root.is_flat)
+    @current_search = search.after(found, @root.is_flat)
 
     // At the ends of the text, several spans in a row can widen to the same passage.
     passage = @margin.widen(found)
-    proof none_turns_back(search, found, passage, @then, @margin, @root.is_flat)
-    if @last != passage {
-      @last = passage
+    proof none_turns_back(search, found, passage, @next_search, @margin, @root.is_flat)
+    if @last_passage != passage {
+      @last_passage = passage
       return passage
     }
   }
@@ -217,7 +220,7 @@ proof fn none_turns_back(
   search: Search,
   found: Span,
   passage: Span,
-  then: Search?,
+  next_search: Search?,
   margin: Margin,
   is_flat: Bool,
 ) {
@@ -225,9 +228,9 @@ proof fn none_turns_back(
 
   spec rest = search.after(found, is_flat)
   claim every direction: Direction {
-    if are_in_order(search, then, direction, margin, is_flat) {
-      are_in_order(rest, then, direction, margin, is_flat) and every span: Span {
-        if is_admitted(rest, span) or is_admitted(then, span) {
+    if are_in_order(search, next_search, direction, margin, is_flat) {
+      are_in_order(rest, next_search, direction, margin, is_flat) and every span: Span {
+        if is_admitted(rest, span) or is_admitted(next_search, span) {
           margin.is_no_earlier(span, passage, direction)
         }
       }
@@ -239,4 +242,4 @@ proof fn none_turns_back(
 pub fn Execution.source(self) -> Text { @root.query.source() }
 
 // Returns a table of the operators, and of which operand has driven their searches so far.
-pub fn Execution.explanation(self) -> Text { explain.tree(@root, @names, @indexes) }
+pub fn Execution.explanation(self) -> Text { explain.tree(@root, @operands, @indexes) }

@@ -6,15 +6,18 @@ import ./tuning { Side }
 import ./window { exactly }
 
 pub fn start(query: Query, layers: Layers, tuning: Tuning = Tuning {}) -> Execution {
-  Execution.new(query, tuning, name => {
-    Index.in_memory(layers.get(name.layer) else panic("the test defines each layer"), page_size: 3)
+  Execution.new(query, tuning, operand => {
+    Index.in_memory(
+      layers.get(operand.layer) else panic("the test defines each layer"),
+      page_size: 3,
+    )
   })
 }
 
 // The same, but without regrouping the query's lists.
 pub fn start_as_written(query: Query, layers: Layers, tuning: Tuning) -> Execution {
-  Execution { names, indexes, .. } = take start(query, layers)
-  Execution { root: operator.plan(query, names, indexes, tuning), names, indexes }
+  Execution { operands, indexes, .. } = take start(query, layers)
+  Execution { root: operator.plan(query, operands, indexes, tuning), operands, indexes }
 }
 
 pub fn scan(

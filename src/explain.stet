@@ -4,11 +4,11 @@ import ./index { Index }
 import ./operator { Operator }
 import ./query { Operand }
 
-type Table { names: [Operand], indexes: [Index], rows: List<List<Text>> }
+type Table { operands: [Operand], indexes: [Index], rows: List<List<Text>> }
 
-pub fn tree(root: Operator, names: [Operand], indexes: [Index]) -> Text {
+pub fn tree(root: Operator, operands: [Operand], indexes: [Index]) -> Text {
   var table = Table {
-    names,
+    operands,
     indexes,
     rows: [["operator", "searches", "left drove", "right drove", ""]],
   }
@@ -24,8 +24,13 @@ pub fn tree(root: Operator, names: [Operand], indexes: [Index]) -> Text {
 // `branch` goes before the operator's own name, and `indent` before those of its operands.
 fn Table.add(edit self, operator: Operator, branch: Str, indent: Str) {
   match operator.kind {
-    :layer(at) =>
-      @rows.push([branch + @names[at].source(), "{operator.seeks}", "", "", summary(@indexes[at])])
+    :operand(at) => @rows.push([
+      branch + @operands[at].source(),
+      "{operator.seeks}",
+      "",
+      "",
+      summary(@indexes[at]),
+    ])
     :union(left, right) => {
       @rows.push(row(operator, "{branch}or"))
       @add_operands(left, right, indent)

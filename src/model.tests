@@ -7,12 +7,12 @@ import ./span { Span }
 
 pub type Layers = Map<Text, List<Span>>
 
-pub fn layer(name: LayerName) -> Query { :layer(Operand { layer: name }) }
+pub fn layer(name: LayerName) -> Query { :operand(Operand { layer: name }) }
 
 // Returns the query's spans in text order.
 pub fn answer(query: Query, layers: Layers) -> List<Span> {
   spans = match query {
-    :layer(name) => layers.get(name.layer) else panic("the test defines each layer")
+    :operand(operand) => layers.get(operand.layer) else panic("the test defines each layer")
     :union(left, right) => answer(left, layers) + answer(right, layers)
     :filter(left, condition, right) => {
       partners = answer(right, layers)

@@ -30,14 +30,14 @@ pub type Operator {
   // No operator whose spans nest is ever marked flat, so none is given a shortcut.
   claim if @is_flat { span.are_flat(@spans) }
   claim match @kind {
-    :layer(_) => true
+    :operand(_) => true
     :union(left, right) => @spans == left.spans + right.spans
     :filter(filter) => @spans == filter.spans()
   }
   claim every method { @spans == old @spans and @is_flat == old @is_flat }
 
-// A layer holds the position of its index, which all of the layer's mentions share.
-pub type Kind = layer(Size) | union(Operator, Operator) | filter(Box<Filter>)
+// An operand holds the position of its index, which all of that operand's mentions share.
+pub type Kind = operand(Size) | union(Operator, Operator) | filter(Box<Filter>)
 
 // All that this operator and those below it remember is true of these layers.
 pub spec fn Operator.is_right_about(self, layers: [[Span]]) -> Bool {
@@ -45,7 +45,7 @@ pub spec fn Operator.is_right_about(self, layers: [[Span]]) -> Bool {
     and (@saved is not some(saved)
       or (saved.is_in_memory() and span.are_same_spans(saved.layer(), @spans)))
     and match @kind {
-      :layer(at) => at < layers.size and layers[at] == @spans
+      :operand(at) => at < layers.size and layers[at] == @spans
       :union(left, right) => left.is_right_about(layers) and right.is_right_about(layers)
       :filter(filter) => filter.is_right_about(layers)
     }
@@ -56,19 +56,19 @@ pub spec fn Operator.is_ready(self, indexes: [Index]) -> Bool {
   not are_intact(indexes) or @is_right_about(layers_of(indexes))
 }
 
-// `indexes` has the index for each of the `names`.
-pub fn plan(query: Query, names: [Operand], indexes: [Index], tuning: Tuning) -> Operator {
-  claim result.spans == query.answer(names, layers_of(indexes))
+// `indexes` has the index for each of the `operands`.
+pub fn plan(query: Query, operands: [Operand], indexes: [Index], tuning: Tuning) -> Operator {
+  claim result.spans == query.answer(operands, layers_of(indexes))
   claim result.is_right_about(layers_of(indexes))
 
   spare_seeks = tuning.spare_seeks
   match query {
-    :layer(name) => {
-      at = names.find(name) else panic("every layer of the query is open")
+    :operand(operand) => {
+      at = operands.find(operand) else panic("every operand of the query is open")
       opened = indexes[at]
       Operator {
         query,
-        kind: :layer(at),
+        kind: :operand(at),
         spans: proof_only(opened.layer()),
         is_flat: opened.is_flat(),
         max_count: opened.count(),
@@ -78,8 +78,8 @@ pub fn plan(query: Query, names: [Operand], indexes: [Index], tuning: Tuning) ->
 
     // Spans from two flat layers may well nest with each other.
     :union(left_query, right_query) => {
-      left = plan(left_query, names, indexes, tuning)
-      right = plan(right_query, names, indexes, tuning)
+      left = plan(left_query, operands, indexes, tuning)
+      right = plan(right_query, operands, indexes, tuning)
       max_count = left.max_count + right.max_count
       spec spans = left.spans + right.spans
       Operator {
@@ -94,8 +94,8 @@ pub fn plan(query: Query, names: [Operand], indexes: [Index], tuning: Tuning) ->
 
     // A filter returns some of its left operand's spans, so it's flat if they are.
     :filter(left_query, condition, right_query) => {
-      left = plan(left_query, names, indexes, tuning)
-      right = plan(right_query, names, indexes, tuning)
+      left = plan(left_query, operands, indexes, tuning)
+      right = plan(right_query, operands, indexes, tuning)
       (is_flat, max_count) = (left.is_flat, left.max_count)
       filter = Filter.new(left, condition, right, tuning)
       spec spans = filter.spans()
@@ -144,7 +144,7 @@ fn Operator.work_out(edit self, search: Search, edit indexes: [Index]) -> Span? 
 // operand ends by itself, and the pages that are wasted when a parent's bounds make each seek long.
 fn Operator.is_repeating_work(self, indexes: [Index]) -> Bool {
   (left_seeks, wasted) = match @kind {
-    :layer(_) => return false
+    :operand(_) => return false
     :union(left, right) => (left.seeks, left.pages_wasted(indexes) + right.pages_wasted(indexes))
     :filter(filter) => (filter.subjects.seeks, filter.pages_wasted(indexes))
   }
@@ -155,7 +155,7 @@ fn Operator.is_repeating_work(self, indexes: [Index]) -> Bool {
 
 // Returns the pages wasted by the index that this operator answers from, if it has one.
 pub fn Operator.pages_wasted(self, indexes: [Index]) -> Int {
-  if @kind is :layer(at) { indexes[at].pages_wasted } else { @saved?.pages_wasted else 0 }
+  if @kind is :operand(at) { indexes[at].pages_wasted } else { @saved?.pages_wasted else 0 }
 }
 
 fn Operator.all_spans(edit self, edit indexes: [Index]) -> List<Span> {
@@ -185,7 +185,7 @@ fn Operator.ask_operands(edit self, search: Search, edit indexes: [Index]) -> Sp
 
   @seeks += 1
   (found, driver) = match edit @kind {
-    :layer(at) => return index.seek_in(edit indexes, at, search)
+    :operand(at) => return index.seek_in(edit indexes, at, search)
     :filter(filter) => filter.seek(search, edit indexes)
     :union(left, right) => {
       from_left = left.seek(search, edit indexes)
@@ -216,7 +216,7 @@ fn earlier(left: Span?, right: Span?, order: Order) -> (Span?, Side) {
 // Returns the seeks that this operator and all of those below it have had to work out.
 pub fn Operator.total_seeks(self) -> Int {
   @seeks + match @kind {
-    :layer(_) => 0
+    :operand(_) => 0
     :union(left, right) => left.total_seeks() + right.total_seeks()
     :filter(filter) => filter.subjects.total_seeks() + filter.partners.total_seeks()
   }

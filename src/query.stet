@@ -15,22 +15,26 @@ import ./span { Span }
 // Operators call each other recursively, so this keeps a query within the stack.
 const max_operands = 1000
 
-pub type Query = layer(Operand) | union(Query, Query) | filter(Query, Condition, Query)
+pub type Query = operand(Operand) | union(Query, Query) | filter(Query, Condition, Query)
 
-// A layer, or the part of one that's picked by label. From here on, each is a layer of its own.
+// A layer, or the part of one that's picked by label. Each has an index of its own.
 pub data Operand { layer: LayerName, selection: Selection = :all }
 
 // A filter keeps the spans on its left that have a partner on its right, or those that have none.
 pub data Condition { relation: Relation, is_negated: Bool }
 
-// What a query means: the direct check of every span. `layers` has the spans of each of the
-// `names`. The answer is in no order, and may have repeats.
-pub spec fn Query.answer(self, names: [Operand], layers: [[Span]]) -> [Span] {
+// What a query means: the direct check of every span. `spans` has the spans of each of the
+// `operands`. The answer is in no order, and may have repeats.
+pub spec fn Query.answer(self, operands: [Operand], spans: [[Span]]) -> [Span] {
   match self {
-    :layer(name) => if names.find(name) is some(at) and at < layers.size { layers[at] } else { [] }
-    :union(left, right) => left.answer(names, layers) + right.answer(names, layers)
+    :operand(operand) => if operands.find(operand) is some(at) and at < spans.size {
+      spans[at]
+    } else {
+      []
+    }
+    :union(left, right) => left.answer(operands, spans) + right.answer(operands, spans)
     :filter(left, condition, right) =>
-      condition.kept(left.answer(names, layers), right.answer(names, layers))
+      condition.kept(left.answer(operands, spans), right.answer(operands, spans))
   }
 }
 
@@ -136,7 +140,7 @@ fn Parser.operand(edit self) -> Query {
     fail @input.error_at(start, "more than {max_operands} operands")
   }
 
-  :layer(Operand { layer: name, selection: @selection() })
+  :operand(Operand { layer: name, selection: @selection() })
 }
 
 fn Parser.selection(edit self) -> Selection {
@@ -172,27 +176,29 @@ fn Parser.eat(edit self, keyword: Str) -> Bool {
   true
 }
 
-pub spec fn Query.mentions(self, name: Operand) -> Bool {
+pub spec fn Query.mentions(self, operand: Operand) -> Bool {
   match self {
-    :layer(own) => own == name
-    :union(left, right) | :filter(left, _, right) => left.mentions(name) or right.mentions(name)
+    :operand(own) => own == operand
+    :union(left, right) | :filter(left, _, right) =>
+      left.mentions(operand) or right.mentions(operand)
   }
 }
 
-// Returns the layers that the query names, once each.
-pub fn Query.layers(self) -> List<Operand> {
-  claim every name: Operand { result.has(name) == @mentions(name) }
+// Returns the operands that the query mentions, once each.
+pub fn Query.operands(self) -> List<Operand> {
+  claim every operand: Operand { result.has(operand) == @mentions(operand) }
 
   match self {
-    :layer(name) => [name]
-    :union(left, right) | :filter(left, _, right) => Set.of(left.layers() + right.layers()).keys()
+    :operand(operand) => [operand]
+    :union(left, right) | :filter(left, _, right) =>
+      Set.of(left.operands() + right.operands()).keys()
   }
 }
 
 // Returns the query as it was understood, with parentheses around each inner operator.
 pub fn Query.source(self) -> Text {
   match self {
-    :layer(operand) => operand.source()
+    :operand(operand) => operand.source()
     :union(left, right) => "{left.as_operand()} or {right.as_operand()}"
     :filter(left, condition, right) =>
       "{left.as_operand()} {condition.source()} {right.as_operand()}"
@@ -200,7 +206,7 @@ pub fn Query.source(self) -> Text {
 }
 
 pub fn Query.as_operand(self) -> Text {
-  if self is :layer(operand) { operand.source() } else { "({@source()})" }
+  if self is :operand(operand) { operand.source() } else { "({@source()})" }
 }
 
 pub fn Operand.source(self) -> Text {

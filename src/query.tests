@@ -61,7 +61,7 @@ fn filter_of(relation: Relation, is_negated: Bool) -> Query {
 }
 
 fn selection(text: Str) -> Selection? {
-  if parse(text) is :layer(operand) { operand.selection } else { none }
+  if parse(text) is :operand(operand) { operand.selection } else { none }
 }
 
 expect selection("speech") == :all
@@ -82,6 +82,6 @@ expect problem("a[x]" + " or a[y]".repeat(999)) == "accepted"
 
 test "every label reads back as it was written" (middle: Text) {
   wanted = each("a", "]", `\`) + middle + each("[", "]", `\`)
-  query = Query.layer(Operand { layer: "a", selection: :labelled(wanted) })
+  query = Query.operand(Operand { layer: "a", selection: :labelled(wanted) })
   expect parse(query.source()) == query
 }

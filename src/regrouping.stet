@@ -1,4 +1,4 @@
-// A span is handled by every operator above its layer, so a list that leans to one side does work
+// A span is handled by every operator above its operand, so a list that leans to one side does work
 // in proportion to its length for each span. This gives each list a shallow tree before it's run.
 // The operands keep their order.
 import ./index { Index, layers_of }
@@ -7,33 +7,33 @@ import ./span { Span, are_same_spans }
 
 const exclusion = Condition { relation: :equal, is_negated: true }
 
-// `indexes` has the index for each of the `names`.
-pub fn regroup(query: Query, names: [Operand], indexes: [Index]) -> Query {
+// `indexes` has the index for each of the `operands`.
+pub fn regroup(query: Query, operands: [Operand], indexes: [Index]) -> Query {
   spec layers = layers_of(indexes)
-  claim are_same_spans(result.answer(names, layers), query.answer(names, layers))
+  claim are_same_spans(result.answer(operands, layers), query.answer(operands, layers))
 
-  Layers { names, indexes }.regroup(query).query
+  Regrouper { operands, indexes }.regroup(query).query
 }
 
-type Layers { names: [Operand], indexes: [Index] }
+type Regrouper { operands: [Operand], indexes: [Index] }
 
 // A query that has been regrouped, and the most spans that it could have.
 data Part { query: Query, max_count: Int }
 
-spec fn Layers.finds(self, query: Query, span: Span) -> Bool {
-  query.answer(@names, layers_of(@indexes)).has(span)
+spec fn Regrouper.finds(self, query: Query, span: Span) -> Bool {
+  query.answer(@operands, layers_of(@indexes)).has(span)
 }
 
-spec fn Layers.any_finds(self, parts: [Part], span: Span) -> Bool {
+spec fn Regrouper.any_finds(self, parts: [Part], span: Span) -> Bool {
   any part in parts { @finds(part.query, span) }
 }
 
-fn Layers.regroup(self, query: Query) -> Part {
+fn Regrouper.regroup(self, query: Query) -> Part {
   claim every span: Span { @finds(result.query, span) == @finds(query, span) }
 
   match query {
-    :layer(name) => {
-      at = @names.find(name) else panic("every layer of the query is open")
+    :operand(operand) => {
+      at = @operands.find(operand) else panic("every operand of the query is open")
       Part { query, max_count: @indexes[at].count() }
     }
     :union(_, _) => @any_of(@alternatives(query))
@@ -51,7 +51,7 @@ fn Layers.regroup(self, query: Query) -> Part {
 }
 
 // Returns the operands of a list of ors, however they're grouped.
-fn Layers.alternatives(self, query: Query) -> List<Part> {
+fn Regrouper.alternatives(self, query: Query) -> List<Part> {
   claim every span: Span { @any_finds(result, span) == @finds(query, span) }
 
   :union(left, right) = query else return [@regroup(query)]
@@ -59,7 +59,7 @@ fn Layers.alternatives(self, query: Query) -> List<Part> {
 }
 
 // Returns what a chain of excepts begins with, and all that it leaves out.
-fn Layers.chain(self, query: Query) -> (Part, List<Part>) {
+fn Regrouper.chain(self, query: Query) -> (Part, List<Part>) {
   claim every span: Span {
     @finds(query, span) == (@finds(result.0.query, span) and not @any_finds(result.1, span))
   }
@@ -72,7 +72,7 @@ fn Layers.chain(self, query: Query) -> (Part, List<Part>) {
   (subjects, excluded + @alternatives(right))
 }
 
-fn Layers.any_of(self, parts: [Part]) -> Part {
+fn Regrouper.any_of(self, parts: [Part]) -> Part {
   claim every span: Span { @finds(result.query, span) == @any_finds(parts, span) }
 
   max_count = parts.sum(part => part.max_count)
@@ -81,7 +81,7 @@ fn Layers.any_of(self, parts: [Part]) -> Part {
 
 // Joins the parts in halves of about equal weight, so that those with many spans are near the top.
 // A count is only a bound, so each part also has a `least_weight`, which keeps it from sinking far.
-fn Layers.join(self, parts: [Part], least_weight: Int) -> Query {
+fn Regrouper.join(self, parts: [Part], least_weight: Int) -> Query {
   claim every span: Span { @finds(result, span) == @any_finds(parts, span) }
 
   if parts is [only] { return only.query }

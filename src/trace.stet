@@ -16,7 +16,8 @@ pub ErrorStream is Trace {
   fn searched(self, operator: Query, driver: Side, found: Span?) {
     if not @is_on { return }
 
-    (:union(left, right) | :filter(left, _, right)) = operator else panic("a layer has no driver")
+    (:union(left, right) | :filter(left, _, right)) =
+      operator else panic("only an operator has a driver")
     operand = if driver is :left { left } else { right }
     outcome = if found is some(span) { "{span.start} {span.end}" } else { "nothing" }
     io.print_error("{operator.source()}: driven by {operand.as_operand()}, found {outcome}")

@@ -9,12 +9,13 @@ import ../query { LayerName, Operand, Query }
 import ../span { Direction, Span }
 import ../tuning { Tuning }
 
-pub type Layers = Map<LayerName, Contents>
+pub type ContentsByName = Map<LayerName, Contents>
 
 // The direct check of one span.
-pub spec fn is_match(query: Query, layers: Layers, span: Span) -> Bool {
+pub spec fn is_match(query: Query, layers: ContentsByName, span: Span) -> Bool {
   match query {
-    :layer(name) => layers.get(name.layer) is some(layer) and layer.has(span, name.selection)
+    :operand(operand) =>
+      layers.get(operand.layer) is some(layer) and layer.has(span, operand.selection)
     :union(left, right) => is_match(left, layers, span) or is_match(right, layers, span)
     :filter(left, condition, right) => is_match(left, layers, span)
       and condition.is_negated != any partner: Span {
@@ -25,7 +26,7 @@ pub spec fn is_match(query: Query, layers: Layers, span: Span) -> Bool {
 
 pub fn scan(
   query: Query,
-  layers: Layers,
+  layers: ContentsByName,
   tuning: Tuning,
   direction: Direction,
   position: Size?,
@@ -59,16 +60,17 @@ pub fn scan(
     }
   }
 
-  var execution = Execution.new(query, tuning, name => open(layers, name))
+  var execution = Execution.new(query, tuning, operand => open(layers, operand))
   spec opened = index.layers_of(execution.indexes)
 
-  // Each layer that the query mentions has been opened, in the same place as its name.
-  prove execution.names == query.layers()
-  prove execution.names.size == execution.indexes.size and every at, name in execution.names {
-    holds_layer(execution.indexes[at].layer(), layers, name)
-  }
+  // Each operand that the query mentions has been opened, in the same place as its index.
+  prove execution.operands == query.operands()
+  prove execution.operands.size == execution.indexes.size
+    and every at, operand in execution.operands {
+      holds_operand(execution.indexes[at].layer(), layers, operand)
+    }
 
-  proof answer_has_the_matches(query, layers, execution.names, opened)
+  proof answer_has_the_matches(query, layers, execution.operands, opened)
   execution.seek(direction, position, margin)
 
   spec answer = execution.answer()
@@ -87,8 +89,8 @@ pub fn scan(
     }
 
     invariant every earlier in found {
-      every span: Span {
-        if execution.is_pending(span) { comes_before(earlier, span, direction) }
+      every passage: Span {
+        if execution.is_pending(passage) { comes_before(earlier, passage, direction) }
       }
     }
 
@@ -98,30 +100,35 @@ pub fn scan(
   }
 }
 
-fn open(layers: Layers, name: Operand) -> Index {
+fn open(layers: ContentsByName, operand: Operand) -> Index {
   claim if succeeds {
-    result.is_in_memory() and holds_layer(result.layer(), layers, name)
+    result.is_in_memory() and holds_operand(result.layer(), layers, operand)
   }
 
-  layer = layers.get(name.layer) else panic("each layer that the query names is given")
-  Index.in_memory(layer.select(name.selection))
+  layer = layers.get(operand.layer) else panic("each layer that the query names is given")
+  Index.in_memory(layer.select(operand.selection))
 }
 
-spec fn holds_layer(spans: [Span], layers: Layers, name: Operand) -> Bool {
-  layers.get(name.layer) is some(layer)
-    and every span: Span { spans.has(span) == layer.has(span, name.selection) }
+spec fn holds_operand(spans: [Span], layers: ContentsByName, operand: Operand) -> Bool {
+  layers.get(operand.layer) is some(layer)
+    and every span: Span { spans.has(span) == layer.has(span, operand.selection) }
 }
 
-proof fn answer_has_the_matches(query: Query, layers: Layers, names: [Operand], opened: [[Span]]) {
-  require every name: Operand { not query.mentions(name) or names.has(name) }
-  require names.size == opened.size
-    and every at, name in names { holds_layer(opened[at], layers, name) }
+proof fn answer_has_the_matches(
+  query: Query,
+  layers: ContentsByName,
+  operands: [Operand],
+  opened: [[Span]],
+) {
+  require every operand: Operand { not query.mentions(operand) or operands.has(operand) }
+  require operands.size == opened.size
+    and every at, operand in operands { holds_operand(opened[at], layers, operand) }
   claim every span: Span {
-    query.answer(names, opened).has(span) == is_match(query, layers, span)
+    query.answer(operands, opened).has(span) == is_match(query, layers, span)
   }
 
   if query is :union(left, right) | :filter(left, _, right) {
-    answer_has_the_matches(left, layers, names, opened)
-    answer_has_the_matches(right, layers, names, opened)
+    answer_has_the_matches(left, layers, operands, opened)
+    answer_has_the_matches(right, layers, operands, opened)
   }
 }

@@ -4,7 +4,7 @@ import ../model
 // The claims are about the scans that succeed, so this shows that they do. The model shares no code
 // with `is_match`.
 test "a scan in memory succeeds, and agrees with the model" (seed: u32, direction: Direction) {
-  var rng = random.new(seed), layers = Layers()
+  var rng = random.new(seed), layers = ContentsByName()
   named = model.random_layers(edit rng)
   for name, spans in named { layers[try LayerName.of(name)] = Contents.new(spans) }
 
