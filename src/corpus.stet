@@ -10,7 +10,7 @@ import ./folder { Access, Folder, text_file }
 import ./index { Index }
 import ./label { Label }
 import ./layer { Layer }
-import ./passages { Passages }
+import ./corpus_text { CorpusText }
 import ./query { LayerName, Operand, Query }
 import ./span { Span }
 import ./tuning { Tuning }
@@ -46,14 +46,14 @@ pub fn create(path: Path, text: Str) {
     fail Refusal.already_a_corpus("{path}")
   }
 
-  opened.save(text_file, passages.build(text))
+  opened.save(text_file, corpus_text.build(text))
 }
 
-pub type Corpus { folder: Folder, pub text: Passages }
+pub type Corpus { folder: Folder, pub text: CorpusText }
 
 pub fn Corpus.open(path: Path, access: Access) -> Corpus {
   opened = Folder.open(path, access)
-  Corpus { text: Passages.new(blocks.Reader.new(opened.text())), folder: opened }
+  Corpus { text: CorpusText.new(blocks.Reader.new(opened.text())), folder: opened }
 }
 
 // Returns a summary of every layer, by name.

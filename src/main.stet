@@ -8,7 +8,7 @@ import ./corpus { Corpus }
 import ./folder { Folder }
 import ./layer { Layer }
 import ./margin { Margin }
-import ./passages { Passages }
+import ./corpus_text { CorpusText }
 import ./query { LayerName }
 import ./span { Span }
 import ./span_list
@@ -207,7 +207,7 @@ fn labelled_line(
   span: Span,
   options: QueryOptions,
   edit shown: [Layer],
-  edit text: Passages,
+  edit text: CorpusText,
 ) -> Text {
   var columns = ""
   if options.labels is not none {

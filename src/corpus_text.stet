@@ -27,24 +27,24 @@ pub fn build(text: Str, block_size: BlockSize = 4096) -> List<u8> {
   writer.finish(Header { size, block_size, blocks: addresses })
 }
 
-pub type Passages {
+pub type CorpusText {
   reader: blocks.Reader,
   header: Header,
   cache: lru.Lru<Size, Frozen<List<Char>>>,  // by the block's number
 }
 
-pub fn Passages.new(take reader: blocks.Reader) -> Passages {
+pub fn CorpusText.new(take reader: blocks.Reader) -> CorpusText {
   header = reader.header<Header>()
   cache =
     lru.Lru<Size, Frozen<List<Char>>>.new(max_entries: cached_blocks, max_weight: cached_blocks)
-  Passages { reader, header, cache }
+  CorpusText { reader, header, cache }
 }
 
 // Returns the number of characters in the text.
-pub fn Passages.size(self) -> Size { @header.size }
+pub fn CorpusText.size(self) -> Size { @header.size }
 
 // Returns the span's text, written so that it stays on one line and is safe for a terminal.
-pub fn Passages.quote(edit self, span: Span) -> Text {
+pub fn CorpusText.quote(edit self, span: Span) -> Text {
   require span.end <= @size()
 
   block_size = @header.block_size
@@ -60,7 +60,7 @@ pub fn Passages.quote(edit self, span: Span) -> Text {
   quoted
 }
 
-fn Passages.block(edit self, number: Size) -> Frozen<List<Char>> {
+fn CorpusText.block(edit self, number: Size) -> Frozen<List<Char>> {
   if @cache.get(number) is some(cached) { return cached }
 
   block = Frozen.of(@reader.read<Text>(@header.blocks[number]).char_list())
