@@ -1,4 +1,4 @@
-// A layer's spans, stored as a B-tree of blocks. A search reads only the pages on its path.
+// A set of spans, stored as a B-tree of blocks. A search reads only the pages on its path.
 part building, layout, walks, proofs/walks
 
 import bytes { Bytes }
@@ -55,8 +55,8 @@ spec fn Index.was_sound(self) -> Bool {
 }
 
 // The spans that the index was built from.
-pub spec fn Index.layer(self) -> [Span] {
-  if @was_sound() { @layout.layer } else { [] }
+pub spec fn Index.indexed(self) -> [Span] {
+  if @was_sound() { @layout.indexed } else { [] }
 }
 
 pub spec fn layers_of(indexes: [Index]) -> [[Span]] {
@@ -64,7 +64,7 @@ pub spec fn layers_of(indexes: [Index]) -> [[Span]] {
 
   claim result.size == indexes.size
 
-  indexes.map(index => index.layer())
+  indexes.map(index => index.indexed())
 }
 
 pub spec fn are_intact(indexes: [Index]) -> Bool {
@@ -112,7 +112,7 @@ pub fn Index.new(
   layout: ProofOnly<Layout> = unknown_layout(),
 ) -> Index {
   claim if succeeds and result.reader.is_intact and layout.describes(old reader.expected) {
-    result.is_intact() and result.layer() == layout.layer
+    result.is_intact() and result.indexed() == layout.indexed
   }
 
   claim if succeeds { result.reader.follows(old reader) }
@@ -124,7 +124,7 @@ pub fn Index.new(
 
 pub fn Index.in_memory(take spans: List<Span>, page_size: PageSize = 128) -> Index {
   claim if succeeds {
-    result.is_in_memory() and span.are_same_spans(result.layer(), old spans)
+    result.is_in_memory() and span.are_same_spans(result.indexed(), old spans)
   }
 
   IndexFile { contents, layout } = take build(spans, page_size)
@@ -132,14 +132,14 @@ pub fn Index.in_memory(take spans: List<Span>, page_size: PageSize = 128) -> Ind
 }
 
 pub fn Index.count(self) -> Size {
-  claim if @is_intact() { result == @layer().size }
+  claim if @is_intact() { result == @indexed().size }
 
   @header.count
 }
 
 pub fn Index.is_flat(self) -> Bool {
-  claim if result { span.are_flat(@layer()) }
-  claim if @is_intact() and span.are_flat(@layer()) { result }
+  claim if result { span.are_flat(@indexed()) }
+  claim if @is_intact() and span.are_flat(@indexed()) { result }
 
   @header.trees is not :nested(_, _)
 }
@@ -150,7 +150,7 @@ pub fn Index.reach(self) -> Size {
 }
 
 pub fn Index.seek(edit self, search: Search) -> Span? {
-  claim if succeeds and @is_intact() { search.finds(result, @layer()) }
+  claim if succeeds and @is_intact() { search.finds(result, @indexed()) }
 
   match @header.trees {
     :empty => none
@@ -189,7 +189,7 @@ fn Index.page(edit self, address: Address) -> Frozen<Page> {
 
 // Returns every span, in text order.
 pub fn Index.spans(edit self) -> List<Span> {
-  claim if succeeds and @is_intact() { span.are_same_spans(result, @layer()) }
+  claim if succeeds and @is_intact() { span.are_same_spans(result, @indexed()) }
 
   var spans = List<Span>()
   if @header.trees is :flat(tree) | :nested(tree, _) { @collect(tree, edit spans) }

@@ -43,7 +43,7 @@ pub type Kind = operand(Size) | union(Operator, Operator) | filter(Box<Filter>)
 pub spec fn Operator.is_right_about(self, layers: [[Span]]) -> Bool {
   (every answer in @answers { answer.search.finds(answer.found, @spans) })
     and (@saved is not some(saved)
-      or (saved.is_in_memory() and span.are_same_spans(saved.layer(), @spans)))
+      or (saved.is_in_memory() and span.are_same_spans(saved.indexed(), @spans)))
     and match @kind {
       :operand(at) => at < layers.size and layers[at] == @spans
       :union(left, right) => left.is_right_about(layers) and right.is_right_about(layers)
@@ -69,7 +69,7 @@ pub fn plan(query: Query, operands: [Operand], indexes: [Index], tuning: Tuning)
       Operator {
         query,
         kind: :operand(at),
-        spans: proof_only(opened.layer()),
+        spans: proof_only(opened.indexed()),
         is_flat: opened.is_flat(),
         max_count: opened.count(),
         spare_seeks,

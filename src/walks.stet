@@ -10,11 +10,11 @@ type Walk { search: Search, pages_left: Int, found: Span? = none }
 fn Index.seek_nested(edit self, search: Search, in_order: Subtree, other: Subtree) -> Span? {
   proved require @header.trees is :nested(_, _)
   proved require if @is_intact() {
-    is_root(in_order, search.order.edge, @layout.nodes, @layout.layer)
-      and is_root(other, search.order.edge.other(), @layout.nodes, @layout.layer)
+    is_root(in_order, search.order.edge, @layout.nodes, @layout.indexed)
+      and is_root(other, search.order.edge.other(), @layout.nodes, @layout.indexed)
   }
 
-  claim if succeeds and @is_intact() { search.finds(result, @layout.layer) }
+  claim if succeeds and @is_intact() { search.finds(result, @layout.indexed) }
 
   var pages = first_turn_pages
   loop {
@@ -39,15 +39,15 @@ fn Index.descend(edit self, tree: Subtree, edit walk: Walk) {
   spec edge = (old self).edge_for(old walk.search)
   proved require walk.found is none
   proved require if @is_intact() {
-    @has_subtree(tree, edge) and has_reached(walk.search, tree, edge, @layout.layer)
+    @has_subtree(tree, edge) and has_reached(walk.search, tree, edge, @layout.indexed)
   }
 
   claim walk.search == old walk.search
   claim if succeeds and @is_intact() and walk.pages_left >= 0 {
     if walk.found is none {
-      has_passed(walk.search, tree, edge, @layout.layer)
+      has_passed(walk.search, tree, edge, @layout.indexed)
     } else {
-      walk.search.finds(walk.found, @layout.layer)
+      walk.search.finds(walk.found, @layout.indexed)
     }
   }
 
@@ -58,7 +58,7 @@ fn Index.descend(edit self, tree: Subtree, edit walk: Walk) {
     :leaf(spans) => {
       walk.found = search.first_among(spans, is_flat)
       proof if @is_intact() {
-        leaf_answers(search, walk.found, spans, tree, edge, is_flat, @layout.layer)
+        leaf_answers(search, walk.found, spans, tree, edge, is_flat, @layout.indexed)
       }
     }
     :branch(children) => {
@@ -67,18 +67,18 @@ fn Index.descend(edit self, tree: Subtree, edit walk: Walk) {
       spec entered = self
       proof if @is_intact() {
         children_narrow(
-          search, children, low, high, tree, edge, is_flat, @layout.nodes, @layout.layer,
+          search, children, low, high, tree, edge, is_flat, @layout.nodes, @layout.indexed,
         )
       }
 
       for step in 0..high - low {
         invariant @follows(entered) and walk.search == search and walk.found is none
         invariant if @is_intact() {
-          has_stepped(search, children, low, high, step, edge, @layout.layer)
+          has_stepped(search, children, low, high, step, edge, @layout.indexed)
         }
 
         at = if search.order.direction is :forward { low + step } else { high - 1 - step }
-        prove if @is_intact() { is_row(children, edge, @layout.nodes, @layout.layer) }
+        prove if @is_intact() { is_row(children, edge, @layout.nodes, @layout.indexed) }
         @descend(children[at], edit walk)
         if walk.found is not none or walk.pages_left < 0 { return }
       }
@@ -90,9 +90,9 @@ fn Index.descend(edit self, tree: Subtree, edit walk: Walk) {
 fn Index.sift(edit self, tree: Subtree, edit walk: Walk) {
   spec edge = old walk.search.order.edge.other()
   proved require if @is_intact() { @has_subtree(tree, edge) }
-  claim walk.improves_on(old walk, @layout.layer, @is_intact())
+  claim walk.improves_on(old walk, @layout.indexed, @is_intact())
   claim if succeeds and @is_intact() and walk.pages_left >= 0 {
-    walk.has_sifted(tree.first, tree.last, edge, @layout.layer)
+    walk.has_sifted(tree.first, tree.last, edge, @layout.indexed)
   }
 
   search = walk.search
@@ -100,7 +100,7 @@ fn Index.sift(edit self, tree: Subtree, edit walk: Walk) {
   page = @enter(tree, proof_only(edge), places, edit walk) else return
   match page {
     :leaf(spans) => for at, candidate in spans {
-      invariant walk.improves_on(old walk, @layout.layer, @is_intact())
+      invariant walk.improves_on(old walk, @layout.indexed, @is_intact())
       invariant every i in 0..at {
         if search.admits(spans[i]) { search.is_no_later(walk.found, spans[i]) }
       }
@@ -109,15 +109,23 @@ fn Index.sift(edit self, tree: Subtree, edit walk: Walk) {
       if is_better and search.admits(candidate) { walk.found = candidate }
     }
     :branch(children) => for at, child in children {
-      invariant @follows(old self) and walk.improves_on(old walk, @layout.layer, @is_intact())
+      invariant @follows(old self) and walk.improves_on(old walk, @layout.indexed, @is_intact())
       invariant if at > 0 and @is_intact() and walk.pages_left >= 0 {
-        walk.has_sifted(tree.first, children[at - 1].last, edge, @layout.layer)
+        walk.has_sifted(tree.first, children[at - 1].last, edge, @layout.indexed)
       }
 
       spec before = walk
       @sift(child, edit walk)
       proof if at > 0 and @is_intact() and walk.pages_left >= 0 {
-        sifting_goes_on(walk, before, tree.first, children[at - 1].last, child, edge, @layout.layer)
+        sifting_goes_on(
+          walk,
+          before,
+          tree.first,
+          children[at - 1].last,
+          child,
+          edge,
+          @layout.indexed,
+        )
       }
     }
   }
@@ -139,7 +147,7 @@ fn Index.enter(
   }
 
   claim if succeeds and @is_intact() and result is some(page) {
-    is_sound(page.value, tree.first, tree.last, edge, @layout.nodes, @layout.layer)
+    is_sound(page.value, tree.first, tree.last, edge, @layout.nodes, @layout.indexed)
   }
 
   if tree.bounds.intersection(places) is none { return none }
@@ -152,13 +160,13 @@ fn Index.collect(edit self, tree: Subtree, edit spans: List<Span>) {
   proved require if @is_intact() { @has_subtree(tree, :start) }
   claim if succeeds { blocks.Reader.damaged never called }
   claim if succeeds and @is_intact() {
-    has_added(spans, old spans, tree.first, tree.last, @layout.layer)
+    has_added(spans, old spans, tree.first, tree.last, @layout.indexed)
   }
 
   match @reader.read<Page>(tree.page) {
     :leaf(part) => {
       prove if @is_intact() {
-        is_stretch(part, tree.first, tree.last, :start, @layout.layer)
+        is_stretch(part, tree.first, tree.last, :start, @layout.indexed)
       }
 
       spans.extend(part)
@@ -166,12 +174,12 @@ fn Index.collect(edit self, tree: Subtree, edit spans: List<Span>) {
     :branch(children) => for at, child in children {
       invariant @follows(old self)
       invariant if @is_intact() {
-        is_sound(:branch(children), tree.first, tree.last, :start, @layout.nodes, @layout.layer)
+        is_sound(:branch(children), tree.first, tree.last, :start, @layout.nodes, @layout.indexed)
       }
 
       invariant if at == 0 { spans == old spans }
       invariant if at > 0 and @is_intact() {
-        has_added(spans, old spans, tree.first, children[at - 1].last, @layout.layer)
+        has_added(spans, old spans, tree.first, children[at - 1].last, @layout.indexed)
           and not Edge.start.is_lower(children[at - 1].last, tree.first)
       }
 
@@ -185,7 +193,7 @@ fn Index.collect(edit self, tree: Subtree, edit spans: List<Span>) {
           tree.first,
           children[at - 1].last,
           child,
-          @layout.layer,
+          @layout.indexed,
         )
       }
     }

@@ -67,7 +67,7 @@ pub fn scan(
   prove execution.operands == query.operands()
   prove execution.operands.size == execution.indexes.size
     and every at, operand in execution.operands {
-      holds_operand(execution.indexes[at].layer(), layers, operand)
+      holds_operand(execution.indexes[at].indexed(), layers, operand)
     }
 
   proof answer_has_the_matches(query, layers, execution.operands, opened)
@@ -102,7 +102,7 @@ pub fn scan(
 
 fn open(layers: ContentsByName, operand: Operand) -> Index {
   claim if succeeds {
-    result.is_in_memory() and holds_operand(result.layer(), layers, operand)
+    result.is_in_memory() and holds_operand(result.indexed(), layers, operand)
   }
 
   layer = layers.get(operand.layer) else panic("each layer that the query names is given")
