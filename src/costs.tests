@@ -199,7 +199,7 @@ pub fn sum_saved(operator: Operator, measure: fn(Index) -> Int) -> Int {
 fn visits_per_span(query: Query, layers: Layers, direction: Direction) -> Int {
   var execution = start(query, layers)
   _ = scan(edit execution, direction)
-  visits = execution.indexes.sum(it => it.pages_visited)
+  visits = execution.inputs.sum(it => it.index.pages_visited)
     + sum_saved(execution.root, it => it.pages_visited)
   visits / size_of_operands(query, layers).total
 }

@@ -1,6 +1,7 @@
 // One run of a query, which yields its passages as they're asked for.
 import ./explain
 import ./index { Index }
+import ./input { Input }
 import ./margin { Margin, no_margin }
 import ./operator { Operator }
 import ./query { Operand, Query }
@@ -12,17 +13,16 @@ import ./window { bounded }
 
 pub type Execution {
   pub readonly root: Operator,
-  pub readonly operands: List<Operand>,
-  pub readonly indexes: List<Index>,
+  pub readonly inputs: List<Input>,
   pub readonly margin: Margin = no_margin,
   current_search: Search? = none,  // for the spans that it has yet to find
   next_search: Search? = none,     // The scan goes on with this once the current one is done.
   last_passage: Span? = none,
 }
-  claim @root.is_ready(@indexes)
+  claim @root.is_ready(@inputs)
   claim @is_going(:forward) or @is_going(:backward)
   claim every method {
-    @answer() == (old self).answer() and index.follow(@indexes, old @indexes)
+    @answer() == (old self).answer() and input.follow(@inputs, old @inputs)
   }
 
 // All of the query's spans, by a direct check.
@@ -95,16 +95,12 @@ pub fn Execution.new<E>(
   open: fn(Operand) -> Index fails E,
 ) -> Execution fails E {
   claim if succeeds {
-    span.are_same_spans(
-      result.answer(),
-      query.answer(result.operands, index.layers_of(result.indexes)),
-    )
+    span.are_same_spans(result.answer(), input.answer_to(query, result.inputs))
   }
 
-  operands = query.operands()
-  indexes = operands.map(operand => open(operand))
-  root = operator.plan(regrouping.regroup(query, operands, indexes), operands, indexes, tuning)
-  Execution { root, operands, indexes }
+  inputs = query.operands().map(operand => Input { operand, index: open(operand) })
+  root = operator.plan(regrouping.regroup(query, inputs), inputs, tuning)
+  Execution { root, inputs }
 }
 
 // Begins a scan of the query's passages, which are its spans with `margin` around them. Going
@@ -171,7 +167,7 @@ fn starting(first: Int, last: Int, edge: Edge, direction: Direction) -> Search? 
 
 pub fn Execution.next(edit self) -> Span? {
   // It yields a passage that was pending, and all of the others still are.
-  claim if succeeds and index.are_intact(@indexes) {
+  claim if succeeds and input.are_intact(@inputs) {
     every passage: Span {
       (old self).is_pending(passage) == (@is_pending(passage) or result == passage)
     }
@@ -197,12 +193,12 @@ pub fn Execution.next(edit self) -> Span? {
       if (old self).is_going(direction) { @is_going(direction) }
     }
 
-    invariant if index.are_intact(@indexes) {
+    invariant if input.are_intact(@inputs) {
       every passage: Span { @is_pending(passage) == (old self).is_pending(passage) }
     }
 
     search = @current_search.take() else try @next_search.take()
-    found = @root.seek(search, edit @indexes) else continue
+    found = @root.seek(search, edit @inputs) else continue
     @current_search = search.after(found, @root.is_flat)
 
     // At the ends of the text, several spans in a row can widen to the same passage.
@@ -242,4 +238,4 @@ proof fn none_turns_back(
 pub fn Execution.source(self) -> Text { @root.query.source() }
 
 // Returns a table of the operators, and of which operand has driven their searches so far.
-pub fn Execution.explanation(self) -> Text { explain.tree(@root, @operands, @indexes) }
+pub fn Execution.explanation(self) -> Text { explain.tree(@root, @inputs) }

@@ -16,8 +16,8 @@ pub fn start(query: Query, layers: Layers, tuning: Tuning = Tuning {}) -> Execut
 
 // The same, but without regrouping the query's lists.
 pub fn start_as_written(query: Query, layers: Layers, tuning: Tuning) -> Execution {
-  Execution { operands, indexes, .. } = take start(query, layers)
-  Execution { root: operator.plan(query, operands, indexes, tuning), operands, indexes }
+  Execution { inputs, .. } = take start(query, layers)
+  Execution { root: operator.plan(query, inputs, tuning), inputs }
 }
 
 pub fn scan(
@@ -144,7 +144,7 @@ test "an operator answers unrelated searches, one after another" (seed: u32) {
       past: if rng.below(2) == 0 { random_span(edit rng) } else { none },
     }
 
-    expect execution.root.seek(search, edit execution.indexes) == first_by_hand(expected, search)
+    expect execution.root.seek(search, edit execution.inputs) == first_by_hand(expected, search)
   }
 }
 

@@ -1,21 +1,17 @@
 // Shows the tree of operators, and which operand drove their searches.
 import unicode
 import ./index { Index }
+import ./input { Input }
 import ./operator { Operator }
-import ./query { Operand }
 
-type Table { operands: [Operand], indexes: [Index], rows: List<List<Text>> }
+type Table { inputs: [Input], rows: List<List<Text>> }
 
-pub fn tree(root: Operator, operands: [Operand], indexes: [Index]) -> Text {
-  var table = Table {
-    operands,
-    indexes,
-    rows: [["operator", "searches", "left drove", "right drove", ""]],
-  }
+pub fn tree(root: Operator, inputs: [Input]) -> Text {
+  var table = Table { inputs, rows: [["operator", "searches", "left drove", "right drove", ""]] }
 
   table.add(root, branch: "", indent: "")
 
-  pages = indexes.sum(index => index.pages_read)
+  pages = inputs.sum(it => it.index.pages_read)
   unicode.format_table(table.rows, [:left, :right, :right, :right, :left])
     + "{root.total_seeks().with_noun("search", "searches")} in all, and "
     + "{pages.with_noun("index page", "index pages")} read"
@@ -24,13 +20,10 @@ pub fn tree(root: Operator, operands: [Operand], indexes: [Index]) -> Text {
 // `branch` goes before the operator's own name, and `indent` before those of its operands.
 fn Table.add(edit self, operator: Operator, branch: Str, indent: Str) {
   match operator.kind {
-    :operand(at) => @rows.push([
-      branch + @operands[at].source(),
-      "{operator.seeks}",
-      "",
-      "",
-      summary(@indexes[at]),
-    ])
+    :operand(at) => {
+      Input { operand, index } = @inputs[at]
+      @rows.push([branch + operand.source(), "{operator.seeks}", "", "", summary(index)])
+    }
     :union(left, right) => {
       @rows.push(row(operator, "{branch}or"))
       @add_operands(left, right, indent)

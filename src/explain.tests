@@ -1,6 +1,7 @@
 import ./costs { long_saga, tiles }
 import ./execution { scan, start }
 import ./model { Layers }
+import ./query
 
 fn explanation(text: Str, layers: Layers) -> Text {
   var execution = start(query.parse(text), layers)

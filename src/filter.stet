@@ -5,7 +5,7 @@
 // sought, and the subjects in between are never read.
 part leaps
 
-import ./index { Index, are_intact, layers_of }
+import ./input { Input, are_intact, indexed_by }
 import ./operator { Operator }
 import ./query { Condition }
 import ./relation { Clause, has_partner_by }
@@ -43,14 +43,14 @@ pub spec fn Filter.is_like(self, earlier: Filter) -> Bool {
 
 pub spec fn Filter.spans(self) -> [Span] { @condition.kept(@subjects.spans, @partners.spans) }
 
-pub spec fn Filter.is_right_about(self, layers: [[Span]]) -> Bool {
-  @subjects.is_right_about(layers)
-    and @partners.is_right_about(layers)
+pub spec fn Filter.is_right_about(self, indexed: [[Span]]) -> Bool {
+  @subjects.is_right_about(indexed)
+    and @partners.is_right_about(indexed)
     and (@last_partner is not some(last) or @partners.spans.has(last))
 }
 
-pub spec fn Filter.is_ready(self, indexes: [Index]) -> Bool {
-  not are_intact(indexes) or @is_right_about(layers_of(indexes))
+pub spec fn Filter.is_ready(self, inputs: [Input]) -> Bool {
+  not are_intact(inputs) or @is_right_about(indexed_by(inputs))
 }
 
 pub fn Filter.new(
@@ -71,21 +71,21 @@ pub fn Filter.new(
   }
 }
 
-pub fn Filter.pages_wasted(self, indexes: [Index]) -> Int {
-  @subjects.pages_wasted(indexes) + @partners.pages_wasted(indexes)
+pub fn Filter.pages_wasted(self, inputs: [Input]) -> Int {
+  @subjects.pages_wasted(inputs) + @partners.pages_wasted(inputs)
 }
 
 // Returns the answer, and the operand that was driving when the search ended.
-pub fn Filter.seek(edit self, search: Search, edit indexes: [Index]) -> (Span?, Side) {
-  proved require @is_ready(indexes)
-  claim @is_ready(indexes) and index.follow(indexes, old indexes)
-  claim if succeeds and are_intact(indexes) { search.finds(result.0, @spans()) }
+pub fn Filter.seek(edit self, search: Search, edit inputs: [Input]) -> (Span?, Side) {
+  proved require @is_ready(inputs)
+  claim @is_ready(inputs) and input.follow(inputs, old inputs)
+  claim if succeeds and are_intact(inputs) { search.finds(result.0, @spans()) }
 
   var driver = @first_driver
   found = if @condition.is_negated {
-    @seek_unpartnered(search, edit driver, edit indexes)
+    @seek_unpartnered(search, edit driver, edit inputs)
   } else {
-    @seek_partnered(search, edit driver, edit indexes)
+    @seek_partnered(search, edit driver, edit inputs)
   }
 
   (found, driver)
@@ -95,31 +95,31 @@ fn Filter.seek_partnered(
   edit self,
   search: Search,
   edit driver: Side,
-  edit indexes: [Index],
+  edit inputs: [Input],
 ) -> Span? {
   proved require not @condition.is_negated
-  proved require @is_ready(indexes)
-  claim @is_ready(indexes) and index.follow(indexes, old indexes)
-  claim if succeeds and are_intact(indexes) { search.finds(result, @spans()) }
+  proved require @is_ready(inputs)
+  claim @is_ready(inputs) and input.follow(inputs, old inputs)
+  claim if succeeds and are_intact(inputs) { search.finds(result, @spans()) }
 
   var rest = search, misses = 0
   loop {
     invariant rest.order == search.order
-    invariant if are_intact(indexes) { rest.stands_for(search, @spans()) }
+    invariant if are_intact(inputs) { rest.stands_for(search, @spans()) }
 
-    if driver is :right { rest.window = try @skip_to_partner(rest, edit indexes) }
+    if driver is :right { rest.window = try @skip_to_partner(rest, edit inputs) }
 
-    subject = try @subjects.seek(rest, edit indexes)
-    if @partner_of(subject, search.order.direction, edit indexes) is not none { return subject }
+    subject = try @subjects.seek(rest, edit inputs)
+    if @partner_of(subject, search.order.direction, edit inputs) is not none { return subject }
 
     rest = try rest.after(subject, @subjects.is_flat)
     misses += 1
     if misses >= @patience { driver = :right }
     if driver is :left { continue }
 
-    rest.window = try @with_trailing_edge(rest, edit indexes)
-    if @is_time_to_leap(misses, indexes) {
-      rest.window = try @leap_to_partner(rest, subject, edit indexes)
+    rest.window = try @with_trailing_edge(rest, edit inputs)
+    if @is_time_to_leap(misses, inputs) {
+      rest.window = try @leap_to_partner(rest, subject, edit inputs)
     }
   }
 }
@@ -131,24 +131,24 @@ fn Filter.seek_unpartnered(
   edit self,
   search: Search,
   edit driver: Side,
-  edit indexes: [Index],
+  edit inputs: [Input],
 ) -> Span? {
   proved require @condition.is_negated
-  proved require @is_ready(indexes)
-  claim @is_ready(indexes) and index.follow(indexes, old indexes)
-  claim if succeeds and are_intact(indexes) { search.finds(result, @spans()) }
+  proved require @is_ready(inputs)
+  claim @is_ready(inputs) and input.follow(inputs, old inputs)
+  claim if succeeds and are_intact(inputs) { search.finds(result, @spans()) }
 
   var rest = search, misses = 0
   loop {
-    invariant if are_intact(indexes) { rest.stands_for(search, @spans()) }
+    invariant if are_intact(inputs) { rest.stands_for(search, @spans()) }
 
-    subject = try @subjects.seek(rest, edit indexes)
-    partner = @partner_of(subject, search.order.direction, edit indexes) else return subject
+    subject = try @subjects.seek(rest, edit inputs)
+    partner = @partner_of(subject, search.order.direction, edit inputs) else return subject
 
     rest = try rest.after(subject, @subjects.is_flat)
-    rest.window = try @with_trailing_edge(rest, edit indexes)
+    rest.window = try @with_trailing_edge(rest, edit inputs)
     for clause in @clauses {
-      invariant if are_intact(indexes) { rest.stands_for(search, @spans()) }
+      invariant if are_intact(inputs) { rest.stands_for(search, @spans()) }
 
       onward = skip.past_partner(rest.window, clause, partner)
       if onward != rest.window { driver = :right }
@@ -156,24 +156,24 @@ fn Filter.seek_unpartnered(
     }
 
     misses += 1
-    if @is_time_to_leap(misses, indexes) {
+    if @is_time_to_leap(misses, inputs) {
       driver = :right
-      rest.window = try @leap_past_partner(rest, subject, partner, edit indexes)
+      rest.window = try @leap_past_partner(rest, subject, partner, edit inputs)
     }
   }
 }
 
 // Narrows the search's window to the subjects that the next partner, or a later one, could have.
-fn Filter.skip_to_partner(edit self, search: Search, edit indexes: [Index]) -> Window? {
+fn Filter.skip_to_partner(edit self, search: Search, edit inputs: [Input]) -> Window? {
   proved require not @condition.is_negated
-  proved require @is_ready(indexes)
-  claim @is_ready(indexes) and index.follow(indexes, old indexes)
+  proved require @is_ready(inputs)
+  claim @is_ready(inputs) and input.follow(inputs, old inputs)
   claim if succeeds { search.window.encloses(result) }
-  claim if succeeds and are_intact(indexes) { search.loses_none(result, @spans()) }
+  claim if succeeds and are_intact(inputs) { search.loses_none(result, @spans()) }
 
   var reachable: Window? = none
   for at, clause in @clauses {
-    invariant if are_intact(indexes) {
+    invariant if are_intact(inputs) {
       every subject: Span {
         if search.window.has(subject) and has_partner_by(@clauses[..at], subject, @partners.spans) {
           is_in(reachable, subject)
@@ -183,7 +183,7 @@ fn Filter.skip_to_partner(edit self, search: Search, edit indexes: [Index]) -> W
 
     places = clause.partners_of(search.window) else continue
     order = clause.leading_order(search.order.direction)
-    first = @partners.seek(Search { window: places, order }, edit indexes) else continue
+    first = @partners.seek(Search { window: places, order }, edit inputs) else continue
     @last_partner = first
 
     onward = skip.to_partner(search.window, clause, places, first, order, @partners.is_flat)
@@ -196,17 +196,17 @@ fn Filter.skip_to_partner(edit self, search: Search, edit indexes: [Index]) -> W
 // Going backward by start says nothing about how late the remaining subjects end, if they nest, and
 // going forward by end says nothing about how early they start. So the partners that they've left
 // behind would still look like candidates. This asks the left operand for that bound.
-fn Filter.with_trailing_edge(edit self, search: Search, edit indexes: [Index]) -> Window? {
-  proved require @is_ready(indexes)
-  claim @is_ready(indexes) and index.follow(indexes, old indexes)
+fn Filter.with_trailing_edge(edit self, search: Search, edit inputs: [Input]) -> Window? {
+  proved require @is_ready(inputs)
+  claim @is_ready(inputs) and input.follow(inputs, old inputs)
   claim if succeeds { search.window.encloses(result) }
-  claim if succeeds and are_intact(indexes) { search.loses_none(result, @spans()) }
+  claim if succeeds and are_intact(inputs) { search.loses_none(result, @spans()) }
 
   Order { edge, direction } = search.order
   if @subjects.is_flat or (edge is :start) == (direction is :forward) { return search.window }
 
   order = Order { edge: edge.other(), direction }
-  hindmost = try @subjects.seek(Search { window: search.window, order }, edit indexes)
+  hindmost = try @subjects.seek(Search { window: search.window, order }, edit inputs)
   search.window.onward_from(hindmost, order, is_flat: false)
 }
 
@@ -216,11 +216,11 @@ fn Filter.partner_of(
   edit self,
   subject: Span,
   direction: Direction,
-  edit indexes: [Index],
+  edit inputs: [Input],
 ) -> Span? {
-  proved require @is_ready(indexes)
-  claim @is_ready(indexes) and index.follow(indexes, old indexes)
-  claim if succeeds and are_intact(indexes) {
+  proved require @is_ready(inputs)
+  claim @is_ready(inputs) and input.follow(inputs, old inputs)
+  claim if succeeds and are_intact(inputs) {
     match result {
       some(partner) => @partners.spans.has(partner) and @condition.relation.holds(subject, partner)
       none => not @condition.relation.has_partner(subject, @partners.spans)
@@ -230,14 +230,12 @@ fn Filter.partner_of(
   if @last_partner is some(last) and @condition.relation.holds(subject, last) { return last }
 
   for at, clause in @clauses {
-    invariant @is_ready(indexes) and index.follow(indexes, old indexes) and @is_like(old self)
-    invariant if are_intact(indexes) {
-      not has_partner_by(@clauses[..at], subject, @partners.spans)
-    }
+    invariant @is_ready(inputs) and input.follow(inputs, old inputs) and @is_like(old self)
+    invariant if are_intact(inputs) { not has_partner_by(@clauses[..at], subject, @partners.spans) }
 
     places = clause.partners_of(window.exactly(subject)) else continue
     search = Search { window: places, order: clause.leading_order(direction.reversed()) }
-    if @partners.seek(search, edit indexes) is some(partner) {
+    if @partners.seek(search, edit inputs) is some(partner) {
       @last_partner = partner
       return partner
     }

@@ -59,45 +59,6 @@ pub spec fn Index.indexed(self) -> [Span] {
   if @was_sound() { @layout.indexed } else { [] }
 }
 
-pub spec fn layers_of(indexes: [Index]) -> [[Span]] {
-  opaque
-
-  claim result.size == indexes.size
-
-  indexes.map(index => index.indexed())
-}
-
-pub spec fn are_intact(indexes: [Index]) -> Bool {
-  opaque
-  every index in indexes { index.is_intact() }
-}
-
-pub spec fn are_in_memory(indexes: [Index]) -> Bool {
-  opaque
-  every index in indexes { index.is_in_memory() }
-}
-
-pub proof fn memory_is_intact(indexes: [Index]) {
-  claim if are_in_memory(indexes) { are_intact(indexes) }
-}
-
-// These are the same indexes, after some more reading.
-pub spec fn follow(indexes: [Index], earlier: [Index]) -> Bool {
-  layers_of(indexes) == layers_of(earlier)
-    and (are_intact(earlier) or not are_intact(indexes))
-    and (are_in_memory(indexes) or not are_in_memory(earlier))
-}
-
-// This is `Index.seek`, with claims about the whole list.
-pub fn seek_in(edit indexes: [Index], at: Size, search: Search) -> Span? {
-  claim follow(indexes, old indexes)
-  claim if succeeds and are_intact(indexes) {
-    at < indexes.size and search.finds(result, layers_of(indexes)[at])
-  }
-
-  indexes[at].seek(search)
-}
-
 pub spec fn Index.is_in_memory(self) -> Bool { @reader.is_in_memory() and @was_sound() }
 
 pub spec fn Index.follows(self, earlier: Index) -> Bool {

@@ -1,8 +1,9 @@
 // The tree of operators that runs a query. Each operator answers searches, in any order and in
 // either direction, by making searches of its operands.
 import ./filter { Filter }
-import ./index { Index, are_intact, layers_of }
-import ./query { Operand, Query }
+import ./index { Index }
+import ./input { Input, are_intact, indexed_by }
+import ./query { Query }
 import ./search { Answer, Search, is_admitted }
 import ./span { Order, Span, text_order }
 import ./trace { Trace }
@@ -36,36 +37,35 @@ pub type Operator {
   }
   claim every method { @spans == old @spans and @is_flat == old @is_flat }
 
-// An operand holds the position of its index, which all of that operand's mentions share.
+// An operand holds the position of its input, which all of that operand's mentions share.
 pub type Kind = operand(Size) | union(Operator, Operator) | filter(Box<Filter>)
 
-// All that this operator and those below it remember is true of these layers.
-pub spec fn Operator.is_right_about(self, layers: [[Span]]) -> Bool {
+// All that this operator and those below it remember is true, if the inputs have these spans.
+pub spec fn Operator.is_right_about(self, indexed: [[Span]]) -> Bool {
   (every answer in @answers { answer.search.finds(answer.found, @spans) })
     and (@saved is not some(saved)
       or (saved.is_in_memory() and span.are_same_spans(saved.indexed(), @spans)))
     and match @kind {
-      :operand(at) => at < layers.size and layers[at] == @spans
-      :union(left, right) => left.is_right_about(layers) and right.is_right_about(layers)
-      :filter(filter) => filter.is_right_about(layers)
+      :operand(at) => at < indexed.size and indexed[at] == @spans
+      :union(left, right) => left.is_right_about(indexed) and right.is_right_about(indexed)
+      :filter(filter) => filter.is_right_about(indexed)
     }
 }
 
 // Nothing is promised once a file has read back differently from how it was written.
-pub spec fn Operator.is_ready(self, indexes: [Index]) -> Bool {
-  not are_intact(indexes) or @is_right_about(layers_of(indexes))
+pub spec fn Operator.is_ready(self, inputs: [Input]) -> Bool {
+  not are_intact(inputs) or @is_right_about(indexed_by(inputs))
 }
 
-// `indexes` has the index for each of the `operands`.
-pub fn plan(query: Query, operands: [Operand], indexes: [Index], tuning: Tuning) -> Operator {
-  claim result.spans == query.answer(operands, layers_of(indexes))
-  claim result.is_right_about(layers_of(indexes))
+pub fn plan(query: Query, inputs: [Input], tuning: Tuning) -> Operator {
+  claim result.spans == input.answer_to(query, inputs)
+  claim result.is_right_about(indexed_by(inputs))
 
   spare_seeks = tuning.spare_seeks
   match query {
     :operand(operand) => {
-      at = operands.find(operand) else panic("every operand of the query is open")
-      opened = indexes[at]
+      at = input.position_of(operand, inputs)
+      opened = inputs[at].index
       Operator {
         query,
         kind: :operand(at),
@@ -78,8 +78,8 @@ pub fn plan(query: Query, operands: [Operand], indexes: [Index], tuning: Tuning)
 
     // Spans from two flat layers may well nest with each other.
     :union(left_query, right_query) => {
-      left = plan(left_query, operands, indexes, tuning)
-      right = plan(right_query, operands, indexes, tuning)
+      left = plan(left_query, inputs, tuning)
+      right = plan(right_query, inputs, tuning)
       max_count = left.max_count + right.max_count
       spec spans = left.spans + right.spans
       Operator {
@@ -94,8 +94,8 @@ pub fn plan(query: Query, operands: [Operand], indexes: [Index], tuning: Tuning)
 
     // A filter returns some of its left operand's spans, so it's flat if they are.
     :filter(left_query, condition, right_query) => {
-      left = plan(left_query, operands, indexes, tuning)
-      right = plan(right_query, operands, indexes, tuning)
+      left = plan(left_query, inputs, tuning)
+      right = plan(right_query, inputs, tuning)
       (is_flat, max_count) = (left.is_flat, left.max_count)
       filter = Filter.new(left, condition, right, tuning)
       spec spans = filter.spans()
@@ -111,30 +111,30 @@ pub fn plan(query: Query, operands: [Operand], indexes: [Index], tuning: Tuning)
   }
 }
 
-pub fn Operator.seek(edit self, search: Search, edit indexes: [Index]) -> Span? {
-  proved require @is_ready(indexes)
-  claim @is_ready(indexes) and index.follow(indexes, old indexes)
-  claim if succeeds and are_intact(indexes) { search.finds(result, @spans) }
+pub fn Operator.seek(edit self, search: Search, edit inputs: [Input]) -> Span? {
+  proved require @is_ready(inputs)
+  claim @is_ready(inputs) and input.follow(inputs, old inputs)
+  claim if succeeds and are_intact(inputs) { search.finds(result, @spans) }
 
   slot = @answers.find_where(answer => answer.search.order == search.order)
   if slot is some(at) and @answers[at].settles(search) { return @answers[at].found }
 
-  found = @work_out(search, edit indexes)
+  found = @work_out(search, edit inputs)
   answer = Answer { search, found }
   if slot is some(at) { @answers[at] = answer } else { @answers.push(answer) }
   found
 }
 
-fn Operator.work_out(edit self, search: Search, edit indexes: [Index]) -> Span? {
-  proved require @is_ready(indexes)
-  claim @is_ready(indexes) and index.follow(indexes, old indexes)
-  claim if succeeds and are_intact(indexes) { search.finds(result, @spans) }
+fn Operator.work_out(edit self, search: Search, edit inputs: [Input]) -> Span? {
+  proved require @is_ready(inputs)
+  claim @is_ready(inputs) and input.follow(inputs, old inputs)
+  claim if succeeds and are_intact(inputs) { search.finds(result, @spans) }
 
-  if @saved is none and @is_repeating_work(indexes) {
-    @saved = Index.in_memory(@all_spans(edit indexes))
+  if @saved is none and @is_repeating_work(inputs) {
+    @saved = Index.in_memory(@all_spans(edit inputs))
   }
 
-  edit saved = @saved else return @ask_operands(search, edit indexes)
+  edit saved = @saved else return @ask_operands(search, edit inputs)
   @seeks += 1
   saved.seek(search)
 }
@@ -142,11 +142,11 @@ fn Operator.work_out(edit self, search: Search, edit indexes: [Index]) -> Span? 
 // A single scan seeks the left operand at most twice for each of its spans, apart from its leaps.
 // Two kinds of work don't show in that count, and have the same budget: the seeks that the right
 // operand ends by itself, and the pages that are wasted when a parent's bounds make each seek long.
-fn Operator.is_repeating_work(self, indexes: [Index]) -> Bool {
+fn Operator.is_repeating_work(self, inputs: [Input]) -> Bool {
   (left_seeks, wasted) = match @kind {
     :operand(_) => return false
-    :union(left, right) => (left.seeks, left.pages_wasted(indexes) + right.pages_wasted(indexes))
-    :filter(filter) => (filter.subjects.seeks, filter.pages_wasted(indexes))
+    :union(left, right) => (left.seeks, left.pages_wasted(inputs) + right.pages_wasted(inputs))
+    :filter(filter) => (filter.subjects.seeks, filter.pages_wasted(inputs))
   }
 
   budget = 2 * @max_count + @spare_seeks
@@ -154,18 +154,18 @@ fn Operator.is_repeating_work(self, indexes: [Index]) -> Bool {
 }
 
 // Returns the pages wasted by the index that this operator answers from, if it has one.
-pub fn Operator.pages_wasted(self, indexes: [Index]) -> Int {
-  if @kind is :operand(at) { indexes[at].pages_wasted } else { @saved?.pages_wasted else 0 }
+pub fn Operator.pages_wasted(self, inputs: [Input]) -> Int {
+  if @kind is :operand(at) { inputs[at].index.pages_wasted } else { @saved?.pages_wasted else 0 }
 }
 
-fn Operator.all_spans(edit self, edit indexes: [Index]) -> List<Span> {
-  proved require @is_ready(indexes)
-  claim @is_ready(indexes) and index.follow(indexes, old indexes)
-  claim if succeeds and are_intact(indexes) { span.are_same_spans(result, @spans) }
+fn Operator.all_spans(edit self, edit inputs: [Input]) -> List<Span> {
+  proved require @is_ready(inputs)
+  claim @is_ready(inputs) and input.follow(inputs, old inputs)
+  claim if succeeds and are_intact(inputs) { span.are_same_spans(result, @spans) }
 
   var spans = List<Span>(), rest: Search? = Search { window: everywhere, order: text_order }
-  while rest is some(search) and @ask_operands(search, edit indexes) is some(found) {
-    invariant if are_intact(indexes) {
+  while rest is some(search) and @ask_operands(search, edit inputs) is some(found) {
+    invariant if are_intact(inputs) {
       every span: Span {
         @spans.has(span) == (spans.has(span) or (@spans.has(span) and is_admitted(rest, span)))
       }
@@ -178,21 +178,21 @@ fn Operator.all_spans(edit self, edit indexes: [Index]) -> List<Span> {
   spans
 }
 
-fn Operator.ask_operands(edit self, search: Search, edit indexes: [Index]) -> Span? {
-  proved require @is_ready(indexes)
-  claim @is_ready(indexes) and index.follow(indexes, old indexes)
-  claim if succeeds and are_intact(indexes) { search.finds(result, @spans) }
+fn Operator.ask_operands(edit self, search: Search, edit inputs: [Input]) -> Span? {
+  proved require @is_ready(inputs)
+  claim @is_ready(inputs) and input.follow(inputs, old inputs)
+  claim if succeeds and are_intact(inputs) { search.finds(result, @spans) }
 
   @seeks += 1
   (found, driver) = match edit @kind {
-    :operand(at) => return index.seek_in(edit indexes, at, search)
-    :filter(filter) => filter.seek(search, edit indexes)
+    :operand(at) => return input.seek_in(edit inputs, at, search)
+    :filter(filter) => filter.seek(search, edit inputs)
     :union(left, right) => {
-      from_left = left.seek(search, edit indexes)
+      from_left = left.seek(search, edit inputs)
 
       // `and` and `except` ask for one particular span, so the first operand that has it is enough.
       is_settled = from_left is some(only) and search.window == window.exactly(only)
-      from_right = if is_settled { none } else { right.seek(search, edit indexes) }
+      from_right = if is_settled { none } else { right.seek(search, edit inputs) }
       earlier(from_left, from_right, search.order)
     }
   }

@@ -23,21 +23,6 @@ pub data Operand { layer: LayerName, selection: Selection = :all }
 // A filter keeps the spans on its left that have a partner on its right, or those that have none.
 pub data Condition { relation: Relation, is_negated: Bool }
 
-// What a query means: the direct check of every span. `spans` has the spans of each of the
-// `operands`. The answer is in no order, and may have repeats.
-pub spec fn Query.answer(self, operands: [Operand], spans: [[Span]]) -> [Span] {
-  match self {
-    :operand(operand) => if operands.find(operand) is some(at) and at < spans.size {
-      spans[at]
-    } else {
-      []
-    }
-    :union(left, right) => left.answer(operands, spans) + right.answer(operands, spans)
-    :filter(left, condition, right) =>
-      condition.kept(left.answer(operands, spans), right.answer(operands, spans))
-  }
-}
-
 pub spec fn Condition.kept(self, subjects: [Span], partners: [Span]) -> [Span] {
   claim every subject: Span {
     result.has(subject)

@@ -1,27 +1,25 @@
 // A span is handled by every operator above its operand, so a list that leans to one side does work
 // in proportion to its length for each span. This gives each list a shallow tree before it's run.
 // The operands keep their order.
-import ./index { Index, layers_of }
-import ./query { Condition, Operand, Query }
+import ./input { Input, answer_to }
+import ./query { Condition, Query }
 import ./span { Span, are_same_spans }
 
 const exclusion = Condition { relation: :equal, is_negated: true }
 
-// `indexes` has the index for each of the `operands`.
-pub fn regroup(query: Query, operands: [Operand], indexes: [Index]) -> Query {
-  spec layers = layers_of(indexes)
-  claim are_same_spans(result.answer(operands, layers), query.answer(operands, layers))
+pub fn regroup(query: Query, inputs: [Input]) -> Query {
+  claim are_same_spans(answer_to(result, inputs), answer_to(query, inputs))
 
-  Regrouper { operands, indexes }.regroup(query).query
+  Regrouper { inputs }.regroup(query).query
 }
 
-type Regrouper { operands: [Operand], indexes: [Index] }
+type Regrouper { inputs: [Input] }
 
 // A query that has been regrouped, and the most spans that it could have.
 data Part { query: Query, max_count: Int }
 
 spec fn Regrouper.finds(self, query: Query, span: Span) -> Bool {
-  query.answer(@operands, layers_of(@indexes)).has(span)
+  answer_to(query, @inputs).has(span)
 }
 
 spec fn Regrouper.any_finds(self, parts: [Part], span: Span) -> Bool {
@@ -33,8 +31,8 @@ fn Regrouper.regroup(self, query: Query) -> Part {
 
   match query {
     :operand(operand) => {
-      at = @operands.find(operand) else panic("every operand of the query is open")
-      Part { query, max_count: @indexes[at].count() }
+      at = input.position_of(operand, @inputs)
+      Part { query, max_count: @inputs[at].index.count() }
     }
     :union(_, _) => @any_of(@alternatives(query))
 

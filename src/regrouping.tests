@@ -60,7 +60,7 @@ fn expect_as_quick(
 
   // Seeks stand for time, and saved spans for memory. An operator saves all of its spans or none,
   // so even where the halves save little, a good tree may save one copy of the layers.
-  one_copy = by_hand.indexes.sum(it => it.count())
+  one_copy = by_hand.inputs.sum(it => it.index.count())
   expect execution.root.total_seeks() <= by_hand.root.total_seeks() * 3 / 2 + 100
   expect sum_saved(execution.root, it => it.count())
     <= sum_saved(by_hand.root, it => it.count()) * 3 / 2 + one_copy

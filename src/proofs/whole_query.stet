@@ -4,6 +4,7 @@
 import ../contents { Contents }
 import ../execution { Execution, comes_before, is_in_range }
 import ../index { Index }
+import ../input { Input, answer_to }
 import ../margin { Margin }
 import ../query { LayerName, Operand, Query }
 import ../span { Direction, Span }
@@ -61,22 +62,22 @@ pub fn scan(
   }
 
   var execution = Execution.new(query, tuning, operand => open(layers, operand))
-  spec opened = index.layers_of(execution.indexes)
 
-  // Each operand that the query mentions has been opened, in the same place as its index.
-  prove execution.operands == query.operands()
-  prove execution.operands.size == execution.indexes.size
-    and every at, operand in execution.operands {
-      holds_operand(execution.indexes[at].indexed(), layers, operand)
-    }
+  // Each operand that the query mentions has been opened.
+  spec operands = query.operands()
+  prove execution.inputs.size == operands.size
+    and every at, operand in operands { execution.inputs[at].operand == operand }
+  prove every opened in execution.inputs {
+    opened.index.is_in_memory() and holds_operand(opened.index.indexed(), layers, opened.operand)
+  }
 
-  proof answer_has_the_matches(query, layers, execution.operands, opened)
+  proof answer_has_the_matches(query, layers, execution.inputs)
   execution.seek(direction, position, margin)
 
   spec answer = execution.answer()
   var found = List<Span>()
   loop {
-    invariant index.are_in_memory(execution.indexes) and execution.is_going(direction)
+    invariant input.are_in_memory(execution.inputs) and execution.is_going(direction)
     invariant execution.answer() == answer
     invariant every passage: Span {
       (found.has(passage) or execution.is_pending(passage))
@@ -95,7 +96,7 @@ pub fn scan(
     }
 
     next = execution.next()
-    proof index.memory_is_intact(execution.indexes)
+    proof input.memory_is_intact(execution.inputs)
     found.push(next else return found)
   }
 }
@@ -114,21 +115,21 @@ spec fn holds_operand(spans: [Span], layers: ContentsByName, operand: Operand) -
     and every span: Span { spans.has(span) == layer.has(span, operand.selection) }
 }
 
-proof fn answer_has_the_matches(
-  query: Query,
-  layers: ContentsByName,
-  operands: [Operand],
-  opened: [[Span]],
-) {
-  require every operand: Operand { not query.mentions(operand) or operands.has(operand) }
-  require operands.size == opened.size
-    and every at, operand in operands { holds_operand(opened[at], layers, operand) }
+proof fn answer_has_the_matches(query: Query, layers: ContentsByName, inputs: [Input]) {
+  require every operand: Operand {
+    not query.mentions(operand) or any opened in inputs { opened.operand == operand }
+  }
+
+  require every opened in inputs {
+    holds_operand(opened.index.indexed(), layers, opened.operand)
+  }
+
   claim every span: Span {
-    query.answer(operands, opened).has(span) == is_match(query, layers, span)
+    answer_to(query, inputs).has(span) == is_match(query, layers, span)
   }
 
   if query is :union(left, right) | :filter(left, _, right) {
-    answer_has_the_matches(left, layers, operands, opened)
-    answer_has_the_matches(right, layers, operands, opened)
+    answer_has_the_matches(left, layers, inputs)
+    answer_has_the_matches(right, layers, inputs)
   }
 }
