@@ -4,8 +4,8 @@ import ./index { Index }
 import ./input { Input }
 import ./margin { Margin, no_margin }
 import ./operator { Operator }
+import ./planning
 import ./query { Operand, Query }
-import ./regrouping
 import ./search { Search, is_admitted }
 import ./span { Direction, Edge, Order, Span }
 import ./tuning { Tuning }
@@ -99,7 +99,7 @@ pub fn Execution.new<E>(
   }
 
   inputs = query.operands().map(operand => Input { operand, index: open(operand) })
-  root = operator.plan(regrouping.regroup(query, inputs), inputs, tuning)
+  root = planning.plan(query, inputs, tuning)
   Execution { root, inputs }
 }
 

@@ -17,7 +17,24 @@ pub fn start(query: Query, layers: Layers, tuning: Tuning = Tuning {}) -> Execut
 // The same, but without regrouping the query's lists.
 pub fn start_as_written(query: Query, layers: Layers, tuning: Tuning) -> Execution {
   Execution { inputs, .. } = take start(query, layers)
-  Execution { root: operator.plan(query, inputs, tuning), inputs }
+  Execution { root: plan_as_written(query, inputs, tuning), inputs }
+}
+
+fn plan_as_written(query: Query, inputs: [Input], tuning: Tuning) -> Operator {
+  match query {
+    :operand(operand) => Operator.operand(operand, inputs, tuning)
+    :union(left, right) => Operator.union(
+      plan_as_written(left, inputs, tuning),
+      plan_as_written(right, inputs, tuning),
+      tuning,
+    )
+    :filter(left, condition, right) => Operator.filter(
+      plan_as_written(left, inputs, tuning),
+      condition,
+      plan_as_written(right, inputs, tuning),
+      tuning,
+    )
+  }
 }
 
 pub fn scan(

@@ -3,7 +3,7 @@
 import ./filter { Filter }
 import ./index { Index }
 import ./input { Input, are_intact, indexed_by }
-import ./query { Query }
+import ./query { Condition, Operand, Query }
 import ./search { Answer, Search, is_admitted }
 import ./span { Order, Span, text_order }
 import ./trace { Trace }
@@ -15,7 +15,7 @@ pub type Operator {
   pub readonly kind: Kind,
   pub readonly spans: ProofOnly<List<Span>>,  // all that it could find
   pub readonly is_flat: Bool,
-  pub readonly max_count: Int,
+  pub readonly max_count: Int,  // the most spans that it could have
   pub readonly seeks: Int = 0,
   pub readonly driven_by_left: Int = 0,
   pub readonly driven_by_right: Int = 0,
@@ -57,57 +57,50 @@ pub spec fn Operator.is_ready(self, inputs: [Input]) -> Bool {
   not are_intact(inputs) or @is_right_about(indexed_by(inputs))
 }
 
-pub fn plan(query: Query, inputs: [Input], tuning: Tuning) -> Operator {
-  claim result.spans == input.answer_to(query, inputs)
+pub fn Operator.operand(operand: Operand, inputs: [Input], tuning: Tuning) -> Operator {
+  claim result.spans == input.answer_to(:operand(operand), inputs)
   claim result.is_right_about(indexed_by(inputs))
 
-  spare_seeks = tuning.spare_seeks
-  match query {
-    :operand(operand) => {
-      at = input.position_of(operand, inputs)
-      opened = inputs[at].index
-      Operator {
-        query,
-        kind: :operand(at),
-        spans: proof_only(opened.indexed()),
-        is_flat: opened.is_flat(),
-        max_count: opened.count(),
-        spare_seeks,
-      }
-    }
+  at = input.position_of(operand, inputs)
+  opened = inputs[at].index
+  Operator {
+    query: :operand(operand),
+    kind: :operand(at),
+    spans: proof_only(opened.indexed()),
+    is_flat: opened.is_flat(),
+    max_count: opened.count(),
+    spare_seeks: tuning.spare_seeks,
+  }
+}
 
-    // Spans from two flat layers may well nest with each other.
-    :union(left_query, right_query) => {
-      left = plan(left_query, inputs, tuning)
-      right = plan(right_query, inputs, tuning)
-      max_count = left.max_count + right.max_count
-      spec spans = left.spans + right.spans
-      Operator {
-        query,
-        kind: :union(left, right),
-        spans: proof_only(spans),
-        is_flat: false,
-        max_count,
-        spare_seeks,
-      }
-    }
+pub fn Operator.union(take left: Operator, take right: Operator, tuning: Tuning) -> Operator {
+  spec spans = left.spans + right.spans
+  Operator {
+    query: :union(left.query, right.query),
+    spans: proof_only(spans),
+    is_flat: false,  // Spans from two flat layers may well nest with each other.
+    max_count: left.max_count + right.max_count,
+    kind: :union(left, right),
+    spare_seeks: tuning.spare_seeks,
+  }
+}
 
-    // A filter returns some of its left operand's spans, so it's flat if they are.
-    :filter(left_query, condition, right_query) => {
-      left = plan(left_query, inputs, tuning)
-      right = plan(right_query, inputs, tuning)
-      (is_flat, max_count) = (left.is_flat, left.max_count)
-      filter = Filter.new(left, condition, right, tuning)
-      spec spans = filter.spans()
-      Operator {
-        query,
-        kind: :filter(Box.of(filter)),
-        spans: proof_only(spans),
-        is_flat,
-        max_count,
-        spare_seeks,
-      }
-    }
+// A filter returns some of its left operand's spans, so it's flat if they are.
+pub fn Operator.filter(
+  take left: Operator,
+  condition: Condition,
+  take right: Operator,
+  tuning: Tuning,
+) -> Operator {
+  filter = Filter.new(left, condition, right, tuning)
+  spec spans = filter.spans()
+  Operator {
+    query: :filter(filter.subjects.query, condition, filter.partners.query),
+    spans: proof_only(spans),
+    is_flat: filter.subjects.is_flat,
+    max_count: filter.subjects.max_count,
+    kind: :filter(Box.of(filter)),
+    spare_seeks: tuning.spare_seeks,
   }
 }
 
