@@ -72,10 +72,9 @@ pub fn Corpus.start(self, query: Query, shown: [LayerName]) -> (Execution, List<
 }
 
 fn Corpus.index(self, operand: Operand) -> Index {
-  if @layer(operand.layer).into_index(operand.selection) is some(found) { return found }
-
-  :labelled(wanted) = operand.selection else panic("only a label can be missing")
-  fail Refusal.no_such_label(operand.layer, wanted)
+  @layer(operand.layer).into_index(operand.selection) catch layer.MissingLabel { label: wanted } {
+    fail Refusal.no_such_label(operand.layer, wanted)
+  }
 }
 
 // Adds to a layer, which it creates if need be. Like each change, it returns the new summary.

@@ -1,6 +1,5 @@
 // Shows the tree of operators, and which operand drove their searches.
 import unicode
-import ./index { Index }
 import ./input { Input }
 import ./operator { Operator }
 
@@ -22,7 +21,7 @@ fn Table.add(edit self, operator: Operator, branch: Str, indent: Str) {
   match operator.kind {
     :operand(at) => {
       Input { operand, index } = @inputs[at]
-      @rows.push([branch + operand.source(), "{operator.seeks}", "", "", summary(index)])
+      @rows.push([branch + operand.source(), "{operator.seeks}", "", "", index.summary()])
     }
     :union(left, right) => {
       @rows.push(row(operator, "{branch}or"))
@@ -41,10 +40,6 @@ fn Table.add_operands(edit self, left: Operator, right: Operator, indent: Str) {
 }
 
 fn row(operator: Operator, label: Str) -> List<Text> {
-  note = if operator.saved is some(index) { "saved its {summary(index)}" } else { "" }
+  note = if operator.saved is some(index) { "saved its {index.summary()}" } else { "" }
   [label, "{operator.seeks}", "{operator.driven_by_left}", "{operator.driven_by_right}", note]
-}
-
-pub fn summary(index: Index) -> Text {
-  "{index.count().with_noun("span", "spans")}, {if index.is_flat() { "flat" } else { "nested" }}"
 }

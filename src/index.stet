@@ -105,6 +105,11 @@ pub fn Index.is_flat(self) -> Bool {
   @header.trees is not :nested(_, _)
 }
 
+// Describes the spans, as in "3 spans, nested".
+pub fn Index.summary(self) -> Text {
+  "{@count().with_noun("span", "spans")}, {if @is_flat() { "flat" } else { "nested" }}"
+}
+
 // Returns the last position at which a span ends, or 0 if there are none.
 pub fn Index.reach(self) -> Size {
   if @header.trees is :flat(tree) | :nested(tree, _) { tree.bounds.max_end } else { 0 }

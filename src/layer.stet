@@ -5,7 +5,6 @@
 import bytes { Bytes }
 import ./blocks { Address }
 import ./contents { Contents }
-import ./explain
 import ./index { Index, PageSize }
 import ./label { Label, Selection }
 import ./relation { Relation }
@@ -113,12 +112,17 @@ type Labelled {
   header: Header,
   by_label: Tree<LabelRow, LabelRange>,
   by_span: Tree<SpanRow, Region>,
-  label_indexes: List<(Label, Index)> = [],  // all of them, once a citation has needed them
+
+  // All of them, once a citation has needed them. They share `reader`'s open file, so that a
+  // thousand labels don't take a thousand files, and can be read only for as long as it's here.
+  label_indexes: List<(Label, Index)> = [],
 }
 
 pub fn Layer.new(take reader: blocks.Reader) -> Layer {
   claim if succeeds { blocks.Reader.damaged never called }
 
+  // Nothing in a file says which form it has, since a bare index is older than labels. But a header
+  // is checked before it's decoded, so one that doesn't decode is an index's, and isn't damaged.
   header = reader.try_header<Header>() else return Layer { form: :bare(Index.new(reader)) }
   by_label = Tree.new<LabelRow, LabelRange>(header.by_label)
   by_span = Tree.new<SpanRow, Region>(header.by_span)
@@ -136,27 +140,34 @@ pub fn Layer.reach(self) -> Size {
 // Describes the layer, as in "3 spans, nested, 2 labels".
 pub fn Layer.into_summary(take self) -> Text {
   match take @form {
-    :bare(spans) => explain.summary(spans)
+    :bare(spans) => spans.summary()
     :labelled(file) => {
       labels = file.header.label_count.with_noun("label", "labels")
-      "{explain.summary(file.into_index_at(file.header.all))}, {labels}"
+      "{file.into_index_at(file.header.all).summary()}, {labels}"
     }
   }
 }
 
-// Returns the index of these spans, or none if they're asked for by a label that no span has.
-pub fn Layer.into_index(take self, selection: Selection) -> Index? {
+// No span of the layer has this label.
+pub data MissingLabel { label: Label }
+
+// Returns the index of these spans.
+pub fn Layer.into_index(take self, selection: Selection) -> Index {
   match take @form {
-    :bare(spans) => if selection is :labelled(_) { none } else { spans }
+    :bare(spans) => {
+      if selection is :labelled(label) { fail MissingLabel { label } }
+
+      spans
+    }
     :labelled(file) => file.into_index(selection)
   }
 }
 
-fn Labelled.into_index(take self, selection: Selection) -> Index? {
+fn Labelled.into_index(take self, selection: Selection) -> Index {
   address = match selection {
     :all => @header.all
     :unlabelled => @header.unlabelled
-    :labelled(label) => try @index_of(label)
+    :labelled(label) => @index_of(label) else fail MissingLabel { label }
   }
 
   @into_index_at(address)
@@ -209,11 +220,12 @@ fn overlapping(passage: Span) -> Window {
 fn Layer.labels_in(edit self, places: Window) -> List<Label> {
   :labelled(file) = edit @form else return []
   count = file.header.label_count
-  max_pages = if count <= max_open_labels { count * pages_per_label } else { Int.max_value() }
+  max_pages: Int? = if count <= max_open_labels { count * pages_per_label } else { none }
   file.labels_by_span(places, max_pages) else file.labels_by_label(places)
 }
 
-fn Labelled.labels_by_span(edit self, places: Window, max_pages: Int) -> List<Label>? {
+// Returns none if that would take more than `max_pages`.
+fn Labelled.labels_by_span(edit self, places: Window, max_pages: Int?) -> List<Label>? {
   var labels = Set<Label>()
   is_done = @by_span.try_search(
     edit @reader,
@@ -252,7 +264,11 @@ pub fn Layer.into_contents(take self) -> Contents {
     file.by_span.search(edit file.reader, _ => true, row => labelled.add_span(row.span, row.labels))
   }
 
-  var unlabelled = @into_index(:unlabelled) else panic("only a label can be missing")
+  var unlabelled = match take @form {
+    :bare(spans) => spans
+    :labelled(file) => file.into_index_at(file.header.unlabelled)
+  }
+
   var whole = Contents.new(unlabelled.spans())
   whole.add(labelled)
   whole

@@ -31,9 +31,8 @@ test "a layer gives back its spans and their labels, once each" (lines: Lines) {
 }
 
 test "each label has an index of just its spans" (lines: Lines, name: Name) {
-  found = open(file_of(lines)).into_index(:labelled("{name}"))
-  var index = found else {
-    expect spans_with(name, lines).is_empty()
+  var index = open(file_of(lines)).into_index(:labelled("{name}")) catch MissingLabel { label } {
+    expect label == "{name}" and spans_with(name, lines).is_empty()
     return
   }
 
@@ -103,7 +102,7 @@ fn reading_of(file: [u8], reading: Reading) -> Text? {
         "{labelled.labels_by_label(overlapping(samples.span(0, 8)))}"
       }
       :spans(selection) => {
-        var found = layer.into_index(selection) else return "no such label"
+        var found = layer.into_index(selection) catch MissingLabel(_) { return "no such label" }
         "{found.spans()}"
       }
     }

@@ -84,7 +84,7 @@ pub fn Tree.search<R: Owned + Bytes<Anywhere>, B: Bounds, E>(
 ) {
   claim if succeeds { blocks.Reader.damaged never called }
 
-  _ = @try_search(edit reader, max_pages: Int.max_value(), is_wanted, visit)
+  _ = @try_search(edit reader, max_pages: none, is_wanted, visit)
 }
 
 // The same, unless it would have more than `max_pages` to go through at once. Then it visits no
@@ -92,7 +92,7 @@ pub fn Tree.search<R: Owned + Bytes<Anywhere>, B: Bounds, E>(
 pub fn Tree.try_search<R: Owned + Bytes<Anywhere>, B: Bounds, E>(
   edit self,
   edit reader: blocks.Reader,
-  max_pages: Int,
+  max_pages: Int?,
   is_wanted: fn(B) -> Bool,
   visit: fn(R) fails E,
 ) -> Bool {
@@ -101,7 +101,7 @@ pub fn Tree.try_search<R: Owned + Bytes<Anywhere>, B: Bounds, E>(
   // This goes a level at a time. All leaves are equally deep, so they come last, and in order.
   var pending = Deque<Address>()
   pending.push_back(@top)
-  while pending.size <= max_pages {
+  while max_pages is not some(most) or pending.size <= most {
     address = pending.pop_front() else return true
     match @page(edit reader, address).value {
       :leaf(rows) => for row in rows { visit(row) }
