@@ -4,6 +4,7 @@
 import io
 import system
 import ./blocks
+import ./columns { Columns }
 import ./contents { Contents }
 import ./execution { Execution }
 import ./folder { Access, Folder, text_file }
@@ -65,10 +66,10 @@ pub fn Corpus.layers(self) -> List<(LayerName, Text)> {
 
 // Opens all of the query's layers, and those whose labels are `shown`, at one moment. Later changes
 // don't affect them, and they don't hold those up.
-pub fn Corpus.start(self, query: Query, shown: [LayerName]) -> (Execution, List<Layer>) {
+pub fn Corpus.start(self, query: Query, shown: Columns<LayerName>) -> (Execution, Columns<Layer>) {
   _lock = @folder.lock(shared: true)
   execution = Execution.new(query, Tuning {}, operand => @index(operand))
-  (execution, shown.map(name => @layer(name)))
+  (execution, columns.open(shown, name => @layer(name)))
 }
 
 fn Corpus.index(self, operand: Operand) -> Index {

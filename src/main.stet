@@ -3,14 +3,12 @@ import file_changes
 import io
 import system
 import ./blocks
+import ./columns { Columns }
 import ./contents { Contents }
 import ./corpus { Corpus }
 import ./folder { Folder }
-import ./layer { Layer }
 import ./margin { Margin }
-import ./corpus_text { CorpusText }
 import ./query { LayerName }
-import ./span { Span }
 import ./span_list
 import ./trace { Trace }
 
@@ -173,20 +171,14 @@ fn run_query(take opened: Corpus, text: Str, options: QueryOptions) {
   claim never uses files except [files.read, io.Folder.lock]
 
   parsed = query.parse(text) catch e { fail BadQuery { problem: e.text() } }
-  var (execution, shown) = opened.start(parsed, options.shown()), count = 0
+  var (execution, shown) = opened.start(parsed, options.columns()), count = 0
   margin = Margin { width: options.widen else 0, text_size: opened.text.size() }
   execution.seek(if options.backward { :backward } else { :forward }, options.from, margin)
 
   io.with_stdout(add => {
-    while options.limit != count and execution.next() is some(span) {
+    while options.limit != count and execution.next() is some(passage) {
       count += 1
-      if options.count { continue }
-
-      if shown.is_empty() {
-        add("{span.start}\t{span.end}\t{opened.text.quote(span)}\n")
-      } else {
-        add(labelled_line(span, options, edit shown, edit opened.text))
-      }
+      if not options.count { add(columns.line(passage, edit shown, edit opened.text)) }
     }
 
     if options.count { add("{count}\n") }
@@ -197,26 +189,8 @@ fn run_query(take opened: Corpus, text: Str, options: QueryOptions) {
   }
 }
 
-// Returns the layers whose labels are printed.
-fn QueryOptions.shown(self) -> List<LayerName> {
-  if @labels is some(name) { [name] } else { @cite?.names else [] }
-}
-
-// A line is made whole before any of it is printed, since it may meet damage.
-fn labelled_line(
-  span: Span,
-  options: QueryOptions,
-  edit shown: [Layer],
-  edit text: CorpusText,
-) -> Text {
-  var columns = ""
-  if options.labels is not none {
-    for label in shown[0].labels_of(span) { columns.add("\t{label}") }
-    return "{span.start}\t{span.end}{columns}\n"
-  }
-
-  for edit layer in shown { columns.add("\t{layer.cite(span).join("; ")}") }
-  "{span.start}\t{span.end}{columns}\t{text.quote(span)}\n"
+fn QueryOptions.columns(self) -> Columns<LayerName> {
+  if @labels is some(name) { :labels(name) } else { :text(cited: @cite?.names else []) }
 }
 
 fn read_text(file: cli.FileOrDash) -> Text {
