@@ -4,7 +4,6 @@ import io
 import system
 import ./blocks
 import ./columns { Columns }
-import ./contents { Contents }
 import ./corpus { Corpus }
 import ./folder { Folder }
 import ./margin { Margin }
@@ -132,12 +131,12 @@ fn run(command: Command) {
     :init(place, text) => corpus.create(place.path(), read_text(text))
     :add(place, name, list, options) => {
       opened = Corpus.open(place.path(), :editing)
-      listed = read_list(list, opened.text.size(), has_labels: options.labels)
+      listed = span_list.read(reader_of(list), opened.text.size(), has_labels: options.labels)
       print_layer(name, opened.add(name, listed, is_replacing: options.replace))
     }
     :remove(place, name, list, options) => {
       opened = Corpus.open(place.path(), :editing)
-      listed = read_list(list, opened.text.size(), has_labels: options.labels)
+      listed = span_list.read(reader_of(list), opened.text.size(), has_labels: options.labels)
       summary = if options.labels {
         opened.remove_labels(name, listed)
       } else {
@@ -193,26 +192,8 @@ fn QueryOptions.columns(self) -> Columns<LayerName> {
   if @labels is some(name) { :labels(name) } else { :text(cited: @cite?.names else []) }
 }
 
+fn reader_of(file: cli.FileOrDash) -> io.Reader { io.reader_or_stdin(file.path()) }
+
 fn read_text(file: cli.FileOrDash) -> Text {
-  io.reader_or_stdin(file.path()).read_all().into_text()
-    else fail io.Error { path: file.text(), reason: :not_utf8 }
-}
-
-fn read_list(file: cli.FileOrDash, text_size: Size, has_labels: Bool) -> Contents {
-  var listed = Contents.new(), line_number = 0
-  io.reader_or_stdin(file.path()).each_line(line => {
-    line_number += 1
-    {
-      span = span_list.parse_line(line, text_size) else return
-      if has_labels {
-        listed.add_span(span, span_list.parse_labels(line))
-      } else {
-        listed.add_span(span, [])
-      }
-    } catch problem {
-      fail span_list.Mistake { line_number, problem }
-    }
-  })
-
-  listed
+  reader_of(file).read_all().into_text() else fail io.Error { path: file.text(), reason: :not_utf8 }
 }

@@ -1,5 +1,7 @@
 // The format in which spans are given. Each line has a start and an end, and may go on with a tab
 // and a note, or with labels that have tabs between them. So a query's output is a span list too.
+import io
+import ./contents { Contents }
 import ./label { Label }
 import ./span { Span }
 
@@ -28,36 +30,72 @@ pub Mistake is Shown {
   }
 }
 
+// One bad line refuses the whole list. Without `has_labels`, what follows each span is ignored.
+pub fn read(take input: io.Reader, text_size: Size, has_labels: Bool) -> Contents {
+  var listed = Contents.new(), line_number = 0
+  input.each_line(line => {
+    line_number += 1
+    {
+      Row { span, notes } = parse_line(line, text_size) else return
+      if has_labels {
+        listed.add_span(span, parse_labels(notes))
+      } else {
+        listed.add_span(span, [])
+      }
+    } catch problem {
+      fail Mistake { line_number, problem }
+    }
+  })
+
+  listed
+}
+
+// A line's parts, in order. `indent` and `gap` are whitespace, and `notes` comes after the tab that
+// follows END. Any of them may be empty.
+data Parts { indent: [u8], start: [u8], gap: [u8], end: [u8], notes: [u8] }
+
 const blanks = ascii_set(" \t")
+const whitespace = ascii_set_where(c => c.is_space())
+
+fn cut_up(line: [u8]) -> Parts {
+  start_at = line.skip(0, whitespace)
+  gap_at = start_at + line[start_at..].cut_in(blanks).0.size
+  end_at = line.skip(gap_at, whitespace)
+  (end, notes) = line[end_at..].cut('\t')
+  Parts {
+    indent: line[..start_at],
+    start: line[start_at..gap_at],
+    gap: line[gap_at..end_at],
+    end: end.trim_end(),
+    notes: notes else [],
+  }
+}
+
+data Row { span: Span, notes: [u8] }
 
 // Returns none for a blank line or a comment.
-pub fn parse_line(line: [u8], text_size: Size) -> Span? {
-  claim if succeeds and result is some(span) { span.end <= text_size }
+fn parse_line(line: [u8], text_size: Size) -> Row? {
+  claim if succeeds and result is some(row) { row.span.end <= text_size }
 
   // What follows a CR may be another span, which a note or a comment would swallow.
-  content = line.trim()
-  if content.has('\r') { fail Problem.lone_cr }
-  if content.is_empty() or content.starts_with("#") { return none }
+  if line.trim().has('\r') { fail Problem.lone_cr }
 
-  (first, some(rest)) = content.cut_in(blanks) else fail Problem.not_two_numbers
+  parts = cut_up(line)
+  if parts.start.is_empty() or parts.start.starts_with("#") { return none }
+  if parts.end.is_empty() { fail Problem.not_two_numbers }
 
   // A tab ends a spreadsheet's cell. If one is empty, a note could be taken for the end.
-  if indent_of(line).has('\t') or indent_of(content[first.size..]).count(it => it == '\t') > 1 {
-    fail Problem.empty_cell
-  }
+  if parts.indent.has('\t') or parts.gap.count(it => it == '\t') > 1 { fail Problem.empty_cell }
 
-  start = first.parse_digits(10) else fail Problem.not_two_numbers
-  end = rest.trim_start().cut('\t').0.trim_end().parse_digits(10) else fail Problem.not_two_numbers
+  start = parts.start.parse_digits(10) else fail Problem.not_two_numbers
+  end = parts.end.parse_digits(10) else fail Problem.not_two_numbers
   if end <= start { fail Problem.empty }
   if end > text_size { fail Problem.past_the_end(text_size) }
 
-  Span { start, end }
+  Row { span: Span { start, end }, notes: parts.notes }
 }
 
-fn indent_of(text: [u8]) -> [u8] { text[..text.size - text.trim_start().size] }
-
-// Returns the labels on a line in which `parse_line` has found a span.
-pub fn parse_labels(line: [u8]) -> List<Label> {
+fn parse_labels(notes: [u8]) -> List<Label> {
   // Labels are printed without escapes, so none may break a line or a column, or act on a terminal.
   claim if succeeds {
     every found in result {
@@ -66,8 +104,7 @@ pub fn parse_labels(line: [u8]) -> List<Label> {
   }
 
   // Trimming all whitespace from the line's end would hide a form feed in its last label.
-  (_, some(rest)) = line.trim_start().cut_in(blanks) else return []
-  (_, some(fields)) = rest.trim_start().trim_end_chars("\r").cut('\t') else return []
+  fields = notes.trim_end_chars("\r")
 
   var labels = List<Label>()
   for field in fields.split('\t') {
