@@ -1,7 +1,6 @@
 // A corpus is a folder with a text and its layers, each in one file. The text never changes. A
 // change to a layer saves a whole new file in place of the old one, so a crash leaves one or the
 // other. Its labels are in that file too.
-import io
 import system
 import ./blocks
 import ./columns { Columns }
@@ -39,11 +38,11 @@ pub Refusal is Shown {
 }
 
 pub fn create(path: Path, text: Str) {
-  opened = io.Folder.open_or_create(path)
+  opened = Folder.open_or_create(path)
   _lock = opened.lock()
 
   // Layers that were left behind would point into the wrong text.
-  if opened.list_names().any(name => name == text_file or name.ends_with(layer_suffix)) {
+  if opened.names().any(name => name == text_file or name.ends_with(layer_suffix)) {
     fail Refusal.already_a_corpus("{path}")
   }
 

@@ -9,12 +9,13 @@ import system { Disk }
 
 pub const text_file = "corpus.text"
 
-pub type Refusal = not_a_corpus(Text) | replaced(Text)
+// The folder never held a corpus, or no longer holds the one that the command began with.
+pub type NoCorpus = missing(Text) | replaced(Text)
 
-pub Refusal is Shown {
+pub NoCorpus is Shown {
   fn text(self) -> LogLine {
     match self {
-      :not_a_corpus(path) => "{path} isn't a corpus"
+      :missing(path) => "{path} isn't a corpus"
       :replaced(path) => "{path} was replaced or removed while it was in use"
     }
   }
@@ -25,8 +26,17 @@ pub type Access = reading | editing
 pub type Folder {
   path: Path,
   handle: io.Folder,
-  held_text: io.File,  // While this is open, no other file can be given its identity.
-  text_at_first: io.Stat,
+  held_text: HeldText?,  // There's none in a folder that's being made into a corpus.
+}
+
+type HeldText {
+  file: io.File,  // While this is open, no other file can be given its identity.
+  at_first: io.Stat,
+}
+
+// Opens a folder for a new corpus, and makes it if need be.
+pub fn Folder.open_or_create(path: Path) -> Folder {
+  Folder { path, handle: io.Folder.open_or_create(path), held_text: none }
 }
 
 pub fn Folder.open(path: Path, access: Access) -> Folder {
@@ -36,14 +46,14 @@ pub fn Folder.open(path: Path, access: Access) -> Folder {
       :editing => io.Folder.open_to_edit(path)
     }
 
-    text = handle.open(find(text_file, handle, path) else fail Refusal.not_a_corpus("{path}"))
-    Folder { path, text_at_first: text.stat(), handle, held_text: text }
+    text = handle.open(find(text_file, handle, path) else fail NoCorpus.missing("{path}"))
+    Folder { path, handle, held_text: HeldText { at_first: text.stat(), file: text } }
   } catch io.Error { reason: :missing, .. } {
-    fail Refusal.not_a_corpus("{path}")
+    fail NoCorpus.missing("{path}")
   }
 }
 
-pub fn Folder.text(self) -> io.File { @file(text_file) else fail Refusal.replaced("{@path}") }
+pub fn Folder.text(self) -> io.File { @file(text_file) else fail NoCorpus.replaced("{@path}") }
 
 pub fn Folder.lock(self, shared: Bool = false) -> io.Lock { @handle.lock(shared: shared) }
 
@@ -83,11 +93,15 @@ pub fn Folder.save(self, name: Str, contents: [u8]) {
 
   options = file_changes.SaveOptions { mode: 0o666 }
   file_changes.with_uncommitted_file_in(@handle, name, options, draft => {
-    // The slow steps come first, so that the rename follows the check at once.
     if Disk.write_at(draft.file, 0, contents) is :failed(why) { fail @handle.error(name, why) }
-    if Disk.sync(draft.file, whole: true) is :failed(why) { fail @handle.error(name, why) }
 
-    @confirm()
+    // A commit syncs by itself. But that's slow, and the rename has to follow the check at once.
+    if @held_text is not none {
+      if Disk.sync(draft.file, whole: true) is :failed(why) { fail @handle.error(name, why) }
+
+      @confirm()
+    }
+
     draft.commit()
   })
 }
@@ -98,8 +112,9 @@ pub fn Folder.remove(self, name: Str) {
 }
 
 fn Folder.confirm(self) {
-  if find(text_file, @handle, @path) is not some(name) or @handle.stat(name) != @text_at_first {
-    fail Refusal.replaced("{@path}")
+  held = @held_text else return
+  if find(text_file, @handle, @path) is not some(name) or @handle.stat(name) != held.at_first {
+    fail NoCorpus.replaced("{@path}")
   }
 }
 
@@ -117,7 +132,7 @@ fn find(name: Str, handle: io.Folder, path: Path) -> Text? {
   if io.stat(path) is not some(there)
       or handle.stat() is not some(own)
       or not there.is_same_file(own) {
-    fail Refusal.replaced("{path}")
+    fail NoCorpus.replaced("{path}")
   }
 
   target

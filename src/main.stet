@@ -85,17 +85,14 @@ claim never uses files except [
   io.Folder.open_or_create,
   io.Folder.open_to_edit,
   io.Folder.lock,
-  io.Folder.save,
   Folder.save,
   io.Folder.remove,
 ]
 
-claim before io.Folder.save() { io.Folder.lock(shared: false) returned _ }
 claim before Folder.save() { io.Folder.lock(shared: false) returned _ }
 claim before io.Folder.remove() { io.Folder.lock(shared: false) returned _ }
 
 // Nothing is saved once damage has been found.
-claim before io.Folder.save() { blocks.Reader.damaged never called }
 claim before Folder.save() { blocks.Reader.damaged never called }
 
 fn main() -> u8 {
@@ -114,17 +111,13 @@ fn run(command: Command) {
   }
 
   claim if command.is_replacement() { io.Folder.remove never called }
-  claim never uses io.Folder.save except [corpus.create]
-  claim never uses Folder.save except [Corpus.save]
-  claim if (fails corpus.Refusal) or (fails span_list.Mistake) {
-    io.Folder.save never called and Folder.save never called
-  }
+  claim never uses Folder.save except [corpus.create, Corpus.save]
+  claim if (fails corpus.Refusal) or (fails span_list.Mistake) { Folder.save never called }
 
-  // A command that finds no corpus, or finds that its own has gone, has changed nothing.
-  claim if fails folder.Refusal(_) {
-    io.Folder.save never called
-      and file_changes.PendingFile.commit never called
-      and io.Folder.remove never called
+  // A command that finds no corpus, or finds that its own has gone, has changed nothing. It may
+  // have begun a save, so this is about the step that puts the new file in place.
+  claim if fails folder.NoCorpus(_) {
+    file_changes.PendingFile.commit never called and io.Folder.remove never called
   }
 
   match command {
