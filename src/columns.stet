@@ -19,17 +19,24 @@ pub fn open<E>(
   }
 }
 
-// A line is made whole before any of it is printed, since it may meet damage.
-pub fn line(passage: Span, edit columns: Columns<Layer>, edit text: CorpusText) -> Text {
-  var printed = "{passage.start}\t{passage.end}"
+// Puts the passage's line in `line`, in place of what was there. It's made whole before any of it
+// is printed, since it may meet damage.
+pub fn write_line(
+  passage: Span,
+  edit columns: Columns<Layer>,
+  edit text: CorpusText,
+  edit line: Text,
+) {
+  line.clear()
+  line.add("{passage.start}\t{passage.end}")
   match edit columns {
     :text(cited) => {
-      for edit layer in cited { printed.add("\t{layer.cite(passage).join("; ")}") }
-      printed.add("\t{text.quote(passage)}")
+      for edit layer in cited { line.add("\t{layer.cite(passage).join("; ")}") }
+      line.push('\t')
+      line.add(text.quote(passage))
     }
-    :labels(layer) => for label in layer.labels_of(passage) { printed.add("\t{label}") }
+    :labels(layer) => for label in layer.labels_of(passage) { line.add("\t{label}") }
   }
 
-  printed.push('\n')
-  printed
+  line.push('\n')
 }

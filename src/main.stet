@@ -168,9 +168,13 @@ fn run_query(take opened: Corpus, text: Str, options: QueryOptions) {
   execution.seek(if options.backward { :backward } else { :forward }, options.from, margin)
 
   io.with_stdout(add => {
+    var line = ""  // Reusing this saves an allocation for each passage.
     while options.limit != count and execution.next() is some(passage) {
       count += 1
-      if not options.count { add(columns.line(passage, edit shown, edit opened.text)) }
+      if options.count { continue }
+
+      columns.write_line(passage, edit shown, edit opened.text, edit line)
+      add(line)
     }
 
     if options.count { add("{count}\n") }
