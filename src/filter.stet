@@ -148,6 +148,7 @@ fn Filter.seek_unpartnered(
     rest = try rest.after(subject, @subjects.is_flat)
     rest.window = try @with_trailing_edge(rest, edit inputs)
     for clause in @clauses {
+      // Each skip passes over only subjects that have this partner.
       invariant if are_intact(inputs) { rest.stands_for(search, @spans()) }
 
       onward = skip.past_partner(rest.window, clause, partner)
