@@ -206,12 +206,12 @@ AGENTS.md says where each part of the code is, and NOTES.md has the finer rules.
   comes twice or reaches outside the text. src/proofs/whole_query.stet states this in a few lines.
 - **Spans that only touch never overlap or cross, and spans that nest are never given a shortcut.**
 - **An index gives back exactly the spans that it was built from.**
-- **While labels are in memory, each step on them does just what it should.** No label outlives its
-  span, and asking by label picks exactly the spans that have it. A label that's read from a list is
-  never empty, and has no control character.
+- **In memory, adding labels, taking them off and removing spans each do just that.** No label outlives
+  its span, and a label picks exactly the spans that have it. A label that's read from a list is never
+  empty, and has no control character.
 - **A file is only ever saved or removed whole, after an exclusive lock has been taken.** A query
   changes no file. Nothing is saved once damage has been found, or by a command that refuses its list
-  or says that its corpus was replaced. `add --replace` never saves an empty layer, or deletes one.
+  or says that its corpus was replaced. `add --replace` never empties or deletes a layer.
 
 The proofs about queries begin once the query and the lists have been read, and end with each
 passage's START and END. They suppose that an index reads back as this program wrote it. They don't
@@ -223,8 +223,9 @@ The rest is only tested, by `stet test --scripts`:
   layer, finding labels in its file, the options, and each passage's text and citations. Fixed
   examples cover bad lines, `--explain` and `--trace`.
 - **Changes are all or nothing, and a query sees one moment of one corpus.** The tests kill commands,
-  cut the power and fail the disk. They also pause a command before each of its file operations, while
-  layers change or the corpus is replaced. A query that has begun printing holds up no change.
+  cut the power, fail the disk and run two commands at once. They also pause a command before each of
+  its file operations, while layers change or the corpus is replaced, and check that a query that has
+  begun printing holds up no change.
 - **Damage is reported, and never changes an answer.** The tests damage each byte of small files, and
   swap and zero their pages.
 - **Queries end, and skip what they don't need.** The tests count the seeks and pages of long chains,
